@@ -1,0 +1,26 @@
+// The kinds of food that a load can contain and a kitchen can exclude.
+
+// A food's name begins with the groups that it belongs to, as in "meat/pork/ham".
+pub type Food = Text where not it.is_empty(), "can't be empty"
+
+// Returns "meat/pork" for "meat/pork/ham", and none for "meat".
+pub fn group_of(food: Str) -> Str? {
+  (group, name) = food.cut_last('/')
+  if name is none { none } else { group }
+}
+
+// True if either food includes the other. Excluding "meat" rules out "meat/pork". Excluding
+// "meat/pork" also rules out a load that's only labeled "meat", since that may be pork.
+pub fn overlaps(a: Str, b: Str) -> Bool {
+  claim result == (a == b or is_in_group(a, b) or is_in_group(b, a))
+
+  includes(a, b) or includes(b, a)
+}
+
+pub spec fn is_in_group(food: [u8], group: [u8]) -> Bool {
+  food.size > group.size and food[..group.size] == group and food[group.size] == '/'
+}
+
+fn includes(group: Str, food: Str) -> Bool {
+  food.strip_prefix(group) is some(rest) and (rest.is_empty() or rest.starts_with("/"))
+}
