@@ -1,0 +1,65 @@
+// What changes from day to day: the loads on offer, and each kitchen's meals and free storage.
+import ./foods { Food }
+import ./network { Name, Network }
+
+pub type Meals = Int where it >= 0, "can't be negative"
+pub type Capacity = Int where it >= 0, "can't be negative"
+pub type Kilograms = Int where it >= 1, "must be at least 1"
+
+// A load with no label would slip past every exclusion.
+pub type Contents = List<Food> where not it.is_empty(), "must name at least one food"
+
+pub type Storage = dry | chilled | frozen
+
+pub data Load { contains: Contents, storage: Storage, kg: Kilograms }
+
+// The kilograms that a kitchen has room for.
+pub data Room { dry: Capacity = 0, chilled: Capacity = 0, frozen: Capacity = 0 }
+
+// What a kitchen tells the network each day. `meals` is how many it has served since the last one.
+pub data Report { meals: Meals, room: Room = Room {} }
+
+pub data Day { reports: Map<Name, Report>, loads: Map<Name, Load> }
+
+pub type DayError = missing_report(Name) | unexpected_report(Name) | too_many_meals
+
+DayError is Shown {
+  fn text(self) -> Text {
+    match self {
+      :missing_report(name) => "there's no report from \"{name}\""
+      :unexpected_report(name) => "there's a report from \"{name}\", which isn't in the network"
+      :too_many_meals => "the meals add up to more than 64 bits can hold"
+    }
+  }
+}
+
+pub fn Room.for_storage(self, storage: Storage) -> edit Capacity {
+  match storage {
+    :dry => @dry
+    :chilled => @chilled
+    :frozen => @frozen
+  }
+}
+
+// Every kitchen has to report, even a closed one. Otherwise one that was left out by mistake would
+// lose its share of the day's points, and nobody would be told.
+pub fn Day.validate(self, network: Network) {
+  claim if succeeds {
+    every name, _ in network.kitchens { @reports.has(name) }
+  }
+
+  for name, _ in network.kitchens {
+    if not @reports.has(name) { fail DayError.missing_report(name) }
+  }
+
+  for name, _ in @reports {
+    if not network.kitchens.has(name) { fail DayError.unexpected_report(name) }
+  }
+
+  meals = @reports.values().sum(report => i128(report.meals))
+  if meals > Int.max_value() { fail DayError.too_many_meals }
+
+  for _, load in @loads {
+    for food in load.contains { network.validate_food(food) }
+  }
+}

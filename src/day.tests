@@ -1,0 +1,29 @@
+import ./samples { sample_day, sample_network }
+
+test "each kind of storage has its own room" {
+  room = Room { dry: 1, chilled: 2, frozen: 3 }
+  expect Storage.all.map(storage => Int(room.for_storage(storage))) == [1, 2, 3]
+}
+
+test "the reports have to match the network's kitchens" {
+  var day = sample_day()
+  day.validate(sample_network())
+
+  day.reports["stranger"] = Report { meals: 1 }
+  expect day.validate(sample_network()) fails :unexpected_report("stranger")
+
+  day.reports.swap_remove("school")
+  expect day.validate(sample_network()) fails :missing_report("school")
+}
+
+test "a load of a misspelled food is refused" {
+  var day = sample_day()
+  day.loads["stew"].contains = ["beans", "pork"]
+  expect day.validate(sample_network()) fails :unlisted_food("pork")
+}
+
+test "the meals have to fit in an Int" {
+  var day = sample_day()
+  day.reports["school"].meals = Int.max_value()
+  expect day.validate(sample_network()) fails :too_many_meals
+}

@@ -1,0 +1,30 @@
+// A small network and a day's loads, which the other tests share.
+import ./day { Day, Load, Report, Room }
+import ./network { Kitchen, Network }
+
+pub fn sample_network() -> Network {
+  Network {
+    foods: ["rice", "beans", "dairy", "meat", "meat/pork"],
+    kitchens: Map.of_pairs([
+      ("temple", Kitchen { points: 100, excludes: ["meat"] }),
+      ("shelter", Kitchen { points: 100 }),
+      ("school", Kitchen { points: 30 }),
+    ]),
+  }
+}
+
+pub fn sample_day() -> Day {
+  Day {
+    reports: Map.of_pairs([
+      ("temple", Report { meals: 300, room: Room { dry: 200, chilled: 50, frozen: 100 } }),
+      ("shelter", Report { meals: 600, room: Room { dry: 150, frozen: 100 } }),
+      ("school", Report { meals: 100, room: Room { dry: 60, chilled: 50, frozen: 60 } }),
+    ]),
+    loads: Map.of_pairs([
+      ("rice", Load { contains: ["rice"], storage: :dry, kg: 100 }),
+      ("beans", Load { contains: ["beans"], storage: :dry, kg: 100 }),
+      ("milk", Load { contains: ["dairy"], storage: :chilled, kg: 50 }),
+      ("stew", Load { contains: ["beans", "meat/pork"], storage: :frozen, kg: 80 }),
+    ]),
+  }
+}
