@@ -1,0 +1,69 @@
+// Decides which bids win, and keeps count of the points and the storage that they use.
+import ./bids { Pickup, SealedBid }
+import ./day { Day, Load, Room }
+import ./network { Name, Network, Points }
+
+// Why a bid lost. Where one kitchen was the cause, it's named.
+pub type Obstacle = load_taken | excluded_food(Name) | short_of_room(Name) | short_of_points(Name)
+
+pub data LostBid { request: Name, load: Name, obstacle: Obstacle }
+
+pub data Account { opening: Points, spent: Points = 0, room_left: Room }
+
+pub type Ledger {
+  pub readonly network: Network,
+  pub readonly day: Day,
+  pub readonly accounts: Map<Name, Account>,
+  // The points that no kitchen holds.
+  pub readonly pool: Points = 0,
+  pub readonly pickups: List<Pickup> = [],
+  pub readonly lost_bids: List<LostBid> = [],
+  pub readonly taken_loads: Set<Name> = Set(),
+}
+
+// Goes through the bids from the highest to the lowest, and awards each one that nothing stands in
+// the way of. Of two equal bids, the earlier goes first.
+pub fn allocate(take network: Network, take day: Day, take bids: List<SealedBid>) -> Ledger {
+  var ledger = Ledger.new(network, day)
+  for bid in bids.sorted_by(bid => -bid.price()) {
+    match ledger.obstacle(bid) {
+      some(obstacle) =>
+        ledger.lost_bids.push(LostBid { request: bid.request, load: bid.load, obstacle })
+      none => ledger.award(bid)
+    }
+  }
+
+  ledger
+}
+
+fn Ledger.new(take network: Network, take day: Day) -> Ledger {
+  var accounts = Map<Name, Account>()
+  for name, kitchen in network.kitchens {
+    accounts[name] = Account { opening: kitchen.points, room_left: day.reports[name].room }
+  }
+
+  Ledger { network, day, accounts }
+}
+
+fn Ledger.obstacle(self, bid: SealedBid) -> Obstacle? {
+  if @taken_loads.has(bid.load) { return :load_taken }
+  @kitchen_obstacle(bid.pickup, @day.loads[bid.load])
+}
+
+fn Ledger.kitchen_obstacle(self, pickup: Pickup, load: Load) -> Obstacle? {
+  name = pickup.kitchen
+  account = @accounts[name]
+  if @network.kitchens[name].excludes_any(load.contains) { return :excluded_food(name) }
+  if pickup.kg > account.room_left.for_storage(load.storage) { return :short_of_room(name) }
+  if pickup.points > account.opening - account.spent { return :short_of_points(name) }
+  none
+}
+
+fn Ledger.award(edit self, bid: SealedBid) {
+  edit account = @accounts[bid.pickup.kitchen]
+  account.room_left.for_storage(@day.loads[bid.load].storage) -= bid.pickup.kg
+  account.spent += bid.pickup.points
+  @pool += bid.pickup.points
+  @pickups.push(bid.pickup)
+  @taken_loads.add(bid.load)
+}

@@ -1,0 +1,60 @@
+import ./bids { Bid }
+import ./samples { sample_day, sample_network }
+
+fn solo(kitchen: Name, load: Name, points: Int) -> Bid { Bid { load, kitchen, points } }
+
+// Makes each bid a request of its own, named by its position.
+fn allocate_sample(bids: [Bid]) -> Ledger {
+  sealed = List.filled_by(bids.size, at => bids[at].seal("{at}", sample_network(), sample_day()))
+  allocate(sample_network(), sample_day(), sealed)
+}
+
+fn Ledger.wins(self) -> List<Text> {
+  @pickups.map(pickup => "{pickup.kitchen} {pickup.load} {pickup.points}")
+}
+
+fn Ledger.obstacles(self) -> List<Obstacle> { @lost_bids.map(lost => lost.obstacle) }
+
+test "the highest bid wins, and only the winner pays" {
+  ledger = allocate_sample([solo("temple", "rice", 20), solo("shelter", "rice", 21)])
+  expect ledger.wins() == ["shelter rice 21"]
+  expect ledger.lost_bids == [LostBid { request: "0", load: "rice", obstacle: :load_taken }]
+  expect ledger.pool == 21 and ledger.accounts["temple"].spent == 0
+}
+
+test "the earlier of two equal bids wins" {
+  ledger = allocate_sample([solo("temple", "rice", 20), solo("shelter", "rice", 20)])
+  expect ledger.wins() == ["temple rice 20"]
+}
+
+test "a kitchen can spend all that it holds, and its higher bid has the first call on it" {
+  ledger = allocate_sample([solo("temple", "milk", 40), solo("temple", "rice", 60)])
+  expect ledger.wins() == ["temple rice 60", "temple milk 40"]
+
+  short = allocate_sample([
+    solo("temple", "milk", 41),
+    solo("temple", "rice", 60),
+    solo("school", "milk", 1),
+  ])
+
+  expect short.wins() == ["temple rice 60", "school milk 1"]
+  expect short.obstacles() == [:short_of_points("temple")]
+}
+
+test "a load that a kitchen has excluded goes to the next bidder" {
+  ledger = allocate_sample([solo("temple", "stew", 90), solo("shelter", "stew", 0)])
+  expect ledger.wins() == ["shelter stew 0"]
+  expect ledger.obstacles() == [:excluded_food("temple")]
+}
+
+test "a kitchen's wins add up against its room" {
+  expect allocate_sample([solo("temple", "rice", 2), solo("temple", "beans", 1)]).wins().size == 2
+
+  ledger = allocate_sample([solo("shelter", "rice", 2), solo("shelter", "beans", 1)])
+  expect ledger.wins() == ["shelter rice 2"]
+  expect ledger.obstacles() == [:short_of_room("shelter")]
+}
+
+test "room of another kind doesn't help" {
+  expect allocate_sample([solo("shelter", "milk", 5)]).obstacles() == [:short_of_room("shelter")]
+}
