@@ -14,8 +14,8 @@ pub type Ledger {
   pub readonly network: Network,
   pub readonly day: Day,
   pub readonly accounts: Map<Name, Account>,
-  // The points that no kitchen holds.
-  pub readonly pool: Points = 0,
+  // The network's fund, plus what has been spent today.
+  pub readonly pool: Points,
   pub readonly pickups: List<Pickup> = [],
   pub readonly lost_bids: List<LostBid> = [],
   pub readonly taken_loads: Set<Name> = Set(),
@@ -42,7 +42,7 @@ fn Ledger.new(take network: Network, take day: Day) -> Ledger {
     accounts[name] = Account { opening: kitchen.points, room_left: day.reports[name].room }
   }
 
-  Ledger { network, day, accounts }
+  Ledger { pool: network.fund, network, day, accounts }
 }
 
 fn Ledger.obstacle(self, bid: SealedBid) -> Obstacle? {

@@ -1,7 +1,5 @@
 import ./bids { Bid }
-import ./samples { sample_day, sample_network }
-
-fn solo(kitchen: Name, load: Name, points: Int) -> Bid { Bid { load, kitchen, points } }
+import ./samples { sample_day, sample_network, solo }
 
 // Makes each bid a request of its own, named by its position.
 fn allocate_sample(bids: [Bid]) -> Ledger {

@@ -11,6 +11,8 @@ pub data Network {
   // past an exclusion.
   foods: List<Food>,
   kitchens: Map<Name, Kitchen>,
+  // The points that no kitchen holds.
+  fund: Points = 0,
 }
 
 pub type NetworkError = unlisted_food(Text) | too_many_points
@@ -24,7 +26,9 @@ NetworkError is Shown {
   }
 }
 
-pub spec fn Network.total_points(self) -> Int { @kitchens.values().sum(kitchen => kitchen.points) }
+pub spec fn Network.total_points(self) -> Int {
+  @kitchens.values().sum(kitchen => kitchen.points) + @fund
+}
 
 pub fn Network.validate(self) {
   claim if succeeds { @total_points() <= Int.max_value() }
@@ -37,7 +41,7 @@ pub fn Network.validate(self) {
     for food in kitchen.excludes { @validate_food(food) }
   }
 
-  total = @kitchens.values().sum(kitchen => i128(kitchen.points))
+  total = @kitchens.values().sum(kitchen => i128(kitchen.points)) + @fund
   if total > Int.max_value() { fail NetworkError.too_many_points }
 }
 

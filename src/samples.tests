@@ -1,6 +1,9 @@
 // A small network and a day's loads, which the other tests share.
+import ./bids { Bid }
 import ./day { Day, Load, Report, Room }
-import ./network { Kitchen, Network }
+import ./network { Kitchen, Name, Network }
+
+pub fn solo(kitchen: Name, load: Name, points: Int) -> Bid { Bid { load, kitchen, points } }
 
 pub fn sample_network() -> Network {
   Network {

@@ -1,0 +1,65 @@
+import ./network { Kitchen }
+import ./samples { sample_day, sample_network, solo }
+import ./settlement { Statement }
+
+fn sample_auction() -> Auction { Auction.open(sample_network(), sample_day()) }
+
+fn balances(network: Network) -> List<Int> { network.kitchens.map((_, kitchen) => kitchen.points) }
+
+test "spent points come back by meals served, to losers and winners alike" {
+  var auction = sample_auction()
+  auction.submit("a", solo("temple", "rice", 50))
+  auction.submit("b", solo("school", "milk", 21))
+  settled = auction.settle()
+
+  expect settled.statements == [
+    Statement { kitchen: "temple", opening: 100, spent: 50, returned: 21, closing: 71 },
+    Statement { kitchen: "shelter", opening: 100, spent: 0, returned: 43, closing: 143 },
+    Statement { kitchen: "school", opening: 30, spent: 21, returned: 7, closing: 16 },
+  ]
+
+  expect balances(settled.next) == [71, 143, 16]
+  expect settled.next.kitchens["temple"].excludes == ["meat"]
+  expect settled.unclaimed_loads == ["beans", "stew"]
+}
+
+test "a day with no bids changes nothing" {
+  expect sample_auction().settle().next == sample_network()
+}
+
+test "a network with no kitchens leaves every load unclaimed" {
+  network = Network { ..sample_network(), kitchens: Map<Name, Kitchen>(), fund: 5 }
+  settled = Auction.open(network, Day { ..sample_day(), reports: Map() }).settle()
+  expect settled.unclaimed_loads.size == 4 and settled.next == network
+}
+
+test "points spent on a day with no meals come back on the next day that has some" {
+  var holiday = sample_day()
+  for name in holiday.reports.keys() { holiday.reports[name].meals = 0 }
+  var auction = Auction.open(sample_network(), holiday)
+  auction.submit("a", solo("temple", "rice", 50))
+  network = auction.settle().next
+  expect balances(network) == [50, 100, 30] and network.fund == 50
+
+  later = Auction.open(network, sample_day()).settle().next
+  expect balances(later) == [65, 130, 35] and later.fund == 0
+}
+
+test "a request can't be entered twice, but a refused one can be tried again" {
+  var auction = sample_auction()
+  expect auction.submit("a", solo("temple", "cake", 5)) fails :unknown_load("cake")
+  auction.submit("a", solo("temple", "rice", 5))
+  expect auction.submit("a", solo("temple", "beans", 5)) fails :repeated_request
+  expect auction.settle().pickups.map(pickup => pickup.load) == ["rice"]
+}
+
+test "an auction doesn't open on a bad network or a bad day" {
+  expect Auction.open(
+    Network { ..sample_network(), fund: Int.max_value() },
+    sample_day(),
+  ) fails network.NetworkError.too_many_points
+  expect Auction.open(sample_network(), Day {
+    ..sample_day(),
+    reports: Map(),
+  }) fails day.DayError.missing_report("temple")
+}
