@@ -20,11 +20,14 @@ pub fn Auction.open(take network: Network, take day: Day) -> Auction {
   Auction { network, day }
 }
 
-// Enters a request under a name of the caller's choosing. A refused one changes nothing.
-pub fn Auction.submit(edit self, request: Name, bid: Bid) {
+// Enters a request under a name of the caller's choosing. With several choices it's an either-or
+// request, and at most one of them wins. If any choice is refused, none of them is entered.
+pub fn Auction.submit(edit self, request: Name, choices: [Bid]) {
   if @requests.has(request) { fail Refusal.repeated_request }
+  if choices.is_empty() { fail Refusal.no_bids }
 
-  @bids.push(bid.seal(request, @network, @day))
+  sealed = choices.map(bid => bid.seal(request, @network, @day))
+  @bids.append(sealed)
   @requests.add(request)
 }
 

@@ -8,8 +8,8 @@ fn balances(network: Network) -> List<Int> { network.kitchens.map((_, kitchen) =
 
 test "spent points come back by meals served, to losers and winners alike" {
   var auction = sample_auction()
-  auction.submit("a", solo("temple", "rice", 50))
-  auction.submit("b", solo("school", "milk", 21))
+  auction.submit("a", [solo("temple", "rice", 50)])
+  auction.submit("b", [solo("school", "milk", 21)])
   settled = auction.settle()
 
   expect settled.statements == [
@@ -37,7 +37,7 @@ test "points spent on a day with no meals come back on the next day that has som
   var holiday = sample_day()
   for name in holiday.reports.keys() { holiday.reports[name].meals = 0 }
   var auction = Auction.open(sample_network(), holiday)
-  auction.submit("a", solo("temple", "rice", 50))
+  auction.submit("a", [solo("temple", "rice", 50)])
   network = auction.settle().next
   expect balances(network) == [50, 100, 30] and network.fund == 50
 
@@ -47,9 +47,9 @@ test "points spent on a day with no meals come back on the next day that has som
 
 test "a request can't be entered twice, but a refused one can be tried again" {
   var auction = sample_auction()
-  expect auction.submit("a", solo("temple", "cake", 5)) fails :unknown_load("cake")
-  auction.submit("a", solo("temple", "rice", 5))
-  expect auction.submit("a", solo("temple", "beans", 5)) fails :repeated_request
+  expect auction.submit("a", [solo("temple", "cake", 5)]) fails :unknown_load("cake")
+  auction.submit("a", [solo("temple", "rice", 5)])
+  expect auction.submit("a", [solo("temple", "beans", 5)]) fails :repeated_request
   expect auction.settle().pickups.map(pickup => pickup.load) == ["rice"]
 }
 
@@ -62,4 +62,42 @@ test "an auction doesn't open on a bad network or a bad day" {
     ..sample_day(),
     reports: Map(),
   }) fails day.DayError.missing_report("temple")
+}
+
+fn Settlement.wins(self) -> List<Text> { @pickups.map(pickup => "{pickup.kitchen} {pickup.load}") }
+
+test "an either-or request wins only its highest choice, though both would fit" {
+  var auction = sample_auction()
+  auction.submit("staple", [solo("temple", "rice", 10), solo("temple", "beans", 11)])
+  auction.submit("b", [solo("shelter", "rice", 1)])
+  settled = auction.settle()
+  expect settled.wins() == ["temple beans", "shelter rice"]
+  expect settled.lost_bids.map(lost => lost.obstacle) == [:other_choice_won]
+}
+
+test "of two equal choices, the first is preferred" {
+  var auction = sample_auction()
+  auction.submit("staple", [solo("temple", "beans", 10), solo("temple", "rice", 10)])
+  expect auction.settle().wins() == ["temple beans"]
+}
+
+test "an either-or request falls back on its next choice" {
+  var auction = sample_auction()
+  auction.submit("any", [
+    solo("temple", "stew", 30),
+    solo("temple", "rice", 20),
+    solo("temple", "beans", 10),
+  ])
+  auction.submit("b", [solo("shelter", "rice", 21)])
+  expect auction.settle().wins() == ["shelter rice", "temple beans"]
+}
+
+test "a request with a bad choice, or with none, is refused whole" {
+  var auction = sample_auction()
+  expect auction.submit("a", []) fails :no_bids
+  expect auction.submit("a", [
+    solo("temple", "rice", 5),
+    solo("temple", "cake", 5),
+  ]) fails :unknown_load("cake")
+  expect auction.settle().pickups.is_empty()
 }

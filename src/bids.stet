@@ -10,12 +10,13 @@ pub data Pickup { request: Name, load: Name, kitchen: Name, kg: Kilograms, point
 // A bid that has entered the auction, with the pickup that it leads to if it wins.
 pub data SealedBid { request: Name, load: Name, pickup: Pickup }
 
-pub type Refusal = repeated_request | unknown_load(Name) | unknown_kitchen(Name)
+pub type Refusal = repeated_request | no_bids | unknown_load(Name) | unknown_kitchen(Name)
 
 Refusal is Shown {
   fn text(self) -> Text {
     match self {
       :repeated_request => "a request of that name has already been accepted"
+      :no_bids => "it has no bids"
       :unknown_load(load) => "{load} isn't on offer today"
       :unknown_kitchen(kitchen) => "{kitchen} isn't in the network"
     }

@@ -4,7 +4,12 @@ import ./day { Day, Load, Room }
 import ./network { Name, Network, Points }
 
 // Why a bid lost. Where one kitchen was the cause, it's named.
-pub type Obstacle = load_taken | excluded_food(Name) | short_of_room(Name) | short_of_points(Name)
+pub type Obstacle =
+  | other_choice_won
+  | load_taken
+  | excluded_food(Name)
+  | short_of_room(Name)
+  | short_of_points(Name)
 
 pub data LostBid { request: Name, load: Name, obstacle: Obstacle }
 
@@ -19,6 +24,7 @@ pub type Ledger {
   pub readonly pickups: List<Pickup> = [],
   pub readonly lost_bids: List<LostBid> = [],
   pub readonly taken_loads: Set<Name> = Set(),
+  met_requests: Set<Name> = Set(),
 }
 
 // Goes through the bids from the highest to the lowest, and awards each one that nothing stands in
@@ -46,6 +52,7 @@ fn Ledger.new(take network: Network, take day: Day) -> Ledger {
 }
 
 fn Ledger.obstacle(self, bid: SealedBid) -> Obstacle? {
+  if @met_requests.has(bid.request) { return :other_choice_won }
   if @taken_loads.has(bid.load) { return :load_taken }
   @kitchen_obstacle(bid.pickup, @day.loads[bid.load])
 }
@@ -66,4 +73,5 @@ fn Ledger.award(edit self, bid: SealedBid) {
   @pool += bid.pickup.points
   @pickups.push(bid.pickup)
   @taken_loads.add(bid.load)
+  @met_requests.add(bid.request)
 }
