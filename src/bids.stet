@@ -2,15 +2,26 @@
 import ./day { Day, Kilograms }
 import ./network { Name, Network, Points }
 
-pub data Bid { load: Name, kitchen: Name, points: Points }
+// One kitchen's part in a bid. If `kg` is left out, it's the whole load.
+pub data Share { kitchen: Name, points: Points, kg: Kilograms? = none }
+
+// With several shares it's a joint bid, whose kitchens win or lose together.
+pub data Bid { load: Name, shares: List<Share> }
 
 // What one kitchen collects, and the points that it pays.
 pub data Pickup { request: Name, load: Name, kitchen: Name, kg: Kilograms, points: Points }
 
-// A bid that has entered the auction, with the pickup that it leads to if it wins.
-pub data SealedBid { request: Name, load: Name, pickup: Pickup }
+// A bid that has entered the auction, with the pickups that it leads to if it wins.
+pub data SealedBid { request: Name, load: Name, pickups: List<Pickup> }
 
-pub type Refusal = repeated_request | no_bids | unknown_load(Name) | unknown_kitchen(Name)
+pub type Refusal =
+  | repeated_request
+  | no_bids
+  | unknown_load(Name)
+  | unknown_kitchen(Name)
+  | repeated_kitchen(Name)
+  | not_small(Name)
+  | not_whole_load(Name)
 
 Refusal is Shown {
   fn text(self) -> Text {
@@ -19,16 +30,44 @@ Refusal is Shown {
       :no_bids => "it has no bids"
       :unknown_load(load) => "{load} isn't on offer today"
       :unknown_kitchen(kitchen) => "{kitchen} isn't in the network"
+      :repeated_kitchen(kitchen) => "{kitchen} has two shares in one bid"
+      :not_small(kitchen) => "{kitchen} serves too many meals to join a joint bid"
+      :not_whole_load(load) => "the shares of {load} don't add up to its weight"
     }
   }
 }
 
-pub fn Bid.seal(self, request: Name, network: Network, day: Day) -> SealedBid {
-  load = day.loads.get(@load) else fail Refusal.unknown_load(@load)
-  if not network.kitchens.has(@kitchen) { fail Refusal.unknown_kitchen(@kitchen) }
-
-  pickup = Pickup { request, load: @load, kitchen: @kitchen, kg: load.kg, points: @points }
-  SealedBid { request, load: @load, pickup }
+pub fn Bid.solo(take kitchen: Name, take load: Name, points: Points) -> Bid {
+  Bid { load, shares: [Share { kitchen, points }] }
 }
 
-pub fn SealedBid.price(self) -> Int { @pickup.points }
+pub fn Bid.seal(self, request: Name, network: Network, day: Day) -> SealedBid {
+  load = day.loads.get(@load) else fail Refusal.unknown_load(@load)
+
+  var kitchens = Set<Name>()
+  for share in @shares {
+    name = share.kitchen
+    if not network.kitchens.has(name) { fail Refusal.unknown_kitchen(name) }
+    if kitchens.has(name) { fail Refusal.repeated_kitchen(name) }
+    if @shares.size > 1 and not network.is_small(day.reports[name].meals) {
+      fail Refusal.not_small(name)
+    }
+
+    kitchens.add(name)
+  }
+
+  pickups = @shares.map(share => Pickup {
+    request,
+    load: @load,
+    kitchen: share.kitchen,
+    kg: share.kg else load.kg,
+    points: share.points,
+  })
+
+  if pickups.sum(pickup => i128(pickup.kg)) != load.kg { fail Refusal.not_whole_load(@load) }
+
+  SealedBid { request, load: @load, pickups }
+}
+
+// Kitchens can bid more than they hold, so this may not fit in an Int.
+pub fn SealedBid.price(self) -> i128 { @pickups.sum(pickup => i128(pickup.points)) }

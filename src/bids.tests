@@ -1,13 +1,36 @@
-import ./samples { sample_day, sample_network }
+import ./samples { joint, sample_day, sample_network, solo }
 
 fn seal(bid: Bid) -> SealedBid { bid.seal("a", sample_network(), sample_day()) }
 
 test "a bid is for the whole load" {
-  expect seal(Bid { load: "milk", kitchen: "school", points: 7 }).pickup
-    == Pickup { request: "a", load: "milk", kitchen: "school", kg: 50, points: 7 }
+  expect seal(solo("school", "milk", 7)).pickups
+    == [Pickup { request: "a", load: "milk", kitchen: "school", kg: 50, points: 7 }]
 }
 
 test "a bid has to name a load and a kitchen that exist" {
-  expect seal(Bid { load: "cake", kitchen: "school", points: 7 }) fails :unknown_load("cake")
-  expect seal(Bid { load: "milk", kitchen: "cafe", points: 7 }) fails :unknown_kitchen("cafe")
+  expect seal(solo("school", "cake", 7)) fails :unknown_load("cake")
+  expect seal(solo("cafe", "milk", 7)) fails :unknown_kitchen("cafe")
+}
+
+test "a joint bid's shares have to add up to the load" {
+  expect seal(joint("rice", [("temple", 60, 1), ("school", 40, 2)])).price() == 3
+
+  kg = each(39, 41, Int.max_value())
+  expect seal(joint("rice", [("temple", 60, 1), ("school", kg, 2)])) fails :not_whole_load("rice")
+  expect seal(joint("rice", [("temple", 60, 1)])) fails :not_whole_load("rice")
+  expect seal(joint("rice", [])) fails :not_whole_load("rice")
+}
+
+test "a kitchen can't be its own partner" {
+  expect seal(joint("rice", [("school", 50, 30), ("school", 50, 30)])) fails :repeated_kitchen(
+    "school"
+  )
+}
+
+test "only small kitchens can bid jointly, but any can bid alone" {
+  network = Network { ..sample_network(), small_kitchen_meals: 300 }
+  _ = joint("rice", [("school", 50, 1), ("temple", 50, 1)]).seal("a", network, sample_day())
+  _ = solo("shelter", "rice", 1).seal("a", network, sample_day())
+  expect joint("rice", [("school", 50, 1), ("shelter", 50, 1)])
+    .seal("a", network, sample_day()) fails :not_small("shelter")
 }

@@ -1,8 +1,7 @@
 // What changes from day to day: the loads on offer, and each kitchen's meals and free storage.
 import ./foods { Food }
-import ./network { Name, Network }
+import ./network { Meals, Name, Network }
 
-pub type Meals = Int where it >= 0, "can't be negative"
 pub type Capacity = Int where it >= 0, "can't be negative"
 pub type Kilograms = Int where it >= 1, "must be at least 1"
 

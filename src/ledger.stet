@@ -54,7 +54,12 @@ fn Ledger.new(take network: Network, take day: Day) -> Ledger {
 fn Ledger.obstacle(self, bid: SealedBid) -> Obstacle? {
   if @met_requests.has(bid.request) { return :other_choice_won }
   if @taken_loads.has(bid.load) { return :load_taken }
-  @kitchen_obstacle(bid.pickup, @day.loads[bid.load])
+
+  for pickup in bid.pickups {
+    if @kitchen_obstacle(pickup, @day.loads[bid.load]) is some(obstacle) { return obstacle }
+  }
+
+  none
 }
 
 fn Ledger.kitchen_obstacle(self, pickup: Pickup, load: Load) -> Obstacle? {
@@ -67,11 +72,14 @@ fn Ledger.kitchen_obstacle(self, pickup: Pickup, load: Load) -> Obstacle? {
 }
 
 fn Ledger.award(edit self, bid: SealedBid) {
-  edit account = @accounts[bid.pickup.kitchen]
-  account.room_left.for_storage(@day.loads[bid.load].storage) -= bid.pickup.kg
-  account.spent += bid.pickup.points
-  @pool += bid.pickup.points
-  @pickups.push(bid.pickup)
+  for pickup in bid.pickups {
+    edit account = @accounts[pickup.kitchen]
+    account.room_left.for_storage(@day.loads[bid.load].storage) -= pickup.kg
+    account.spent += pickup.points
+    @pool += pickup.points
+    @pickups.push(pickup)
+  }
+
   @taken_loads.add(bid.load)
   @met_requests.add(bid.request)
 }

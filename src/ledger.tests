@@ -1,5 +1,5 @@
 import ./bids { Bid }
-import ./samples { sample_day, sample_network, solo }
+import ./samples { joint, sample_day, sample_network, solo }
 
 // Makes each bid a request of its own, named by its position.
 fn allocate_sample(bids: [Bid]) -> Ledger {
@@ -55,4 +55,27 @@ test "a kitchen's wins add up against its room" {
 
 test "room of another kind doesn't help" {
   expect allocate_sample([solo("shelter", "milk", 5)]).obstacles() == [:short_of_room("shelter")]
+}
+
+test "kitchens win together what neither could win alone, and each pays its own share" {
+  ledger = allocate_sample([
+    solo("shelter", "rice", 100),
+    joint("rice", [("school", 60, 30), ("temple", 40, 71)]),
+  ])
+
+  expect ledger.wins() == ["school rice 30", "temple rice 71"]
+  expect ledger.accounts["school"].room_left.dry == 0
+  expect ledger.accounts["temple"].room_left.dry == 160
+}
+
+test "a joint bid loses whole if one partner can't take its share" {
+  ledger = allocate_sample([
+    joint("rice", [("temple", 39, 5), ("school", 61, 5)]),
+    joint("rice", [("temple", 50, 5), ("school", 50, Int.max_value())]),
+    joint("stew", [("school", 40, 1), ("temple", 40, 1)]),
+  ])
+
+  expect ledger.wins().is_empty() and ledger.pool == 0
+  expect ledger.obstacles()
+    == [:short_of_points("school"), :short_of_room("school"), :excluded_food("temple")]
 }

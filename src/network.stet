@@ -3,6 +3,7 @@ import ./foods { Food }
 
 pub type Name = Text where not it.is_empty(), "can't be empty"
 pub type Points = Int where it >= 0, "can't be negative"
+pub type Meals = Int where it >= 0, "can't be negative"
 
 pub data Kitchen { points: Points, excludes: List<Food> = [] }
 
@@ -13,6 +14,8 @@ pub data Network {
   kitchens: Map<Name, Kitchen>,
   // The points that no kitchen holds.
   fund: Points = 0,
+  // The most meals that a kitchen can report and still join that day's joint bids.
+  small_kitchen_meals: Meals? = none,
 }
 
 pub type NetworkError = unlisted_food(Text) | too_many_points
@@ -47,6 +50,11 @@ pub fn Network.validate(self) {
 
 pub fn Network.validate_food(self, food: Str) {
   if not @foods.any(listed => listed == food) { fail NetworkError.unlisted_food(food) }
+}
+
+pub fn Network.is_small(self, meals: Meals) -> Bool {
+  limit = @small_kitchen_meals else return true
+  meals <= limit
 }
 
 pub fn Kitchen.excludes_any(self, contents: [Food]) -> Bool {

@@ -1,9 +1,14 @@
 // A small network and a day's loads, which the other tests share.
-import ./bids { Bid }
+import ./bids { Bid, Share }
 import ./day { Day, Load, Report, Room }
 import ./network { Kitchen, Name, Network }
 
-pub fn solo(kitchen: Name, load: Name, points: Int) -> Bid { Bid { load, kitchen, points } }
+pub fn solo(kitchen: Name, load: Name, points: Int) -> Bid { Bid.solo(kitchen, load, points) }
+
+// Each share is a kitchen, its kilograms and its points.
+pub fn joint(load: Name, shares: [(Str, Int, Int)]) -> Bid {
+  Bid { load, shares: shares.map(((kitchen, kg, points)) => Share { kitchen, points, kg }) }
+}
 
 pub fn sample_network() -> Network {
   Network {
