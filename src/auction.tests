@@ -13,9 +13,9 @@ test "spent points come back by meals served, to losers and winners alike" {
   settled = auction.settle()
 
   expect settled.statements == [
-    Statement { kitchen: "temple", opening: 100, spent: 50, returned: 21, closing: 71 },
-    Statement { kitchen: "shelter", opening: 100, spent: 0, returned: 43, closing: 143 },
-    Statement { kitchen: "school", opening: 30, spent: 21, returned: 7, closing: 16 },
+    Statement { kitchen: "temple", opening: 100, spent: 50, bonus: 0, returned: 21, closing: 71 },
+    Statement { kitchen: "shelter", opening: 100, spent: 0, bonus: 0, returned: 43, closing: 143 },
+    Statement { kitchen: "school", opening: 30, spent: 21, bonus: 0, returned: 7, closing: 16 },
   ]
 
   expect balances(settled.next) == [71, 143, 16]
@@ -100,4 +100,16 @@ test "a request with a bad choice, or with none, is refused whole" {
     solo("temple", "cake", 5),
   ]) fails :unknown_load("cake")
   expect auction.settle().pickups.is_empty()
+}
+
+test "the fund pays a bonus on a quiet day, and is refilled before points are returned" {
+  var quiet = Auction.open(Network { ..sample_network(), fund: 25, fund_target: 25 }, sample_day())
+  quiet.submit("a", [solo("temple", "beans", -20)])
+  network = quiet.settle().next
+  expect balances(network) == [120, 100, 30] and network.fund == 5
+
+  var busy = Auction.open(network, sample_day())
+  busy.submit("a", [solo("shelter", "rice", 30)])
+  later = busy.settle().next
+  expect balances(later) == [123, 76, 31] and later.fund == 25
 }

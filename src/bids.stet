@@ -1,15 +1,16 @@
 // What kitchens ask for, and the checks that a request has to pass to enter the auction.
 import ./day { Day, Kilograms }
-import ./network { Name, Network, Points }
+import ./network { Name, Network }
 
-// One kitchen's part in a bid. If `kg` is left out, it's the whole load.
-pub data Share { kitchen: Name, points: Points, kg: Kilograms? = none }
+// One kitchen's part in a bid. Negative points ask for a bonus. If `kg` is left out, it's the whole
+// load.
+pub data Share { kitchen: Name, points: Int, kg: Kilograms? = none }
 
 // With several shares it's a joint bid, whose kitchens win or lose together.
 pub data Bid { load: Name, shares: List<Share> }
 
-// What one kitchen collects, and the points that it pays.
-pub data Pickup { request: Name, load: Name, kitchen: Name, kg: Kilograms, points: Points }
+// What one kitchen collects, and the points that it pays. They're negative for a bonus.
+pub data Pickup { request: Name, load: Name, kitchen: Name, kg: Kilograms, points: Int }
 
 // A bid that has entered the auction, with the pickups that it leads to if it wins.
 pub data SealedBid { request: Name, load: Name, pickups: List<Pickup> }
@@ -22,6 +23,8 @@ pub type Refusal =
   | repeated_kitchen(Name)
   | not_small(Name)
   | not_whole_load(Name)
+  | pays_and_asks(Name)
+  | bonus_not_offered(Name)
 
 Refusal is Shown {
   fn text(self) -> Text {
@@ -33,11 +36,13 @@ Refusal is Shown {
       :repeated_kitchen(kitchen) => "{kitchen} has two shares in one bid"
       :not_small(kitchen) => "{kitchen} serves too many meals to join a joint bid"
       :not_whole_load(load) => "the shares of {load} don't add up to its weight"
+      :pays_and_asks(load) => "one share pays for {load} while another asks for a bonus"
+      :bonus_not_offered(load) => "it asks for more of a bonus than {load} offers"
     }
   }
 }
 
-pub fn Bid.solo(take kitchen: Name, take load: Name, points: Points) -> Bid {
+pub fn Bid.solo(take kitchen: Name, take load: Name, points: Int) -> Bid {
   Bid { load, shares: [Share { kitchen, points }] }
 }
 
@@ -66,7 +71,14 @@ pub fn Bid.seal(self, request: Name, network: Network, day: Day) -> SealedBid {
 
   if pickups.sum(pickup => i128(pickup.kg)) != load.kg { fail Refusal.not_whole_load(@load) }
 
-  SealedBid { request, load: @load, pickups }
+  // Such a bid would pass points from one partner to another, outside the returns by meals.
+  if pickups.any(pickup => pickup.points > 0) and pickups.any(pickup => pickup.points < 0) {
+    fail Refusal.pays_and_asks(@load)
+  }
+
+  sealed = SealedBid { request, load: @load, pickups }
+  if -sealed.price() > load.max_bonus { fail Refusal.bonus_not_offered(@load) }
+  sealed
 }
 
 // Kitchens can bid more than they hold, so this may not fit in an Int.

@@ -34,3 +34,19 @@ test "only small kitchens can bid jointly, but any can bid alone" {
   expect joint("rice", [("school", 50, 1), ("shelter", 50, 1)])
     .seal("a", network, sample_day()) fails :not_small("shelter")
 }
+
+test "a bid can ask for no more of a bonus than its load offers" {
+  expect seal(solo("temple", "beans", -20)).price() == -20
+  expect seal(solo("temple", "beans", each(-21, Int.min_value()))) fails :bonus_not_offered("beans")
+  expect seal(solo("temple", "rice", -1)) fails :bonus_not_offered("rice")
+  expect seal(joint("beans", [("school", 50, -10), ("temple", 50, -11)])) fails :bonus_not_offered(
+    "beans"
+  )
+}
+
+test "partners can't pay each other through a bid" {
+  expect seal(joint("beans", [("school", 50, 0), ("temple", 50, -10)])).price() == -10
+  expect seal(joint("beans", [("school", 50, 10), ("temple", 50, -10)])) fails :pays_and_asks(
+    "beans"
+  )
+}

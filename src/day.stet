@@ -1,6 +1,6 @@
 // What changes from day to day: the loads on offer, and each kitchen's meals and free storage.
 import ./foods { Food }
-import ./network { Meals, Name, Network }
+import ./network { Meals, Name, Network, Points }
 
 pub type Capacity = Int where it >= 0, "can't be negative"
 pub type Kilograms = Int where it >= 1, "must be at least 1"
@@ -10,7 +10,13 @@ pub type Contents = List<Food> where not it.is_empty(), "must name at least one 
 
 pub type Storage = dry | chilled | frozen
 
-pub data Load { contains: Contents, storage: Storage, kg: Kilograms }
+pub data Load {
+  contains: Contents,
+  storage: Storage,
+  kg: Kilograms,
+  // The most that the network will pay to have this load hauled, if nobody takes it for less.
+  max_bonus: Points = 0,
+}
 
 // The kilograms that a kitchen has room for.
 pub data Room { dry: Capacity = 0, chilled: Capacity = 0, frozen: Capacity = 0 }

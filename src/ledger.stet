@@ -10,16 +10,17 @@ pub type Obstacle =
   | excluded_food(Name)
   | short_of_room(Name)
   | short_of_points(Name)
+  | bonus_unfunded
 
 pub data LostBid { request: Name, load: Name, obstacle: Obstacle }
 
-pub data Account { opening: Points, spent: Points = 0, room_left: Room }
+pub data Account { opening: Points, spent: Points = 0, bonus: Points = 0, room_left: Room }
 
 pub type Ledger {
   pub readonly network: Network,
   pub readonly day: Day,
   pub readonly accounts: Map<Name, Account>,
-  // The network's fund, plus what has been spent today.
+  // The network's fund, plus what has been spent today, less the bonuses.
   pub readonly pool: Points,
   pub readonly pickups: List<Pickup> = [],
   pub readonly lost_bids: List<LostBid> = [],
@@ -28,7 +29,8 @@ pub type Ledger {
 }
 
 // Goes through the bids from the highest to the lowest, and awards each one that nothing stands in
-// the way of. Of two equal bids, the earlier goes first.
+// the way of. Of two equal bids, the earlier goes first. So requests for a bonus come last, the
+// smallest first, when all of the day's spending is there to pay for them.
 pub fn allocate(take network: Network, take day: Day, take bids: List<SealedBid>) -> Ledger {
   var ledger = Ledger.new(network, day)
   for bid in bids.sorted_by(bid => -bid.price()) {
@@ -59,6 +61,7 @@ fn Ledger.obstacle(self, bid: SealedBid) -> Obstacle? {
     if @kitchen_obstacle(pickup, @day.loads[bid.load]) is some(obstacle) { return obstacle }
   }
 
+  if -bid.price() > @pool { return :bonus_unfunded }
   none
 }
 
@@ -75,7 +78,7 @@ fn Ledger.award(edit self, bid: SealedBid) {
   for pickup in bid.pickups {
     edit account = @accounts[pickup.kitchen]
     account.room_left.for_storage(@day.loads[bid.load].storage) -= pickup.kg
-    account.spent += pickup.points
+    if pickup.points >= 0 { account.spent += pickup.points } else { account.bonus -= pickup.points }
     @pool += pickup.points
     @pickups.push(pickup)
   }

@@ -79,3 +79,37 @@ test "a joint bid loses whole if one partner can't take its share" {
   expect ledger.obstacles()
     == [:short_of_points("school"), :short_of_room("school"), :excluded_food("temple")]
 }
+
+test "the smallest bonus wins, and is paid from the day's spending" {
+  ledger = allocate_sample([
+    solo("temple", "beans", -9),
+    solo("shelter", "beans", -8),
+    solo("school", "milk", 8),
+  ])
+
+  expect ledger.wins() == ["school milk 8", "shelter beans -8"]
+  expect ledger.pool == 0 and ledger.accounts["shelter"].bonus == 8
+}
+
+test "no bonus is paid for a load that someone will take for nothing" {
+  ledger = allocate_sample([
+    solo("temple", "beans", -1),
+    solo("shelter", "beans", 0),
+    solo("school", "milk", 8),
+  ])
+  expect ledger.wins() == ["school milk 8", "shelter beans 0"]
+}
+
+test "a bonus isn't paid with points that don't exist" {
+  ledger = allocate_sample([solo("shelter", "beans", -9), solo("school", "milk", 8)])
+  expect ledger.obstacles() == [:bonus_unfunded]
+}
+
+test "a bonus can't be spent on the day that it's earned" {
+  ledger = allocate_sample([
+    solo("temple", "beans", -5),
+    solo("temple", "milk", 101),
+    solo("shelter", "rice", 9),
+  ])
+  expect ledger.wins() == ["shelter rice 9", "temple beans -5"]
+}

@@ -12,8 +12,10 @@ pub data Network {
   // past an exclusion.
   foods: List<Food>,
   kitchens: Map<Name, Kitchen>,
-  // The points that no kitchen holds.
+  // The points that no kitchen holds. They pay for bonuses that the day's spending doesn't cover.
   fund: Points = 0,
+  // The fund is refilled to this level before any points are returned to the kitchens.
+  fund_target: Points = 0,
   // The most meals that a kitchen can report and still join that day's joint bids.
   small_kitchen_meals: Meals? = none,
 }

@@ -30,7 +30,7 @@ pub fn sample_day() -> Day {
     ]),
     loads: Map.of_pairs([
       ("rice", Load { contains: ["rice"], storage: :dry, kg: 100 }),
-      ("beans", Load { contains: ["beans"], storage: :dry, kg: 100 }),
+      ("beans", Load { contains: ["beans"], storage: :dry, kg: 100, max_bonus: 20 }),
       ("milk", Load { contains: ["dairy"], storage: :chilled, kg: 50 }),
       ("stew", Load { contains: ["beans", "meat/pork"], storage: :frozen, kg: 80 }),
     ]),

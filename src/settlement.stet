@@ -9,6 +9,7 @@ pub data Statement {
   kitchen: Name,
   opening: Points,
   spent: Points,
+  bonus: Points,
   returned: Points,
   closing: Points,
 }
@@ -26,18 +27,20 @@ pub data Settlement {
 
 pub fn close(ledger: Ledger) -> Settlement {
   names = ledger.network.kitchens.keys()
-  returns = returns_by_meals(ledger.pool, names.map(name => ledger.day.reports[name].meals))
+  surplus = max(ledger.pool - ledger.network.fund_target, 0)
+  returns = returns_by_meals(surplus, names.map(name => ledger.day.reports[name].meals))
 
   var next = copy ledger.network, statements = List<Statement>()
   next.fund = ledger.pool - returns.sum()
   for at, name in names {
     account = ledger.accounts[name]
-    closing = account.opening - account.spent + returns[at]
+    closing = account.opening - account.spent + account.bonus + returns[at]
     next.kitchens[name].points = closing
     statements.push(Statement {
       kitchen: name,
       opening: account.opening,
       spent: account.spent,
+      bonus: account.bonus,
       returned: returns[at],
       closing,
     })
