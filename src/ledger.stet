@@ -12,6 +12,19 @@ pub type Obstacle =
   | short_of_points(Name)
   | bonus_unfunded
 
+Obstacle is Shown {
+  fn text(self) -> Text {
+    match self {
+      :other_choice_won => "another of its choices won"
+      :load_taken => "a higher or earlier bid won"
+      :excluded_food(kitchen) => "{kitchen} has excluded this food"
+      :short_of_room(kitchen) => "{kitchen} has too little room left"
+      :short_of_points(kitchen) => "{kitchen} has too few points left"
+      :bonus_unfunded => "the day's spending and the fund don't cover the bonus"
+    }
+  }
+}
+
 pub data LostBid { request: Name, load: Name, obstacle: Obstacle }
 
 pub data Account { opening: Points, spent: Points = 0, bonus: Points = 0, room_left: Room }

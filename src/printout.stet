@@ -1,0 +1,61 @@
+// Writes a settled day as plain-text tables.
+import unicode
+import ./bids { Pickup, Refusal }
+import ./ledger { LostBid }
+import ./network { Name }
+import ./settlement { Settlement, Statement }
+
+pub data RefusedRequest { request: Name, refusal: Refusal }
+
+pub fn printout(settled: Settlement, refused: [RefusedRequest]) -> Text {
+  sections = [
+    section(
+      ["Pickup", "Kitchen", "Kg", "Paid", "Bonus"],
+      settled.pickups.map(pickup_row),
+      text_columns: 2,
+    ),
+    section(["Unclaimed load"], settled.unclaimed_loads.map(unclaimed_row), text_columns: 1),
+    section(["Lost bid", "Load", "Why"], settled.lost_bids.map(lost_row), text_columns: 3),
+    section(["Refused request", "Why"], refused.map(refused_row), text_columns: 2),
+    section(
+      ["Kitchen", "Opening", "Spent", "Bonus", "Returned", "Closing"],
+      settled.statements.map(statement_row),
+      text_columns: 1,
+    ),
+    "The fund holds {settled.next.fund.with_noun("point")}.\n",
+  ]
+
+  sections.filter(text => not text.is_empty()).join("\n")
+}
+
+// The columns after the first `text_columns` hold numbers. A table with no rows is left out.
+fn section(take headings: List<Text>, take rows: List<List<Text>>, text_columns: Int) -> Text {
+  if rows.is_empty() { return "" }
+
+  alignments = List.filled_by(headings.size, at => if at < text_columns {
+    unicode.Align.left
+  } else {
+    unicode.Align.right
+  })
+
+  rows.insert(0, headings)
+  unicode.format_table(rows, alignments)
+}
+
+fn pickup_row(pickup: Pickup) -> List<Text> {
+  [pickup.load, pickup.kitchen]
+    + numbers([pickup.kg, max(pickup.points, 0), max(-pickup.points, 0)])
+}
+
+fn unclaimed_row(load: Name) -> List<Text> { [load] }
+
+fn lost_row(lost: LostBid) -> List<Text> { [lost.request, lost.load, "{lost.obstacle}"] }
+
+fn refused_row(refused: RefusedRequest) -> List<Text> { [refused.request, "{refused.refusal}"] }
+
+fn statement_row(statement: Statement) -> List<Text> {
+  Statement { kitchen, opening, spent, bonus, returned, closing } = statement
+  [kitchen] + numbers([opening, spent, bonus, returned, closing])
+}
+
+fn numbers(values: [Int]) -> List<Text> { values.map(value => value.with_commas()) }
