@@ -1,4 +1,5 @@
 // What a food network keeps from one day to the next.
+import json { Json }
 import ./foods { Food }
 
 pub type Name = Text where not it.is_empty(), "can't be empty"
@@ -19,6 +20,8 @@ pub data Network {
   // The most meals that a kitchen can report and still join that day's joint bids.
   small_kitchen_meals: Meals? = none,
 }
+
+pub Network is Json
 
 pub type NetworkError = unlisted_food(Text) | too_many_points
 
