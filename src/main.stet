@@ -13,9 +13,10 @@ import ./printout { printout, RefusedRequest }
 data Options {
   network: cli.File,  // the kitchens and their points
   day: cli.File,      // the day's reports, loads and requests
+  next: cli.File?,    // save the network with its new balances, in a file that doesn't exist yet
 }
 
-Options is cli.Cli { network as "NETWORK", day as "DAY" }
+Options is cli.Cli { network as "NETWORK", day as "DAY", next as "--next FILE" }
 
 data DayFile is Json {
   reports: Map<Name, Report>,
@@ -40,6 +41,13 @@ fn read_json<T: Json + Owned>(file: cli.File) -> T {
   }
 }
 
+// It never replaces a file, so running a command twice can't charge the kitchens twice.
+fn save_network(file: cli.File, network: Network) {
+  io.save_new(file.path(), "{json.pretty(json.encode(network))}\n") catch e {
+    fail Failure { exit_code: lost_output, message: "{e}" }
+  }
+}
+
 fn run(options: Options) {
   network = read_json<Network>(options.network)
   DayFile { reports, loads, requests } = read_json<DayFile>(options.day)
@@ -56,6 +64,9 @@ fn run(options: Options) {
   }
 
   settled = auction.settle()
+
+  // Saving comes first, so that no pickups are announced for balances that were lost.
+  if options.next is some(file) { save_network(file, settled.next) }
   io.with_stdout(add => add(printout(settled, refused))) catch e {
     fail Failure { exit_code: lost_output, message: "the output is incomplete: {e}" }
   }

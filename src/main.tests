@@ -1,5 +1,8 @@
 // These tests run the real main on a simulated machine.
-import server/scenarios { CommandResult, run_command, start_command, write_file }
+import server/scenarios {
+  CommandResult, check_all_or_nothing, check_concurrent, read_file, run_command, start_command,
+  write_file,
+}
 
 const network_json: Str = embed "../sample/network.json"
 const day_json: Str = embed "../sample/day.json"
@@ -92,4 +95,37 @@ test "a reader that goes away ends the tool with 141" with scenarios {
     process.close_output()
     expect process.wait_for_exit(1m) == 141
   })
+}
+
+test "the next day starts from the saved balances" with scenarios {
+  with_sample(() => {
+    expect run_command("network day --next tuesday") == CommandResult { stdout: sample_printout }
+
+    saved = json.decode_strict<Network>(read_file("tuesday") else panic("it wasn't saved"))
+    var expected = json.decode_strict<Network>(network_json)
+    for (name, points) in [("temple", 450), ("shelter", 524), ("school", 72), ("seniors", 104)] {
+      expected.kitchens[name].points = points
+    }
+
+    expect saved == expected
+    expect run_command("tuesday day").stdout.contains("school has too few points left")
+  })
+}
+
+test "balances are never overwritten" with scenarios {
+  with_sample(() => {
+    expect run_command("network day --next network") == failure(3, `"network": it already exists`)
+    expect read_file("network") == network_json
+  })
+}
+
+test "of two runs that save to the same file at once, only one does" with scenarios {
+  with_sample(() => {
+    write_file("other", day_json.replace("180", "10"))
+    check_concurrent("network day --next tuesday", "network other --next tuesday")
+  })
+}
+
+test "whatever fails, the new balances are saved whole or not at all" with scenarios {
+  with_sample(() => check_all_or_nothing("network day --next tuesday", reads: ["tuesday day"]))
 }

@@ -21,7 +21,7 @@ pub data Network {
   small_kitchen_meals: Meals? = none,
 }
 
-pub Network is Json
+pub Network is Json { is_saved = true }
 
 pub type NetworkError = unlisted_food(Text) | too_many_points
 

@@ -6,3 +6,12 @@ sample="$(dirname "$0")/../sample"
 
 "$PROGRAM" "$sample/network.json" "$sample/day.json" > out
 diff "$sample/printout.txt" out
+
+"$PROGRAM" "$sample/network.json" "$sample/day.json" --next tuesday.json > out
+"$PROGRAM" tuesday.json "$sample/day.json" > out
+grep -q '^temple  *450 ' out
+
+code=0
+"$PROGRAM" tuesday.json "$sample/day.json" --next tuesday.json > out 2> err || code=$?
+test "$code" = 3
+test ! -s out
