@@ -3,18 +3,25 @@ import ./bids { Bid, Refusal, SealedBid }
 import ./day { Day }
 import ./ledger
 import ./network { Name, Network }
+import ./rules
 import ./settlement { Settlement }
 
 // The bids are sealed: no method shows them, and the type is unique, so nobody can settle a copy to
 // see who's ahead and then bid again.
 pub unique type Auction {
-  network: Network,
-  day: Day,
+  pub readonly network: Network,
+  pub readonly day: Day,
   requests: Set<Name> = Set(),
   bids: List<SealedBid> = [],
 }
+  claim @day.covers(@network)
+  claim every bid in @bids { bid.is_well_formed(@network, @day) }
 
 pub fn Auction.open(take network: Network, take day: Day) -> Auction {
+  claim if succeeds {
+    identical(result.network, old network) and identical(result.day, old day)
+  }
+
   network.validate()
   day.validate(network)
   Auction { network, day }
@@ -23,6 +30,8 @@ pub fn Auction.open(take network: Network, take day: Day) -> Auction {
 // Enters a request under a name of the caller's choosing. With several choices it's an either-or
 // request, and at most one of them wins. If any choice is refused, none of them is entered.
 pub fn Auction.submit(edit self, request: Name, choices: [Bid]) {
+  claim identical(@network, old @network) and identical(@day, old @day)
+
   if @requests.has(request) { fail Refusal.repeated_request }
   if choices.is_empty() { fail Refusal.no_bids }
 
@@ -32,5 +41,12 @@ pub fn Auction.submit(edit self, request: Name, choices: [Bid]) {
 }
 
 pub fn Auction.settle(take self) -> Settlement {
+  spec network = old @network
+  spec day = old @day
+
+  claim rules.nobody_overspends(result.pickups, network)
+  claim rules.everything_can_be_stored(result.pickups, day)
+  claim every pickup in result.pickups { rules.is_welcome(pickup, network, day) }
+
   settlement.close(ledger.allocate(@network, @day, @bids))
 }

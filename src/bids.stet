@@ -47,10 +47,18 @@ pub fn Bid.solo(take kitchen: Name, take load: Name, points: Int) -> Bid {
 }
 
 pub fn Bid.seal(self, request: Name, network: Network, day: Day) -> SealedBid {
+  claim if succeeds { result.is_well_formed(network, day) }
+
   load = day.loads.get(@load) else fail Refusal.unknown_load(@load)
 
   var kitchens = Set<Name>()
-  for share in @shares {
+  for at, share in @shares {
+    invariant every done in @shares[..at] {
+      kitchens.has(done.kitchen) and network.kitchens.has(done.kitchen)
+    }
+
+    invariant @shares[..at].all_distinct(done => done.kitchen)
+
     name = share.kitchen
     if not network.kitchens.has(name) { fail Refusal.unknown_kitchen(name) }
     if kitchens.has(name) { fail Refusal.repeated_kitchen(name) }
@@ -83,3 +91,13 @@ pub fn Bid.seal(self, request: Name, network: Network, day: Day) -> SealedBid {
 
 // Kitchens can bid more than they hold, so this may not fit in an Int.
 pub fn SealedBid.price(self) -> i128 { @pickups.sum(pickup => i128(pickup.points)) }
+
+// What `seal` guarantees, and the ledger relies on.
+pub spec fn SealedBid.is_well_formed(self, network: Network, day: Day) -> Bool {
+  day.loads.get(@load) is some(load)
+    and @pickups.sum(pickup => pickup.kg) == load.kg
+    and @pickups.all_distinct(pickup => pickup.kitchen)
+    and every pickup in @pickups {
+      pickup.request == @request and pickup.load == @load and network.kitchens.has(pickup.kitchen)
+    }
+}

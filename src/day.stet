@@ -46,12 +46,16 @@ pub fn Room.for_storage(self, storage: Storage) -> edit Capacity {
   }
 }
 
+// True if the reports are from exactly the network's kitchens.
+pub spec fn Day.covers(self, network: Network) -> Bool {
+  (every name, _ in network.kitchens { @reports.has(name) })
+    and (every name, _ in @reports { network.kitchens.has(name) })
+}
+
 // Every kitchen has to report, even a closed one. Otherwise one that was left out by mistake would
 // lose its share of the day's points, and nobody would be told.
 pub fn Day.validate(self, network: Network) {
-  claim if succeeds {
-    every name, _ in network.kitchens { @reports.has(name) }
-  }
+  claim if succeeds { @covers(network) }
 
   for name, _ in network.kitchens {
     if not @reports.has(name) { fail DayError.missing_report(name) }

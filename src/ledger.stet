@@ -2,6 +2,7 @@
 import ./bids { Pickup, SealedBid }
 import ./day { Day, Load, Room }
 import ./network { Name, Network, Points }
+import ./rules { bonus_of, is_welcome, kg_stored_by, spent_by }
 
 // Why a bid lost. Where one kitchen was the cause, it's named.
 pub type Obstacle =
@@ -40,13 +41,35 @@ pub type Ledger {
   pub readonly taken_loads: Set<Name> = Set(),
   met_requests: Set<Name> = Set(),
 }
+  claim @day.covers(@network)
+  claim every name, kitchen in @network.kitchens {
+    @accounts.get(name) is some(account)
+      and account.opening == kitchen.points
+      and account.spent == spent_by(name, @pickups)
+      and account.spent <= account.opening
+      and account.bonus == bonus_of(name, @pickups)
+  }
+  claim every name, report in @day.reports {
+    @accounts.get(name) is some(account)
+      and account.room_left.dry == report.room.dry - kg_stored_by(name, :dry, @pickups, @day)
+      and account.room_left.chilled
+        == report.room.chilled - kg_stored_by(name, :chilled, @pickups, @day)
+      and account.room_left.frozen
+        == report.room.frozen - kg_stored_by(name, :frozen, @pickups, @day)
+  }
+  claim every pickup in @pickups { is_welcome(pickup, @network, @day) }
 
 // Goes through the bids from the highest to the lowest, and awards each one that nothing stands in
 // the way of. Of two equal bids, the earlier goes first. So requests for a bonus come last, the
 // smallest first, when all of the day's spending is there to pay for them.
-pub fn allocate(take network: Network, take day: Day, take bids: List<SealedBid>) -> Ledger {
+pub fn allocate(network: Network, day: Day, bids: [SealedBid]) -> Ledger {
+  proved require day.covers(network), every bid in bids { bid.is_well_formed(network, day) }
+  claim identical(result.network, network) and identical(result.day, day)
+
   var ledger = Ledger.new(network, day)
   for bid in bids.sorted_by(bid => -bid.price()) {
+    invariant identical(ledger.network, network) and identical(ledger.day, day)
+
     match ledger.obstacle(bid) {
       some(obstacle) =>
         ledger.lost_bids.push(LostBid { request: bid.request, load: bid.load, obstacle })
@@ -57,45 +80,83 @@ pub fn allocate(take network: Network, take day: Day, take bids: List<SealedBid>
   ledger
 }
 
-fn Ledger.new(take network: Network, take day: Day) -> Ledger {
-  var accounts = Map<Name, Account>()
-  for name, kitchen in network.kitchens {
-    accounts[name] = Account { opening: kitchen.points, room_left: day.reports[name].room }
-  }
+fn Ledger.new(network: Network, day: Day) -> Ledger {
+  proved require day.covers(network)
+  claim identical(result.network, network) and identical(result.day, day)
 
-  Ledger { pool: network.fund, network, day, accounts }
+  accounts = Map.of(
+    network.kitchens.entry_list(),
+    entry => (
+      entry.key,
+      Account { opening: entry.value.points, room_left: day.reports[entry.key].room },
+    ),
+  )
+  Ledger { network, day, accounts, pool: network.fund }
 }
 
 fn Ledger.obstacle(self, bid: SealedBid) -> Obstacle? {
+  proved require bid.is_well_formed(@network, @day)
+  claim if result is none {
+    every pickup in bid.pickups { @can_book(pickup) }
+  }
+
   if @met_requests.has(bid.request) { return :other_choice_won }
   if @taken_loads.has(bid.load) { return :load_taken }
 
   for pickup in bid.pickups {
-    if @kitchen_obstacle(pickup, @day.loads[bid.load]) is some(obstacle) { return obstacle }
+    if @kitchen_obstacle(pickup) is some(obstacle) { return obstacle }
   }
 
   if -bid.price() > @pool { return :bonus_unfunded }
   none
 }
 
-fn Ledger.kitchen_obstacle(self, pickup: Pickup, load: Load) -> Obstacle? {
+fn Ledger.kitchen_obstacle(self, pickup: Pickup) -> Obstacle? {
+  proved require @network.kitchens.has(pickup.kitchen) and @day.loads.has(pickup.load)
+  claim (result is none) == @can_book(pickup)
+
   name = pickup.kitchen
   account = @accounts[name]
+  load = @day.loads[pickup.load]
   if @network.kitchens[name].excludes_any(load.contains) { return :excluded_food(name) }
   if pickup.kg > account.room_left.for_storage(load.storage) { return :short_of_room(name) }
   if pickup.points > account.opening - account.spent { return :short_of_points(name) }
   none
 }
 
+spec fn Ledger.can_book(self, pickup: Pickup) -> Bool {
+  is_welcome(pickup, @network, @day)
+    and @accounts.get(pickup.kitchen) is some(account)
+    and @day.loads.get(pickup.load) is some(load)
+    and pickup.kg <= account.room_left.for_storage(load.storage)
+    and pickup.points <= account.opening - account.spent
+}
+
 fn Ledger.award(edit self, bid: SealedBid) {
-  for pickup in bid.pickups {
-    edit account = @accounts[pickup.kitchen]
-    account.room_left.for_storage(@day.loads[bid.load].storage) -= pickup.kg
-    if pickup.points >= 0 { account.spent += pickup.points } else { account.bonus -= pickup.points }
-    @pool += pickup.points
-    @pickups.push(pickup)
+  proved require bid.is_well_formed(@network, @day),
+    every pickup in bid.pickups { @can_book(pickup) }
+  claim identical(@network, old @network) and identical(@day, old @day)
+
+  for at, pickup in bid.pickups {
+    invariant every later in bid.pickups[at..] { @can_book(later) }
+
+    @book(pickup)
   }
 
   @taken_loads.add(bid.load)
   @met_requests.add(bid.request)
+}
+
+fn Ledger.book(edit self, pickup: Pickup) {
+  proved require @can_book(pickup)
+  claim identical(self, Ledger { ..old self, accounts: @accounts, pool: @pool, pickups: @pickups })
+  claim every other: Name {
+    other == pickup.kitchen or @accounts.get(other) == (old @accounts).get(other)
+  }
+
+  edit account = @accounts[pickup.kitchen]
+  account.room_left.for_storage(@day.loads[pickup.load].storage) -= pickup.kg
+  if pickup.points >= 0 { account.spent += pickup.points } else { account.bonus -= pickup.points }
+  @pool += pickup.points
+  @pickups.push(pickup)
 }

@@ -26,6 +26,8 @@ pub data Settlement {
 }
 
 pub fn close(ledger: Ledger) -> Settlement {
+  claim result.pickups == ledger.pickups
+
   names = ledger.network.kitchens.keys()
   surplus = max(ledger.pool - ledger.network.fund_target, 0)
   returns = returns_by_meals(surplus, names.map(name => ledger.day.reports[name].meals))
@@ -57,5 +59,7 @@ pub fn close(ledger: Ledger) -> Settlement {
 
 // If no meals were served, nothing is returned, and the points wait in the fund for another day.
 fn returns_by_meals(points: Int, meals: [Int]) -> List<Int> {
+  proved require points >= 0, every served in meals { served >= 0 }
+
   if meals.sum() == 0 { List.filled(meals.size, 0) } else { apportion(points, meals) }
 }

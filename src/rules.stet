@@ -1,0 +1,43 @@
+// The rules in NOTES.md, as the claims state them. They're worded in terms of the day's inputs and
+// its pickups, and none of them looks at the ledger's running totals.
+import ./bids { Pickup }
+import ./day { Day, Storage }
+import ./foods
+import ./network { Network }
+
+pub spec fn spent_by(kitchen: Str, pickups: [Pickup]) -> Int {
+  pickups.sum(pickup => if pickup.kitchen == kitchen { max(pickup.points, 0) } else { 0 })
+}
+
+pub spec fn bonus_of(kitchen: Str, pickups: [Pickup]) -> Int {
+  pickups.sum(pickup => if pickup.kitchen == kitchen { max(-pickup.points, 0) } else { 0 })
+}
+
+pub spec fn kg_stored_by(kitchen: Str, storage: Storage, pickups: [Pickup], day: Day) -> Int {
+  pickups.sum(pickup => {
+    needs_it = day.loads.get(pickup.load) is some(load) and load.storage == storage
+    if pickup.kitchen == kitchen and needs_it { pickup.kg } else { 0 }
+  })
+}
+
+// This doesn't count bonuses or returns, which only arrive after the bids are paid.
+pub spec fn nobody_overspends(pickups: [Pickup], network: Network) -> Bool {
+  every name, kitchen in network.kitchens { spent_by(name, pickups) <= kitchen.points }
+}
+
+pub spec fn everything_can_be_stored(pickups: [Pickup], day: Day) -> Bool {
+  every name, report in day.reports {
+    kg_stored_by(name, :dry, pickups, day) <= report.room.dry
+      and kg_stored_by(name, :chilled, pickups, day) <= report.room.chilled
+      and kg_stored_by(name, :frozen, pickups, day) <= report.room.frozen
+  }
+}
+
+// True if the load and the kitchen exist, and the kitchen has excluded nothing in the load.
+pub spec fn is_welcome(pickup: Pickup, network: Network, day: Day) -> Bool {
+  network.kitchens.get(pickup.kitchen) is some(kitchen)
+    and day.loads.get(pickup.load) is some(load)
+    and every food in load.contains {
+      every excluded in kitchen.excludes { not foods.overlaps(food, excluded) }
+    }
+}
