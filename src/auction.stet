@@ -31,6 +31,14 @@ pub fn Auction.open(take network: Network, take day: Day) -> Auction {
 // request, and at most one of them wins. If any choice is refused, none of them is entered.
 pub fn Auction.submit(edit self, request: Name, choices: [Bid]) {
   claim identical(@network, old @network) and identical(@day, old @day)
+  claim if fails { identical(self, old self) }
+  claim if succeeds {
+    @bids.size == (old @bids).size + choices.size
+      and @bids[..(old @bids).size] == old @bids
+      and every at, bid in choices {
+        @bids[(old @bids).size + at].is_sealed_from(bid, request, @day)
+      }
+  }
 
   if @requests.has(request) { fail Refusal.repeated_request }
   if choices.is_empty() { fail Refusal.no_bids }
@@ -47,6 +55,9 @@ pub fn Auction.settle(take self) -> Settlement {
   claim rules.nobody_overspends(result.pickups, network)
   claim rules.everything_can_be_stored(result.pickups, day)
   claim every pickup in result.pickups { rules.is_welcome(pickup, network, day) }
+  claim rules.each_request_wins_one_load_at_most(result.pickups)
+  claim rules.every_load_is_accounted_for(result.pickups, result.unclaimed_loads, day)
+  claim rules.only_bids_win(result.pickups, old @bids)
 
   settlement.close(ledger.allocate(@network, @day, @bids))
 }

@@ -47,7 +47,9 @@ pub fn Bid.solo(take kitchen: Name, take load: Name, points: Int) -> Bid {
 }
 
 pub fn Bid.seal(self, request: Name, network: Network, day: Day) -> SealedBid {
-  claim if succeeds { result.is_well_formed(network, day) }
+  claim if succeeds {
+    result.is_well_formed(network, day) and result.is_sealed_from(self, request, day)
+  }
 
   load = day.loads.get(@load) else fail Refusal.unknown_load(@load)
 
@@ -99,5 +101,19 @@ pub spec fn SealedBid.is_well_formed(self, network: Network, day: Day) -> Bool {
     and @pickups.all_distinct(pickup => pickup.kitchen)
     and every pickup in @pickups {
       pickup.request == @request and pickup.load == @load and network.kitchens.has(pickup.kitchen)
+    }
+}
+
+// True if sealing kept the terms that the kitchens wrote.
+pub spec fn SealedBid.is_sealed_from(self, bid: Bid, request: Str, day: Day) -> Bool {
+  @request == request
+    and @load == bid.load
+    and day.loads.get(@load) is some(load)
+    and @pickups.size == bid.shares.size
+    and every at, share in bid.shares {
+      pickup = @pickups[at]
+      pickup.kitchen == share.kitchen
+        and pickup.points == share.points
+        and pickup.kg == (share.kg else load.kg)
     }
 }

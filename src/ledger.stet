@@ -2,7 +2,7 @@
 import ./bids { Pickup, SealedBid }
 import ./day { Day, Load, Room }
 import ./network { Name, Network, Points }
-import ./rules { bonus_of, is_welcome, kg_stored_by, spent_by }
+import ./rules { bonus_of, is_welcome, kg_collected, kg_stored_by, spent_by }
 
 // Why a bid lost. Where one kitchen was the cause, it's named.
 pub type Obstacle =
@@ -59,16 +59,27 @@ pub type Ledger {
   }
   claim every pickup in @pickups { is_welcome(pickup, @network, @day) }
 
+// This holds between bids, but not while a joint bid's shares are being booked.
+pub spec fn Ledger.awards_each_once(self) -> Bool {
+  rules.each_request_wins_one_load_at_most(@pickups)
+    and (every pickup in @pickups { @met_requests.has(pickup.request) })
+    and every name, load in @day.loads {
+      kg_collected(name, @pickups) == if @taken_loads.has(name) { load.kg } else { 0 }
+    }
+}
+
 // Goes through the bids from the highest to the lowest, and awards each one that nothing stands in
 // the way of. Of two equal bids, the earlier goes first. So requests for a bonus come last, the
 // smallest first, when all of the day's spending is there to pay for them.
 pub fn allocate(network: Network, day: Day, bids: [SealedBid]) -> Ledger {
   proved require day.covers(network), every bid in bids { bid.is_well_formed(network, day) }
   claim identical(result.network, network) and identical(result.day, day)
+  claim result.awards_each_once() and rules.only_bids_win(result.pickups, bids)
 
   var ledger = Ledger.new(network, day)
   for bid in bids.sorted_by(bid => -bid.price()) {
     invariant identical(ledger.network, network) and identical(ledger.day, day)
+    invariant ledger.awards_each_once() and rules.only_bids_win(ledger.pickups, bids)
 
     match ledger.obstacle(bid) {
       some(obstacle) =>
@@ -83,6 +94,7 @@ pub fn allocate(network: Network, day: Day, bids: [SealedBid]) -> Ledger {
 fn Ledger.new(network: Network, day: Day) -> Ledger {
   proved require day.covers(network)
   claim identical(result.network, network) and identical(result.day, day)
+  claim result.pickups.is_empty() and result.awards_each_once()
 
   accounts = Map.of(
     network.kitchens.entry_list(),
@@ -96,6 +108,10 @@ fn Ledger.new(network: Network, day: Day) -> Ledger {
 
 fn Ledger.obstacle(self, bid: SealedBid) -> Obstacle? {
   proved require bid.is_well_formed(@network, @day)
+  claim if result is none {
+    not @met_requests.has(bid.request) and not @taken_loads.has(bid.load)
+  }
+
   claim if result is none {
     every pickup in bid.pickups { @can_book(pickup) }
   }
@@ -135,9 +151,14 @@ spec fn Ledger.can_book(self, pickup: Pickup) -> Bool {
 fn Ledger.award(edit self, bid: SealedBid) {
   proved require bid.is_well_formed(@network, @day),
     every pickup in bid.pickups { @can_book(pickup) }
+  proved require @awards_each_once(),
+    not @met_requests.has(bid.request),
+    not @taken_loads.has(bid.load)
   claim identical(@network, old @network) and identical(@day, old @day)
+  claim @pickups == old @pickups + bid.pickups and @awards_each_once()
 
   for at, pickup in bid.pickups {
+    invariant @pickups == old @pickups + bid.pickups[..at]
     invariant every later in bid.pickups[at..] { @can_book(later) }
 
     @book(pickup)
@@ -150,6 +171,7 @@ fn Ledger.award(edit self, bid: SealedBid) {
 fn Ledger.book(edit self, pickup: Pickup) {
   proved require @can_book(pickup)
   claim identical(self, Ledger { ..old self, accounts: @accounts, pool: @pool, pickups: @pickups })
+  claim @pickups == old @pickups + [pickup]
   claim every other: Name {
     other == pickup.kitchen or @accounts.get(other) == (old @accounts).get(other)
   }

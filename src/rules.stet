@@ -1,9 +1,9 @@
 // The rules in NOTES.md, as the claims state them. They're worded in terms of the day's inputs and
 // its pickups, and none of them looks at the ledger's running totals.
-import ./bids { Pickup }
+import ./bids { Pickup, SealedBid }
 import ./day { Day, Storage }
 import ./foods
-import ./network { Network }
+import ./network { Name, Network }
 
 pub spec fn spent_by(kitchen: Str, pickups: [Pickup]) -> Int {
   pickups.sum(pickup => if pickup.kitchen == kitchen { max(pickup.points, 0) } else { 0 })
@@ -40,4 +40,32 @@ pub spec fn is_welcome(pickup: Pickup, network: Network, day: Day) -> Bool {
     and every food in load.contains {
       every excluded in kitchen.excludes { not foods.overlaps(food, excluded) }
     }
+}
+
+pub spec fn each_request_wins_one_load_at_most(pickups: [Pickup]) -> Bool {
+  every a in pickups {
+    every b in pickups { a.request != b.request or a.load == b.load }
+  }
+}
+
+pub spec fn kg_collected(load: Str, pickups: [Pickup]) -> Int {
+  pickups.sum(pickup => if pickup.load == load { pickup.kg } else { 0 })
+}
+
+// Each load is collected exactly once, to the kilogram, unless it's listed as unclaimed.
+pub spec fn every_load_is_accounted_for(pickups: [Pickup], unclaimed: [Name], day: Day) -> Bool {
+  every name, load in day.loads {
+    kg_collected(name, pickups) == if unclaimed.has(name) { 0 } else { load.kg }
+  }
+}
+
+pub spec fn has_won(bid: SealedBid, pickups: [Pickup]) -> Bool {
+  every pickup in bid.pickups { pickups.has(pickup) }
+}
+
+// Each pickup is a share of a bid, unchanged, and that bid's other shares are there too.
+pub spec fn only_bids_win(pickups: [Pickup], bids: [SealedBid]) -> Bool {
+  every pickup in pickups {
+    any bid in bids { bid.pickups.has(pickup) and has_won(bid, pickups) }
+  }
 }

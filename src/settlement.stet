@@ -27,6 +27,9 @@ pub data Settlement {
 
 pub fn close(ledger: Ledger) -> Settlement {
   claim result.pickups == ledger.pickups
+  claim every name, _ in ledger.day.loads {
+    result.unclaimed_loads.has(name) != ledger.taken_loads.has(name)
+  }
 
   names = ledger.network.kitchens.keys()
   surplus = max(ledger.pool - ledger.network.fund_target, 0)
