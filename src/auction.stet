@@ -52,12 +52,16 @@ pub fn Auction.settle(take self) -> Settlement {
   spec network = old @network
   spec day = old @day
 
+  claim result.next.total_points() == network.total_points()
   claim rules.nobody_overspends(result.pickups, network)
   claim rules.everything_can_be_stored(result.pickups, day)
   claim every pickup in result.pickups { rules.is_welcome(pickup, network, day) }
   claim rules.each_request_wins_one_load_at_most(result.pickups)
   claim rules.every_load_is_accounted_for(result.pickups, result.unclaimed_loads, day)
   claim rules.only_bids_win(result.pickups, old @bids)
+  claim rules.statements_add_up(result, network)
+  claim rules.returns_follow_meals(result, network, day)
+  claim rules.only_points_change(network, result.next)
 
   settlement.close(ledger.allocate(@network, @day, @bids))
 }

@@ -42,6 +42,10 @@ pub type Ledger {
   met_requests: Set<Name> = Set(),
 }
   claim @day.covers(@network)
+  claim @accounts.keys() == @network.kitchens.keys()
+  claim @pool == @network.fund + @pickups.sum(pickup => pickup.points)
+  claim @pool + @accounts.values().sum(account => account.opening - account.spent + account.bonus)
+    == @network.total_points()
   claim every name, kitchen in @network.kitchens {
     @accounts.get(name) is some(account)
       and account.opening == kitchen.points

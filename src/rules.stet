@@ -1,9 +1,11 @@
 // The rules in NOTES.md, as the claims state them. They're worded in terms of the day's inputs and
 // its pickups, and none of them looks at the ledger's running totals.
+import ./apportion { is_fair_share }
 import ./bids { Pickup, SealedBid }
 import ./day { Day, Storage }
 import ./foods
 import ./network { Name, Network }
+import ./settlement { Settlement }
 
 pub spec fn spent_by(kitchen: Str, pickups: [Pickup]) -> Int {
   pickups.sum(pickup => if pickup.kitchen == kitchen { max(pickup.points, 0) } else { 0 })
@@ -68,4 +70,42 @@ pub spec fn only_bids_win(pickups: [Pickup], bids: [SealedBid]) -> Bool {
   every pickup in pickups {
     any bid in bids { bid.pickups.has(pickup) and has_won(bid, pickups) }
   }
+}
+
+// Each kitchen's new balance is explained by its own pickups and its return, and by nothing else.
+pub spec fn statements_add_up(settled: Settlement, network: Network) -> Bool {
+  settled.statements.map(statement => statement.kitchen) == network.kitchens.keys()
+    and every statement in settled.statements {
+      name = statement.kitchen
+      network.kitchens.get(name)?.points == statement.opening
+        and statement.spent == spent_by(name, settled.pickups)
+        and statement.bonus == bonus_of(name, settled.pickups)
+        and statement.closing
+          == statement.opening - statement.spent + statement.bonus + statement.returned
+        and settled.next.kitchens.get(name)?.points == statement.closing
+    }
+}
+
+pub spec fn meals_of(kitchen: Name, day: Day) -> Int { day.reports.get(kitchen)?.meals else 0 }
+
+// All that the fund doesn't need is returned, unless no meals were served.
+pub spec fn returns_follow_meals(settled: Settlement, network: Network, day: Day) -> Bool {
+  meals = network.kitchens.keys().sum(name => meals_of(name, day))
+  pool = network.fund + settled.pickups.sum(pickup => pickup.points)
+  due = if meals == 0 { 0 } else { max(pool - network.fund_target, 0) }
+
+  settled.statements.sum(statement => statement.returned) == due
+    and settled.next.fund == pool - due
+    and every statement in settled.statements {
+      meals == 0 or is_fair_share(statement.returned, due, meals_of(statement.kitchen, day), meals)
+    }
+}
+
+// In particular, no kitchen loses its exclusions overnight.
+pub spec fn only_points_change(network: Network, next: Network) -> Bool {
+  identical(next, Network { ..network, kitchens: next.kitchens, fund: next.fund })
+    and next.kitchens.keys() == network.kitchens.keys()
+    and every name, kitchen in network.kitchens {
+      next.kitchens.get(name)?.excludes == kitchen.excludes
+    }
 }

@@ -1,8 +1,9 @@
 // Ends the day: returns the spent points by meals served, and works out the new balances.
 import ./apportion { apportion }
 import ./bids { Pickup }
-import ./ledger { Ledger, LostBid }
-import ./network { Name, Network, Points }
+import ./ledger { Account, Ledger, LostBid }
+import ./network { Kitchen, Name, Network, Points }
+import ./rules
 
 // How one kitchen's points changed.
 pub data Statement {
@@ -26,29 +27,28 @@ pub data Settlement {
 }
 
 pub fn close(ledger: Ledger) -> Settlement {
+  spec network = ledger.network
+
   claim result.pickups == ledger.pickups
   claim every name, _ in ledger.day.loads {
     result.unclaimed_loads.has(name) != ledger.taken_loads.has(name)
   }
 
-  names = ledger.network.kitchens.keys()
-  surplus = max(ledger.pool - ledger.network.fund_target, 0)
-  returns = returns_by_meals(surplus, names.map(name => ledger.day.reports[name].meals))
+  claim result.next.total_points() == network.total_points()
+  claim rules.statements_add_up(result, network)
+  claim rules.returns_follow_meals(result, network, ledger.day)
+  claim rules.only_points_change(network, result.next)
 
-  var next = copy ledger.network, statements = List<Statement>()
-  next.fund = ledger.pool - returns.sum()
-  for at, name in names {
-    account = ledger.accounts[name]
-    closing = account.opening - account.spent + account.bonus + returns[at]
-    next.kitchens[name].points = closing
-    statements.push(Statement {
-      kitchen: name,
-      opening: account.opening,
-      spent: account.spent,
-      bonus: account.bonus,
-      returned: returns[at],
-      closing,
-    })
+  meals = ledger.network.kitchens.keys().map(name => ledger.day.reports[name].meals)
+  prove meals.sum() == network.kitchens.keys().sum(name => rules.meals_of(name, ledger.day))
+  returns = returns_by_meals(max(ledger.pool - ledger.network.fund_target, 0), meals)
+  statements = statements_for(ledger.accounts, returns)
+  kitchens = with_closing_balances(ledger.network.kitchens, statements)
+  prove every at, statement in statements {
+    statement.kitchen == network.kitchens.key_at(at)
+      and ledger.accounts.get(statement.kitchen) == ledger.accounts.value_at(at)
+      and kitchens.get(statement.kitchen)?.points == statement.closing
+      and meals[at] == rules.meals_of(statement.kitchen, ledger.day)
   }
 
   Settlement {
@@ -56,8 +56,72 @@ pub fn close(ledger: Ledger) -> Settlement {
     lost_bids: ledger.lost_bids,
     unclaimed_loads: ledger.day.loads.keys().filter(load => not ledger.taken_loads.has(load)),
     statements,
-    next,
+    next: Network { ..ledger.network, kitchens, fund: ledger.pool - returns.sum() },
   }
+}
+
+fn statements_for(accounts: Map<Name, Account>, returns: [Int]) -> List<Statement> {
+  proved require returns.size == accounts.size
+  claim result.map(statement => statement.kitchen) == accounts.keys()
+  claim every at, statement in result { statement.is_for(accounts.value_at(at), returns[at]) }
+  claim result.sum(statement => statement.returned) == returns.sum()
+  claim result.sum(statement => statement.closing)
+    == accounts.values().sum(account => account.opening - account.spent + account.bonus)
+      + returns.sum()
+
+  var statements = List<Statement>()
+  for at, returned in returns {
+    invariant statements.size == at
+    invariant every i, done in statements {
+      done.kitchen == accounts.key_at(i) and done.is_for(accounts.value_at(i), returns[i])
+    }
+
+    Account { opening, spent, bonus, .. } = accounts.value_at(at)
+    closing = opening - spent + bonus + returned
+    statements.push(Statement {
+      kitchen: accounts.key_at(at),
+      opening,
+      spent,
+      bonus,
+      returned,
+      closing,
+    })
+  }
+
+  statements
+}
+
+spec fn Statement.is_for(self, account: Account, returned: Int) -> Bool {
+  @opening == account.opening
+    and @spent == account.spent
+    and @bonus == account.bonus
+    and @returned == returned
+    and @closing == @opening - @spent + @bonus + @returned
+}
+
+fn with_closing_balances(
+  kitchens: Map<Name, Kitchen>,
+  statements: [Statement],
+) -> Map<Name, Kitchen> {
+  proved require statements.map(statement => statement.kitchen) == kitchens.keys()
+  claim result.keys() == kitchens.keys()
+  claim every at, statement in statements { result.value_at(at).points == statement.closing }
+  claim result.values().sum(kitchen => kitchen.points)
+    == statements.sum(statement => statement.closing)
+  claim every name, kitchen in kitchens { result.get(name)?.excludes == kitchen.excludes }
+
+  var updated = copy kitchens
+  for at, statement in statements {
+    invariant updated.keys() == kitchens.keys()
+    invariant every i in 0..at { updated.value_at(i).points == statements[i].closing }
+    invariant every i in 0..kitchens.size {
+      updated.value_at(i).excludes == kitchens.value_at(i).excludes
+    }
+
+    updated.value_at(at).points = statement.closing
+  }
+
+  updated
 }
 
 // If no meals were served, nothing is returned, and the points wait in the fund for another day.
