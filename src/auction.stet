@@ -59,6 +59,7 @@ pub fn Auction.settle(take self) -> Settlement {
   claim rules.each_request_wins_one_load_at_most(result.pickups)
   claim rules.every_load_is_accounted_for(result.pickups, result.unclaimed_loads, day)
   claim rules.only_bids_win(result.pickups, old @bids)
+  claim every bid in old @bids { rules.is_treated_fairly(bid, result.pickups, network, day) }
   claim rules.statements_add_up(result, network)
   claim rules.returns_follow_meals(result, network, day)
   claim rules.only_points_change(network, result.next)

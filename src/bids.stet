@@ -92,7 +92,11 @@ pub fn Bid.seal(self, request: Name, network: Network, day: Day) -> SealedBid {
 }
 
 // Kitchens can bid more than they hold, so this may not fit in an Int.
-pub fn SealedBid.price(self) -> i128 { @pickups.sum(pickup => i128(pickup.points)) }
+pub fn SealedBid.price(self) -> i128 {
+  claim result == @pickups.sum(pickup => pickup.points)
+
+  @pickups.sum(pickup => i128(pickup.points))
+}
 
 // What `seal` guarantees, and the ledger relies on.
 pub spec fn SealedBid.is_well_formed(self, network: Network, day: Day) -> Bool {

@@ -1,4 +1,6 @@
 // Decides which bids win, and keeps count of the points and the storage that they use.
+part proofs/fairness
+
 import ./bids { Pickup, SealedBid }
 import ./day { Day, Load, Room }
 import ./network { Name, Network, Points }
@@ -66,7 +68,15 @@ pub type Ledger {
 // This holds between bids, but not while a joint bid's shares are being booked.
 pub spec fn Ledger.awards_each_once(self) -> Bool {
   rules.each_request_wins_one_load_at_most(@pickups)
-    and (every pickup in @pickups { @met_requests.has(pickup.request) })
+    and (every pickup in @pickups {
+      @met_requests.has(pickup.request) and @taken_loads.has(pickup.load)
+    })
+    and (every request in @met_requests {
+      any pickup in @pickups { pickup.request == request }
+    })
+    and (every load in @taken_loads {
+      any pickup in @pickups { pickup.load == load }
+    })
     and every name, load in @day.loads {
       kg_collected(name, @pickups) == if @taken_loads.has(name) { load.kg } else { 0 }
     }
@@ -79,16 +89,24 @@ pub fn allocate(network: Network, day: Day, bids: [SealedBid]) -> Ledger {
   proved require day.covers(network), every bid in bids { bid.is_well_formed(network, day) }
   claim identical(result.network, network) and identical(result.day, day)
   claim result.awards_each_once() and rules.only_bids_win(result.pickups, bids)
+  claim every bid in bids { rules.is_treated_fairly(bid, result.pickups, network, day) }
 
+  ranked = bids.sorted_by(bid => -bid.price())
   var ledger = Ledger.new(network, day)
-  for bid in bids.sorted_by(bid => -bid.price()) {
+  for at, bid in ranked {
     invariant identical(ledger.network, network) and identical(ledger.day, day)
     invariant ledger.awards_each_once() and rules.only_bids_win(ledger.pickups, bids)
+    invariant at >= ranked.size or all_went_for(rules.price_of(ranked[at]), ledger.pickups)
+    invariant every done in ranked[..at] {
+      rules.is_treated_fairly(done, ledger.pickups, network, day)
+    }
 
-    match ledger.obstacle(bid) {
-      some(obstacle) =>
-        ledger.lost_bids.push(LostBid { request: bid.request, load: bid.load, obstacle })
-      none => ledger.award(bid)
+    spec before = ledger.pickups
+    ledger.decide(bid)
+    prove every done in ranked[..at] {
+      rules.is_treated_fairly(done, ledger.pickups, network, day)
+    } by {
+      if ledger.pickups != before { a_lower_award_keeps_it_fair(done, bid, before, network, day) }
     }
   }
 
@@ -108,6 +126,24 @@ fn Ledger.new(network: Network, day: Day) -> Ledger {
     ),
   )
   Ledger { network, day, accounts, pool: network.fund }
+}
+
+fn Ledger.decide(edit self, bid: SealedBid) {
+  proved require bid.is_well_formed(@network, @day),
+    @awards_each_once(),
+    all_went_for(rules.price_of(bid), @pickups)
+  claim identical(@network, old @network) and identical(@day, old @day)
+  claim @pickups == old @pickups
+    or (@pickups == old @pickups + bid.pickups and is_new_load(bid, old @pickups))
+  claim @awards_each_once() and all_went_for(rules.price_of(bid), @pickups)
+  claim rules.is_treated_fairly(bid, @pickups, @network, @day)
+
+  if @obstacle(bid) is some(obstacle) {
+    @lost_bids.push(LostBid { request: bid.request, load: bid.load, obstacle })
+  } else {
+    proof an_award_sets_only_its_own_price(bid, @pickups)
+    @award(bid)
+  }
 }
 
 fn Ledger.obstacle(self, bid: SealedBid) -> Obstacle? {

@@ -72,6 +72,44 @@ pub spec fn only_bids_win(pickups: [Pickup], bids: [SealedBid]) -> Bool {
   }
 }
 
+pub spec fn price_of(bid: SealedBid) -> Int { bid.pickups.sum(pickup => pickup.points) }
+
+pub spec fn paid_for(load: Str, pickups: [Pickup]) -> Int {
+  pickups.sum(pickup => if pickup.load == load { pickup.points } else { 0 })
+}
+
+// True if this bid, a rival for its load or another of its choices won, at this price or more.
+pub spec fn is_matched(bid: SealedBid, pickups: [Pickup]) -> Bool {
+  any won in pickups {
+    (won.load == bid.load or won.request == bid.request)
+      and paid_for(won.load, pickups) >= price_of(bid)
+  }
+}
+
+// True if a kitchen could take this share on top of the pickups that it already has.
+pub spec fn can_also_take(share: Pickup, pickups: [Pickup], network: Network, day: Day) -> Bool {
+  is_welcome(share, network, day)
+    and network.kitchens.get(share.kitchen) is some(kitchen)
+    and day.reports.get(share.kitchen) is some(report)
+    and day.loads.get(share.load) is some(load)
+    and spent_by(share.kitchen, pickups) + share.points <= kitchen.points
+    and kg_stored_by(share.kitchen, load.storage, pickups, day) + share.kg
+      <= report.room.for_storage(load.storage)
+}
+
+// A bid never loses to a lower one, or leaves its load behind, unless it can't be honored.
+pub spec fn is_treated_fairly(
+  bid: SealedBid,
+  pickups: [Pickup],
+  network: Network,
+  day: Day,
+) -> Bool {
+  is_matched(bid, pickups)
+    or (any share in bid.pickups { not can_also_take(share, pickups, network, day) })
+    or (price_of(bid) < 0
+      and network.fund + pickups.sum(pickup => pickup.points) + price_of(bid) < 0)
+}
+
 // Each kitchen's new balance is explained by its own pickups and its return, and by nothing else.
 pub spec fn statements_add_up(settled: Settlement, network: Network) -> Bool {
   settled.statements.map(statement => statement.kitchen) == network.kitchens.keys()

@@ -1,0 +1,58 @@
+// Lemmas for the claim that every bid is treated fairly. The bids are decided from the highest
+// down, so an award never takes away the reason that an earlier bid lost.
+part of ledger
+
+// True if nothing has been collected from the winner's load yet, and all its pickups are from it.
+spec fn is_new_load(winner: SealedBid, pickups: [Pickup]) -> Bool {
+  (every pickup in pickups { pickup.load != winner.load })
+    and every pickup in winner.pickups { pickup.load == winner.load }
+}
+
+// True if every load that's been awarded went for at least this price.
+spec fn all_went_for(price: Int, pickups: [Pickup]) -> Bool {
+  every won in pickups { rules.paid_for(won.load, pickups) >= price }
+}
+
+proof fn an_award_sets_only_its_own_price(winner: SealedBid, pickups: [Pickup]) {
+  require is_new_load(winner, pickups)
+  claim rules.paid_for(winner.load, pickups + winner.pickups) == rules.price_of(winner)
+  claim every won in pickups {
+    rules.paid_for(won.load, pickups + winner.pickups) == rules.paid_for(won.load, pickups)
+  }
+}
+
+proof fn an_award_frees_nothing(
+  share: Pickup,
+  pickups: [Pickup],
+  more: [Pickup],
+  network: Network,
+  day: Day,
+) {
+  require rules.can_also_take(share, pickups + more, network, day)
+  claim rules.can_also_take(share, pickups, network, day)
+}
+
+proof fn a_lower_award_keeps_it_fair(
+  earlier: SealedBid,
+  winner: SealedBid,
+  pickups: [Pickup],
+  network: Network,
+  day: Day,
+) {
+  require is_new_load(winner, pickups), rules.price_of(winner) <= rules.price_of(earlier)
+  require rules.is_treated_fairly(earlier, pickups, network, day)
+  claim rules.is_treated_fairly(earlier, pickups + winner.pickups, network, day)
+
+  an_award_sets_only_its_own_price(winner, pickups)
+  prove if rules.is_matched(earlier, pickups) {
+    rules.is_matched(earlier, pickups + winner.pickups)
+  }
+
+  prove every share in earlier.pickups {
+    if rules.can_also_take(share, pickups + winner.pickups, network, day) {
+      rules.can_also_take(share, pickups, network, day)
+    }
+  } by {
+    an_award_frees_nothing(share, pickups, winner.pickups, network, day)
+  }
+}
