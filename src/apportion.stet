@@ -8,7 +8,9 @@ pub spec fn is_fair_share(share: Int, points: Int, weight: Int, whole: Int) -> B
 // Gives each weight its exact share rounded down. The points left over go, one each, to the shares
 // that lost most by that rounding, and a tie goes to the earlier one.
 pub fn apportion(points: Int, weights: [Int]) -> List<Int> {
-  proved require points >= 0, every weight in weights { weight >= 0 }, weights.sum() > 0
+  proved require points >= 0,
+    every weight in weights { weight >= 0 },
+    0 < weights.sum() <= Int.max_value()
   claim result.size == weights.size and result.sum() == points
   claim every at, share in result {
     share >= 0 and is_fair_share(share, points, weights[at], weights.sum())
@@ -34,6 +36,7 @@ pub fn apportion(points: Int, weights: [Int]) -> List<Int> {
     if exact % whole > 0 { remainders.push(Remainder { at, lost: Int(exact % whole) }) }
   }
 
+  prove shares.sum() <= points <= shares.sum() + remainders.size
   remainders.sort_by(remainder => -remainder.lost)
   left_over = points - shares.sum()
   spec rounded_down = shares

@@ -14,7 +14,7 @@ pub unique type Auction {
   requests: Set<Name> = Set(),
   bids: List<SealedBid> = [],
 }
-  claim @day.covers(@network)
+  claim @day.is_valid_for(@network)
   claim every bid in @bids { bid.is_well_formed(@network, @day) }
 
 pub fn Auction.open(take network: Network, take day: Day) -> Auction {

@@ -47,6 +47,7 @@ pub fn Bid.solo(take kitchen: Name, take load: Name, points: Int) -> Bid {
 }
 
 pub fn Bid.seal(self, request: Name, network: Network, day: Day) -> SealedBid {
+  proved require day.is_valid_for(network)
   claim if succeeds {
     result.is_well_formed(network, day) and result.is_sealed_from(self, request, day)
   }
@@ -87,7 +88,7 @@ pub fn Bid.seal(self, request: Name, network: Network, day: Day) -> SealedBid {
   }
 
   sealed = SealedBid { request, load: @load, pickups }
-  if -sealed.price() > load.max_bonus { fail Refusal.bonus_not_offered(@load) }
+  if sealed.price() < -load.max_bonus { fail Refusal.bonus_not_offered(@load) }
   sealed
 }
 
@@ -102,6 +103,7 @@ pub fn SealedBid.price(self) -> i128 {
 pub spec fn SealedBid.is_well_formed(self, network: Network, day: Day) -> Bool {
   day.loads.get(@load) is some(load)
     and @pickups.sum(pickup => pickup.kg) == load.kg
+    and (@pickups.all(pickup => pickup.points >= 0) or @pickups.all(pickup => pickup.points <= 0))
     and @pickups.all_distinct(pickup => pickup.kitchen)
     and every pickup in @pickups {
       pickup.request == @request and pickup.load == @load and network.kitchens.has(pickup.kitchen)

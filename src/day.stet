@@ -46,16 +46,21 @@ pub fn Room.for_storage(self, storage: Storage) -> edit Capacity {
   }
 }
 
-// True if the reports are from exactly the network's kitchens.
-pub spec fn Day.covers(self, network: Network) -> Bool {
+pub spec fn Day.meals_of(self, kitchen: Name) -> Int { @reports.get(kitchen)?.meals else 0 }
+
+// What the two `validate` methods guarantee: the reports are from exactly the network's kitchens,
+// and the totals fit in an Int.
+pub spec fn Day.is_valid_for(self, network: Network) -> Bool {
   (every name, _ in network.kitchens { @reports.has(name) })
     and (every name, _ in @reports { network.kitchens.has(name) })
+    and network.kitchens.keys().sum(name => @meals_of(name)) <= Int.max_value()
+    and network.total_points() <= Int.max_value()
 }
 
 // Every kitchen has to report, even a closed one. Otherwise one that was left out by mistake would
 // lose its share of the day's points, and nobody would be told.
 pub fn Day.validate(self, network: Network) {
-  claim if succeeds { @covers(network) }
+  claim if succeeds and network.total_points() <= Int.max_value() { @is_valid_for(network) }
 
   for name, _ in network.kitchens {
     if not @reports.has(name) { fail DayError.missing_report(name) }
@@ -65,7 +70,7 @@ pub fn Day.validate(self, network: Network) {
     if not network.kitchens.has(name) { fail DayError.unexpected_report(name) }
   }
 
-  meals = @reports.values().sum(report => i128(report.meals))
+  meals = network.kitchens.keys().sum(name => i128(@reports[name].meals))
   if meals > Int.max_value() { fail DayError.too_many_meals }
 
   for _, load in @loads {

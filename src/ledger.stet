@@ -31,6 +31,9 @@ Obstacle is Shown {
 pub data LostBid { request: Name, load: Name, obstacle: Obstacle }
 
 pub data Account { opening: Points, spent: Points = 0, bonus: Points = 0, room_left: Room }
+  where spent <= opening
+
+pub spec fn Account.balance(self) -> Int { @opening - @spent + @bonus }
 
 pub type Ledger {
   pub readonly network: Network,
@@ -43,16 +46,14 @@ pub type Ledger {
   pub readonly taken_loads: Set<Name> = Set(),
   met_requests: Set<Name> = Set(),
 }
-  claim @day.covers(@network)
+  claim @day.is_valid_for(@network)
   claim @accounts.keys() == @network.kitchens.keys()
   claim @pool == @network.fund + @pickups.sum(pickup => pickup.points)
-  claim @pool + @accounts.values().sum(account => account.opening - account.spent + account.bonus)
-    == @network.total_points()
+  claim @pool + @accounts.values().sum(account => account.balance()) == @network.total_points()
   claim every name, kitchen in @network.kitchens {
     @accounts.get(name) is some(account)
       and account.opening == kitchen.points
       and account.spent == spent_by(name, @pickups)
-      and account.spent <= account.opening
       and account.bonus == bonus_of(name, @pickups)
   }
   claim every name, report in @day.reports {
@@ -86,7 +87,7 @@ pub spec fn Ledger.awards_each_once(self) -> Bool {
 // the way of. Of two equal bids, the earlier goes first. So requests for a bonus come last, the
 // smallest first, when all of the day's spending is there to pay for them.
 pub fn allocate(network: Network, day: Day, bids: [SealedBid]) -> Ledger {
-  proved require day.covers(network), every bid in bids { bid.is_well_formed(network, day) }
+  proved require day.is_valid_for(network), every bid in bids { bid.is_well_formed(network, day) }
   claim identical(result.network, network) and identical(result.day, day)
   claim result.awards_each_once() and rules.only_bids_win(result.pickups, bids)
   claim every bid in bids { rules.is_treated_fairly(bid, result.pickups, network, day) }
@@ -114,7 +115,7 @@ pub fn allocate(network: Network, day: Day, bids: [SealedBid]) -> Ledger {
 }
 
 fn Ledger.new(network: Network, day: Day) -> Ledger {
-  proved require day.covers(network)
+  proved require day.is_valid_for(network)
   claim identical(result.network, network) and identical(result.day, day)
   claim result.pickups.is_empty() and result.awards_each_once()
 
@@ -153,7 +154,7 @@ fn Ledger.obstacle(self, bid: SealedBid) -> Obstacle? {
   }
 
   claim if result is none {
-    every pickup in bid.pickups { @can_book(pickup) }
+    @pool + rules.price_of(bid) >= 0 and every pickup in bid.pickups { @can_book(pickup) }
   }
 
   if @met_requests.has(bid.request) { return :other_choice_won }
@@ -163,7 +164,7 @@ fn Ledger.obstacle(self, bid: SealedBid) -> Obstacle? {
     if @kitchen_obstacle(pickup) is some(obstacle) { return obstacle }
   }
 
-  if -bid.price() > @pool { return :bonus_unfunded }
+  if bid.price() < -@pool { return :bonus_unfunded }
   none
 }
 
@@ -191,6 +192,7 @@ spec fn Ledger.can_book(self, pickup: Pickup) -> Bool {
 fn Ledger.award(edit self, bid: SealedBid) {
   proved require bid.is_well_formed(@network, @day),
     every pickup in bid.pickups { @can_book(pickup) }
+  proved require @pool + rules.price_of(bid) >= 0
   proved require @awards_each_once(),
     not @met_requests.has(bid.request),
     not @taken_loads.has(bid.load)
@@ -199,6 +201,7 @@ fn Ledger.award(edit self, bid: SealedBid) {
 
   for at, pickup in bid.pickups {
     invariant @pickups == old @pickups + bid.pickups[..at]
+    invariant @pool == old @pool + bid.pickups[..at].sum(done => done.points)
     invariant every later in bid.pickups[at..] { @can_book(later) }
 
     @book(pickup)
@@ -209,7 +212,7 @@ fn Ledger.award(edit self, bid: SealedBid) {
 }
 
 fn Ledger.book(edit self, pickup: Pickup) {
-  proved require @can_book(pickup)
+  proved require @can_book(pickup), @pool + pickup.points >= 0
   claim identical(self, Ledger { ..old self, accounts: @accounts, pool: @pool, pickups: @pickups })
   claim @pickups == old @pickups + [pickup]
   claim every other: Name {

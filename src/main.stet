@@ -1,4 +1,6 @@
 // The command, which settles one day's auction from two JSON files.
+must only panic explicitly
+
 import cli
 import io
 import json { Json }

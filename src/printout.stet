@@ -43,8 +43,13 @@ fn section(take headings: List<Text>, take rows: List<List<Text>>, text_columns:
 }
 
 fn pickup_row(pickup: Pickup) -> List<Text> {
-  [pickup.load, pickup.kitchen]
-    + numbers([pickup.kg, max(pickup.points, 0), max(-pickup.points, 0)])
+  points = if pickup.points >= 0 {
+    ["{pickup.points}", "0"]
+  } else {
+    ["0", "{-i128(pickup.points)}"]
+  }
+
+  [pickup.load, pickup.kitchen, "{pickup.kg}"] + points
 }
 
 fn unclaimed_row(load: Name) -> List<Text> { [load] }
@@ -58,4 +63,4 @@ fn statement_row(statement: Statement) -> List<Text> {
   [kitchen] + numbers([opening, spent, bonus, returned, closing])
 }
 
-fn numbers(values: [Int]) -> List<Text> { values.map(value => value.with_commas()) }
+fn numbers(values: [Int]) -> List<Text> { values.map(value => "{value}") }

@@ -124,18 +124,16 @@ pub spec fn statements_add_up(settled: Settlement, network: Network) -> Bool {
     }
 }
 
-pub spec fn meals_of(kitchen: Name, day: Day) -> Int { day.reports.get(kitchen)?.meals else 0 }
-
 // All that the fund doesn't need is returned, unless no meals were served.
 pub spec fn returns_follow_meals(settled: Settlement, network: Network, day: Day) -> Bool {
-  meals = network.kitchens.keys().sum(name => meals_of(name, day))
+  meals = network.kitchens.keys().sum(name => day.meals_of(name))
   pool = network.fund + settled.pickups.sum(pickup => pickup.points)
   due = if meals == 0 { 0 } else { max(pool - network.fund_target, 0) }
 
   settled.statements.sum(statement => statement.returned) == due
     and settled.next.fund == pool - due
     and every statement in settled.statements {
-      meals == 0 or is_fair_share(statement.returned, due, meals_of(statement.kitchen, day), meals)
+      meals == 0 or is_fair_share(statement.returned, due, day.meals_of(statement.kitchen), meals)
     }
 }
 

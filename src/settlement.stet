@@ -40,15 +40,15 @@ pub fn close(ledger: Ledger) -> Settlement {
   claim rules.only_points_change(network, result.next)
 
   meals = ledger.network.kitchens.keys().map(name => ledger.day.reports[name].meals)
-  prove meals.sum() == network.kitchens.keys().sum(name => rules.meals_of(name, ledger.day))
-  returns = returns_by_meals(max(ledger.pool - ledger.network.fund_target, 0), meals)
-  statements = statements_for(ledger.accounts, returns)
+  prove meals.sum() == network.kitchens.keys().sum(name => ledger.day.meals_of(name))
+  refunds = returns_by_meals(max(ledger.pool - ledger.network.fund_target, 0), meals)
+  statements = statements_for(ledger.accounts, refunds)
   kitchens = with_closing_balances(ledger.network.kitchens, statements)
   prove every at, statement in statements {
     statement.kitchen == network.kitchens.key_at(at)
       and ledger.accounts.get(statement.kitchen) == ledger.accounts.value_at(at)
       and kitchens.get(statement.kitchen)?.points == statement.closing
-      and meals[at] == rules.meals_of(statement.kitchen, ledger.day)
+      and meals[at] == ledger.day.meals_of(statement.kitchen)
   }
 
   Settlement {
@@ -56,24 +56,27 @@ pub fn close(ledger: Ledger) -> Settlement {
     lost_bids: ledger.lost_bids,
     unclaimed_loads: ledger.day.loads.keys().filter(load => not ledger.taken_loads.has(load)),
     statements,
-    next: Network { ..ledger.network, kitchens, fund: ledger.pool - returns.sum() },
+    next: Network { ..ledger.network, kitchens, fund: ledger.pool - refunds.sum() },
   }
 }
 
-fn statements_for(accounts: Map<Name, Account>, returns: [Int]) -> List<Statement> {
-  proved require returns.size == accounts.size
+fn statements_for(accounts: Map<Name, Account>, refunds: [Int]) -> List<Statement> {
+  proved require refunds.size == accounts.size
+  proved require every at, returned in refunds {
+    returned >= 0 and accounts.value_at(at).balance() + returned <= Int.max_value()
+  }
+
   claim result.map(statement => statement.kitchen) == accounts.keys()
-  claim every at, statement in result { statement.is_for(accounts.value_at(at), returns[at]) }
-  claim result.sum(statement => statement.returned) == returns.sum()
+  claim every at, statement in result { statement.is_for(accounts.value_at(at), refunds[at]) }
+  claim result.sum(statement => statement.returned) == refunds.sum()
   claim result.sum(statement => statement.closing)
-    == accounts.values().sum(account => account.opening - account.spent + account.bonus)
-      + returns.sum()
+    == accounts.values().sum(account => account.balance()) + refunds.sum()
 
   var statements = List<Statement>()
-  for at, returned in returns {
+  for at, returned in refunds {
     invariant statements.size == at
     invariant every i, done in statements {
-      done.kitchen == accounts.key_at(i) and done.is_for(accounts.value_at(i), returns[i])
+      done.kitchen == accounts.key_at(i) and done.is_for(accounts.value_at(i), refunds[i])
     }
 
     Account { opening, spent, bonus, .. } = accounts.value_at(at)
@@ -126,7 +129,7 @@ fn with_closing_balances(
 
 // If no meals were served, nothing is returned, and the points wait in the fund for another day.
 fn returns_by_meals(points: Int, meals: [Int]) -> List<Int> {
-  proved require points >= 0, every served in meals { served >= 0 }
+  proved require points >= 0, meals.sum() <= Int.max_value(), every served in meals { served >= 0 }
 
   if meals.sum() == 0 { List.filled(meals.size, 0) } else { apportion(points, meals) }
 }
