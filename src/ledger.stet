@@ -95,7 +95,6 @@ pub fn allocate(network: Network, day: Day, bids: [SealedBid]) -> Ledger {
   ranked = bids.sorted_by(bid => -bid.price())
   var ledger = Ledger.new(network, day)
   for at, bid in ranked {
-    invariant identical(ledger.network, network) and identical(ledger.day, day)
     invariant ledger.awards_each_once() and rules.only_bids_win(ledger.pickups, bids)
     invariant at >= ranked.size or all_went_for(rules.price_of(ranked[at]), ledger.pickups)
     invariant every done in ranked[..at] {

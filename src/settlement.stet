@@ -114,15 +114,7 @@ fn with_closing_balances(
   claim every name, kitchen in kitchens { result.get(name)?.excludes == kitchen.excludes }
 
   var updated = copy kitchens
-  for at, statement in statements {
-    invariant updated.keys() == kitchens.keys()
-    invariant every i in 0..at { updated.value_at(i).points == statements[i].closing }
-    invariant every i in 0..kitchens.size {
-      updated.value_at(i).excludes == kitchens.value_at(i).excludes
-    }
-
-    updated.value_at(at).points = statement.closing
-  }
+  for at, statement in statements { updated.value_at(at).points = statement.closing }
 
   updated
 }

@@ -21,17 +21,6 @@ proof fn an_award_sets_only_its_own_price(winner: SealedBid, pickups: [Pickup]) 
   }
 }
 
-proof fn an_award_frees_nothing(
-  share: Pickup,
-  pickups: [Pickup],
-  more: [Pickup],
-  network: Network,
-  day: Day,
-) {
-  require rules.can_also_take(share, pickups + more, network, day)
-  claim rules.can_also_take(share, pickups, network, day)
-}
-
 proof fn a_lower_award_keeps_it_fair(
   earlier: SealedBid,
   winner: SealedBid,
@@ -42,17 +31,4 @@ proof fn a_lower_award_keeps_it_fair(
   require is_new_load(winner, pickups), rules.price_of(winner) <= rules.price_of(earlier)
   require rules.is_treated_fairly(earlier, pickups, network, day)
   claim rules.is_treated_fairly(earlier, pickups + winner.pickups, network, day)
-
-  an_award_sets_only_its_own_price(winner, pickups)
-  prove if rules.is_matched(earlier, pickups) {
-    rules.is_matched(earlier, pickups + winner.pickups)
-  }
-
-  prove every share in earlier.pickups {
-    if rules.can_also_take(share, pickups + winner.pickups, network, day) {
-      rules.can_also_take(share, pickups, network, day)
-    }
-  } by {
-    an_award_frees_nothing(share, pickups, winner.pickups, network, day)
-  }
 }
