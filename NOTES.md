@@ -19,3 +19,21 @@ SPEC.md is silent on these, so each has the answer that the program gives today.
 5. An either-or request wins at most one of its loads.
 6. No load is promised twice, and a kitchen only gets what it bid for, on the terms of its bid.
 7. Spent points come back in proportion to meals served, to within one point.
+
+## Other rules
+- Of two equal bids, the one submitted first wins. In a file, that's the one written first.
+- An either-or request tries its highest bid first, whatever order they're listed in.
+- A kitchen may bid more in all than it can pay for or store. Its higher bids come first.
+- A bonus or a return can't be spent until the next day.
+- A bonus that the day's spending and the fund can't cover isn't paid in part. The bid loses.
+- A joint bid's shares have to add up to the load's weight, a kitchen can have only one of them, and
+  one partner can't pay while another asks for a bonus.
+- If one bid in a request is malformed, the whole request is refused. An accepted request can't be
+  changed or withdrawn, and its name can't be used again that day.
+- Excluding `meat/pork` also rules out a load that's labeled only `meat`, since it may be pork.
+- A food that isn't in the network's list, a load with no food named or a kitchen with no report
+  stops the whole day before any bid is decided. A closed kitchen reports 0 meals.
+- Points left over from rounding go to the kitchens that rounding cost most, and in a tie to the one
+  that's listed first in the network.
+- If no meals were served at all, the spent points wait in the fund for a day when some are.
+- Unclaimed loads aren't carried over. The network lists them again, perhaps with a bonus.
