@@ -23,7 +23,7 @@ use as the first file the next day. It never replaces a file.
 
 | Field | Meaning |
 |-|-|
-| `foods` | Every food that may be named, with its groups first. Excluding `meat` rules out `meat/chicken` too |
+| `foods` | Every food that may be named. A name begins with its group, so that excluding `meat` rules out `meat/chicken` too |
 | `kitchens` | Each kitchen's `points`, and any foods that it `excludes` |
 | `fund`, `fund_target` | Optional. Points kept for bonuses, and the level that spending refills them to |
 | `small_kitchen_meals` | Optional. The most meals that a kitchen can report and still bid jointly |
