@@ -3,7 +3,7 @@
 // still possible, and counts everything again from the list of wins.
 import ./auction { Auction }
 import ./bids { Bid, Pickup, Share }
-import ./day { Day, Load, Report, Room }
+import ./day { Day, Load, Report, Room, Storage }
 import ./foods { Food }
 import ./network { Kitchen, Network }
 
@@ -11,6 +11,9 @@ import ./network { Kitchen, Network }
 type Few = Int where 0 <= it <= 6
 type Price = Int where -3 <= it <= 6
 type Index = Int where 0 <= it <= 3
+type Indexes = List<Index> where it.size <= 2
+type Weight = Int where 2 <= it <= 4
+type PartnerPoints = List<Few> where it.size <= 2
 
 const all_foods: List<Food> = ["rice", "meat", "meat/pork", "meat/beef"]
 
@@ -22,25 +25,27 @@ const ruled_out: List<List<Food>> = [
   ["meat", "meat/beef"],
 ]
 
-data KitchenPlan { points: Few, excludes: Index? }
-data ReportPlan { meals: Few, dry: Few, frozen: Few }
-data LoadPlan { food: Index, is_frozen: Bool, is_large: Bool }
+data KitchenPlan { points: Few, excludes: Indexes }
+data ReportPlan { meals: Few, dry: Few, chilled: Few, frozen: Few }
+data LoadPlan { food: Index, other_foods: Indexes, storage: Storage, kg: Weight }
 
 data BidPlan {
   load: Index,
   kitchen: Index,
   points: Price,
-  partner_points: Few?,
+  partner_points: PartnerPoints,
+  gives_kg: Bool,
   is_alternative: Bool,
 }
 
 data DayPlan { reports: [ReportPlan; 4], loads: [LoadPlan; 4], bids: List<BidPlan> }
 
+fn foods_at(indexes: [Index]) -> List<Food> { indexes.map(at => all_foods[at]) }
+
 fn network_of(kitchens: [KitchenPlan], fund: Few, fund_target: Few) -> Network {
   var network = Network { foods: all_foods, kitchens: Map(), fund, fund_target }
   for at, plan in kitchens {
-    network.kitchens["k{at}"] = Kitchen { points: plan.points }
-    if plan.excludes is some(food) { network.kitchens["k{at}"].excludes.push(all_foods[food]) }
+    network.kitchens["k{at}"] = Kitchen { points: plan.points, excludes: foods_at(plan.excludes) }
   }
 
   network
@@ -51,35 +56,44 @@ fn day_of(plan: DayPlan) -> Day {
   for at, report in plan.reports {
     day.reports["k{at}"] = Report {
       meals: report.meals,
-      room: Room { dry: report.dry, frozen: report.frozen },
+      room: Room { dry: report.dry, chilled: report.chilled, frozen: report.frozen },
     }
   }
 
   for at, load in plan.loads {
     day.loads["l{at}"] = Load {
-      contains: [all_foods[load.food]],
-      storage: if load.is_frozen { :frozen } else { :dry },
-      kg: if load.is_large { 3 } else { 2 },
-      max_bonus: 9,
+      contains: foods_at([load.food] + load.other_foods),
+      storage: load.storage,
+      kg: load.kg,
+      max_bonus: 15,
     }
   }
 
   day
 }
 
-// A partner is the next kitchen along, and takes one kilogram.
+// The partners are the next kitchens along, and take one kilogram each.
 fn bid_of(plan: BidPlan, day: Day) -> Bid {
   load = "l{plan.load}"
   kg = day.loads[load].kg
-  share = Share { kitchen: "k{plan.kitchen}", points: plan.points, kg }
-  points = plan.partner_points else return Bid { load, shares: [share] }
-  partner = Share {
-    kitchen: "k{(plan.kitchen + 1) % 4}",
-    points: if plan.points < 0 { -points } else { points },
-    kg: 1,
+  partners = plan.partner_points.first_items(kg - 1)
+  if partners.is_empty() and not plan.gives_kg {
+    return Bid.solo("k{plan.kitchen}", load, plan.points)
   }
 
-  Bid { load, shares: [Share { ..share, kg: kg - 1 }, partner] }
+  var shares: List<Share> = [
+    Share { kitchen: "k{plan.kitchen}", points: plan.points, kg: kg - partners.size },
+  ]
+
+  for at, points in partners {
+    shares.push(Share {
+      kitchen: "k{(plan.kitchen + at + 1) % 4}",
+      points: if plan.points < 0 { -points } else { points },
+      kg: 1,
+    })
+  }
+
+  Bid { load, shares }
 }
 
 fn requests_of(plan: DayPlan, day: Day) -> List<List<Bid>> {
@@ -92,19 +106,26 @@ fn requests_of(plan: DayPlan, day: Day) -> List<List<Bid>> {
   requests
 }
 
+fn is_excluded(load: Load, kitchen: Kitchen) -> Bool {
+  kitchen.excludes.any(excluded => {
+    banned = ruled_out[all_foods.find(excluded) else panic("every food is listed")]
+    load.contains.any(food => banned.has(food))
+  })
+}
+
+fn fits(own: [Pickup], room: Room, day: Day) -> Bool {
+  [(Storage.dry, room.dry), (Storage.chilled, room.chilled), (Storage.frozen, room.frozen)].all(
+    ((storage, kg)) => own.filter(win => day.loads[win.load].storage == storage).sum(win => win.kg)
+      <= kg
+  )
+}
+
 fn is_possible(wins: [Pickup], network: Network, day: Day) -> Bool {
   for name, kitchen in network.kitchens {
     own = wins.filter(win => win.kitchen == name)
-    room = day.reports[name].room
-    dry = own.filter(win => day.loads[win.load].storage == :dry).sum(win => win.kg)
-    frozen = own.filter(win => day.loads[win.load].storage == :frozen).sum(win => win.kg)
-    if dry > room.dry or frozen > room.frozen { return false }
+    if own.any(win => is_excluded(day.loads[win.load], kitchen)) { return false }
+    if not fits(own, day.reports[name].room, day) { return false }
     if own.sum(win => max(win.points, 0)) > kitchen.points { return false }
-
-    for food in kitchen.excludes {
-      banned = ruled_out[all_foods.find(food) else panic("every food is listed")]
-      if own.any(win => banned.has(day.loads[win.load].contains[0])) { return false }
-    }
   }
 
   network.fund + wins.sum(win => win.points) >= 0
@@ -121,7 +142,7 @@ fn model_pickups(network: Network, day: Day, requests: [List<Bid>]) -> List<Pick
           request: "r{at}",
           load: bid.load,
           kitchen: share.kitchen,
-          kg: share.kg else panic("bid_of gives every weight"),
+          kg: share.kg else day.loads[bid.load].kg,
           points: share.points,
         })
 
