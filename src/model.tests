@@ -2,10 +2,10 @@
 // library sorts the bids once and keeps running totals, the model searches for the best bid that's
 // still possible, and counts everything again from the list of wins.
 import ./auction { Auction }
-import ./bids { Bid, Pickup, Share }
+import ./bids { Bid, Pickup, Refusal, Share }
 import ./day { Day, Load, Report, Room, Storage }
 import ./foods { Food }
-import ./network { Kitchen, Network }
+import ./network { Kitchen, Name, Network }
 
 // The numbers are small, so that ties and exact fits are common.
 type Few = Int where 0 <= it <= 6
@@ -27,7 +27,18 @@ const ruled_out: List<List<Food>> = [
 
 data KitchenPlan { points: Few, excludes: Indexes }
 data ReportPlan { meals: Few, dry: Few, chilled: Few, frozen: Few }
-data LoadPlan { food: Index, other_foods: Indexes, storage: Storage, kg: Weight }
+data LoadPlan { food: Index, other_foods: Indexes, storage: Storage, kg: Weight, max_bonus: Few? }
+
+type Mistake =
+  | wrong_load
+  | wrong_kitchen
+  | own_partner
+  | too_heavy
+  | too_light
+  | paid_by_partner
+  | no_shares
+  | no_bids
+  | sent_twice
 
 data BidPlan {
   load: Index,
@@ -36,14 +47,34 @@ data BidPlan {
   partner_points: PartnerPoints,
   gives_kg: Bool,
   is_alternative: Bool,
+  // The bid's request is first sent with this mistake in it, and then again without.
+  mistake: Mistake?,
 }
 
 data DayPlan { reports: [ReportPlan; 4], loads: [LoadPlan; 4], bids: List<BidPlan> }
 
+data RunPlan {
+  kitchens: [KitchenPlan; 4],
+  fund: Few,
+  fund_target: Few,
+  small_kitchen_meals: Few?,
+  days: [DayPlan; 3],
+}
+
+data Request { name: Name, choices: List<Bid> }
+
 fn foods_at(indexes: [Index]) -> List<Food> { indexes.map(at => all_foods[at]) }
 
-fn network_of(kitchens: [KitchenPlan], fund: Few, fund_target: Few) -> Network {
-  var network = Network { foods: all_foods, kitchens: Map(), fund, fund_target }
+fn network_of(run: RunPlan) -> Network {
+  RunPlan { kitchens, fund, fund_target, small_kitchen_meals, .. } = run
+  var network = Network {
+    foods: all_foods,
+    kitchens: Map(),
+    fund,
+    fund_target,
+    small_kitchen_meals,
+  }
+
   for at, plan in kitchens {
     network.kitchens["k{at}"] = Kitchen { points: plan.points, excludes: foods_at(plan.excludes) }
   }
@@ -65,7 +96,7 @@ fn day_of(plan: DayPlan) -> Day {
       contains: foods_at([load.food] + load.other_foods),
       storage: load.storage,
       kg: load.kg,
-      max_bonus: 15,
+      max_bonus: load.max_bonus else 15,  // No generated bid asks for more than 15.
     }
   }
 
@@ -96,14 +127,80 @@ fn bid_of(plan: BidPlan, day: Day) -> Bid {
   Bid { load, shares }
 }
 
-fn requests_of(plan: DayPlan, day: Day) -> List<List<Bid>> {
-  var requests = List<List<Bid>>()
+fn with_mistake(take request: Request, at: Int, mistake: Mistake) -> Request {
+  edit bid = request.choices[at]
+  first = copy bid.shares[0]
+  match mistake {
+    :wrong_load => bid.load = "cake"
+    :wrong_kitchen => bid.shares[bid.shares.size - 1].kitchen = "cafe"
+    :own_partner => bid.shares = [Share { ..first, kg: 1 }, Share { ..first, kg: 1 }]
+    :too_heavy => bid.shares[0].kg = (first.kg else 4) + 1
+    :too_light => bid.shares = [Share { ..first, kg: 1 }]
+    :paid_by_partner => {
+      bid.shares[0].points = 1
+      bid.shares[bid.shares.size - 1].points = -1
+    }
+    :no_shares => bid.shares.clear()
+    :no_bids => request.choices.clear()
+    :sent_twice => {}
+  }
+
+  request
+}
+
+fn requests_of(plan: DayPlan, day: Day) -> List<Request> {
+  var groups = List<List<BidPlan>>()
   for bid in plan.bids {
-    if requests.is_empty() or not bid.is_alternative { requests.push([]) }
-    requests[requests.size - 1].push(bid_of(bid, day))
+    if groups.is_empty() or not bid.is_alternative { groups.push([]) }
+    groups[groups.size - 1].push(bid)
+  }
+
+  var requests = List<Request>()
+  for number, group in groups {
+    request = Request { name: "r{number}", choices: group.map(bid => bid_of(bid, day)) }
+    for at, bid in group {
+      if bid.mistake is some(mistake) { requests.push(with_mistake(request, at, mistake)) }
+    }
+
+    requests.push(request)
   }
 
   requests
+}
+
+// Returns every reason that there is to refuse a bid.
+fn bid_faults(bid: Bid, network: Network, day: Day) -> List<Refusal> {
+  load = day.loads.get(bid.load) else return [:unknown_load(bid.load)]
+  var faults = List<Refusal>()
+  for share in bid.shares {
+    name = share.kitchen
+    if bid.shares.count(other => other.kitchen == name) > 1 { faults.push(:repeated_kitchen(name)) }
+    if not network.kitchens.has(name) {
+      faults.push(:unknown_kitchen(name))
+    } else if network.small_kitchen_meals is some(limit) and day.reports[name].meals > limit {
+      if bid.shares.size > 1 { faults.push(:not_small(name)) }
+    }
+  }
+
+  paid = bid.shares.sum(share => max(share.points, 0))
+  asked = bid.shares.sum(share => max(-share.points, 0))
+  kg = bid.shares.sum(share => Int(share.kg else load.kg))
+  if kg != load.kg { faults.push(:not_whole_load(bid.load)) }
+  if paid > 0 and asked > 0 { faults.push(:pays_and_asks(bid.load)) }
+  if asked > load.max_bonus { faults.push(:bonus_not_offered(bid.load)) }
+  faults
+}
+
+fn request_faults(
+  request: Request,
+  accepted: [Request],
+  network: Network,
+  day: Day,
+) -> List<Refusal> {
+  var faults = request.choices.flat_map(bid => bid_faults(bid, network, day))
+  if request.choices.is_empty() { faults.push(:no_bids) }
+  if accepted.any(earlier => earlier.name == request.name) { faults.push(:repeated_request) }
+  faults
 }
 
 fn is_excluded(load: Load, kitchen: Kitchen) -> Bool {
@@ -131,15 +228,15 @@ fn is_possible(wins: [Pickup], network: Network, day: Day) -> Bool {
   network.fund + wins.sum(win => win.points) >= 0
 }
 
-fn model_pickups(network: Network, day: Day, requests: [List<Bid>]) -> List<Pickup> {
+fn model_pickups(network: Network, day: Day, requests: [Request]) -> List<Pickup> {
   var wins = List<Pickup>()
   loop {
     var best = List<Pickup>()
-    for at, choices in requests {
-      for bid in choices {
-        if wins.any(win => win.request == "r{at}" or win.load == bid.load) { continue }
+    for request in requests {
+      for bid in request.choices {
+        if wins.any(win => win.request == request.name or win.load == bid.load) { continue }
         pickups = bid.shares.map(share => Pickup {
-          request: "r{at}",
+          request: request.name,
           load: bid.load,
           kitchen: share.kitchen,
           kg: share.kg else day.loads[bid.load].kg,
@@ -177,26 +274,34 @@ fn model_next(network: Network, day: Day, wins: [Pickup]) -> Network {
   next
 }
 
-test "a run of days agrees with the model" (
-  kitchens: [KitchenPlan; 4],
-  fund: Few,
-  fund_target: Few,
-  days: [DayPlan; 3],
-) {
-  var network = network_of(kitchens, fund, fund_target)
-  for plan in days {
-    day = day_of(plan)
-    requests = requests_of(plan, day)
-    var auction = Auction.open(network, day)
-    for at, choices in requests { auction.submit("r{at}", choices) }
-    settled = auction.settle()
+fn refusal_of(edit auction: Auction, request: Request) -> Refusal? {
+  auction.submit(request.name, request.choices) catch refusal { return refusal }
+  none
+}
 
-    wins = model_pickups(network, day, requests)
+test "a run of days agrees with the model" (run: RunPlan) {
+  var network = network_of(run)
+  for plan in run.days {
+    day = day_of(plan)
+    var auction = Auction.open(network, day), accepted = List<Request>()
+    for request in requests_of(plan, day) {
+      faults = request_faults(request, accepted, network, day)
+      if refusal_of(edit auction, request) is some(refusal) {
+        expect faults.has(refusal)
+      } else {
+        expect faults == []
+        accepted.push(request)
+      }
+    }
+
+    settled = auction.settle()
+    wins = model_pickups(network, day, accepted)
     expect settled.pickups == wins
     expect settled.next == model_next(network, day, wins)
     expect settled.unclaimed_loads
       == day.loads.keys().filter(load => wins.all(win => win.load != load))
-    expect settled.lost_bids.size + Set.of(wins.map(win => win.load)).size == plan.bids.size
+    expect settled.lost_bids.size + Set.of(wins.map(win => win.load)).size
+      == accepted.sum(request => request.choices.size)
     network = settled.next
   }
 }
