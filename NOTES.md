@@ -23,7 +23,11 @@ SPEC.md is silent on these, so each has the answer that the program gives today.
 ## Other rules
 - Of two equal bids, the one submitted first wins. In a file, that's the one written first.
 - An either-or request tries its highest bid first, whatever order they're listed in.
-- A kitchen may bid more in all than it can pay for or store. Its higher bids come first.
+- A kitchen may bid more in all than it can pay for or store. Its higher bids come first, and a joint
+  bid ranks by its whole price, however small that kitchen's share of it is.
+- A lost bid is given one reason, as things stood at its turn. It's the first of these that applies:
+  another choice won, the load was taken, a kitchen couldn't take its share, or the bonus wasn't
+  covered. Kitchens are tried in the bid's order, each for exclusions, then room, then points.
 - A bonus or a return can't be spent until the next day.
 - A bonus that the day's spending and the fund can't cover isn't paid in part. The bid loses.
 - A joint bid's shares have to add up to the load's weight, a kitchen can have only one of them, and

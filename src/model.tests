@@ -5,6 +5,7 @@ import ./auction { Auction }
 import ./bids { Bid, Pickup, Refusal, Share }
 import ./day { Day, Load, Report, Room, Storage }
 import ./foods { Food }
+import ./ledger { LostBid, Obstacle }
 import ./network { Kitchen, Name, Network }
 
 // The numbers are small, so that ties and exact fits are common.
@@ -228,29 +229,85 @@ fn is_possible(wins: [Pickup], network: Network, day: Day) -> Bool {
   network.fund + wins.sum(win => win.points) >= 0
 }
 
-fn model_pickups(network: Network, day: Day, requests: [Request]) -> List<Pickup> {
-  var wins = List<Pickup>()
-  loop {
-    var best = List<Pickup>()
-    for request in requests {
-      for bid in request.choices {
-        if wins.any(win => win.request == request.name or win.load == bid.load) { continue }
-        pickups = bid.shares.map(share => Pickup {
+// A bid in an accepted request. `position` counts the bids that were submitted before it.
+data Entry { position: Int, request: Name, load: Name, price: Int, pickups: List<Pickup> }
+
+fn entries_of(accepted: [Request], day: Day) -> List<Entry> {
+  var entries = List<Entry>()
+  for request in accepted {
+    for bid in request.choices {
+      entries.push(Entry {
+        position: entries.size,
+        request: request.name,
+        load: bid.load,
+        price: bid.shares.sum(share => share.points),
+        pickups: bid.shares.map(share => Pickup {
           request: request.name,
           load: bid.load,
           kitchen: share.kitchen,
           kg: share.kg else day.loads[bid.load].kg,
           points: share.points,
-        })
-
-        is_higher = best.is_empty() or pickups.sum(p => p.points) > best.sum(p => p.points)
-        if is_higher and is_possible(wins + pickups, network, day) { best = pickups }
-      }
+        }),
+      })
     }
-
-    if best.is_empty() { return wins }
-    wins += best
   }
+
+  entries
+}
+
+fn pickups_of(winners: [Entry]) -> List<Pickup> { winners.flat_map(winner => winner.pickups) }
+
+fn outranks(a: Entry, b: Entry) -> Bool {
+  a.price > b.price or (a.price == b.price and a.position < b.position)
+}
+
+fn model_winners(entries: [Entry], network: Network, day: Day) -> List<Entry> {
+  var winners = List<Entry>()
+  loop {
+    possible = entries.filter(entry => {
+      winners.all(winner => winner.request != entry.request and winner.load != entry.load)
+        and is_possible(pickups_of(winners) + entry.pickups, network, day)
+    })
+
+    best = possible.first_where(a => possible.all(b => not outranks(b, a))) else return winners
+    winners.push(best)
+  }
+}
+
+// Only the winners that outrank a bid can be blamed for its loss.
+fn model_obstacle(loser: Entry, winners: [Entry], network: Network, day: Day) -> Obstacle {
+  ahead = winners.filter(winner => outranks(winner, loser))
+  if ahead.any(winner => winner.request == loser.request) { return :other_choice_won }
+  if ahead.any(winner => winner.load == loser.load) { return :load_taken }
+
+  wins = pickups_of(ahead) + loser.pickups
+  for share in loser.pickups {
+    name = share.kitchen
+    own = wins.filter(win => win.kitchen == name)
+    if is_excluded(day.loads[loser.load], network.kitchens[name]) { return :excluded_food(name) }
+    if not fits(own, day.reports[name].room, day) { return :short_of_room(name) }
+    if own.sum(win => max(win.points, 0)) > network.kitchens[name].points {
+      return :short_of_points(name)
+    }
+  }
+
+  if network.fund + wins.sum(win => win.points) < 0 { return :bonus_unfunded }
+  panic("a bid lost for no reason")
+}
+
+fn model_lost_bids(
+  entries: [Entry],
+  winners: [Entry],
+  network: Network,
+  day: Day,
+) -> List<LostBid> {
+  var losers = entries.filter(entry => not winners.has(entry))
+  losers.sort_with(outranks)
+  losers.map(loser => LostBid {
+    request: loser.request,
+    load: loser.load,
+    obstacle: model_obstacle(loser, winners, network, day),
+  })
 }
 
 // Returns the points one at a time, each to the kitchen that's furthest below its exact share.
@@ -295,8 +352,11 @@ test "a run of days agrees with the model" (run: RunPlan) {
     }
 
     settled = auction.settle()
-    wins = model_pickups(network, day, accepted)
+    entries = entries_of(accepted, day)
+    winners = model_winners(entries, network, day)
+    wins = pickups_of(winners)
     expect settled.pickups == wins
+    expect settled.lost_bids == model_lost_bids(entries, winners, network, day)
     expect settled.next == model_next(network, day, wins)
     expect settled.unclaimed_loads
       == day.loads.keys().filter(load => wins.all(win => win.load != load))
