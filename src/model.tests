@@ -1,6 +1,8 @@
 // Compares whole auctions with a slow model, which shares no code with the library. Where the
 // library sorts the bids once and keeps running totals, the model searches for the best bid that's
 // still possible, and counts everything again from the list of wins.
+import arrays
+import random { Rng }
 import ./auction { Auction }
 import ./bids { Bid, Pickup, Refusal, Share }
 import ./day { Day, Load, Report, Room, Storage }
@@ -336,7 +338,14 @@ fn refusal_of(edit auction: Auction, request: Request) -> Refusal? {
   none
 }
 
-test "a run of days agrees with the model" (run: RunPlan) {
+// What happened in some runs, to show that they tried something.
+data Seen {
+  refusals: List<Refusal> = [],
+  obstacles: List<Obstacle> = [],
+  wins: List<(Entry, Load, Network)> = [],
+}
+
+fn compare_with_model(run: RunPlan, edit seen: Seen) {
   var network = network_of(run)
   for plan in run.days {
     day = day_of(plan)
@@ -345,6 +354,7 @@ test "a run of days agrees with the model" (run: RunPlan) {
       faults = request_faults(request, accepted, network, day)
       if refusal_of(edit auction, request) is some(refusal) {
         expect faults.has(refusal)
+        seen.refusals.push(refusal)
       } else {
         expect faults == []
         accepted.push(request)
@@ -362,6 +372,100 @@ test "a run of days agrees with the model" (run: RunPlan) {
       == day.loads.keys().filter(load => wins.all(win => win.load != load))
     expect settled.lost_bids.size + Set.of(wins.map(win => win.load)).size
       == accepted.sum(request => request.choices.size)
+
+    seen.obstacles += settled.lost_bids.map(lost => lost.obstacle)
+    seen.wins += winners.map(winner => (winner, day.loads[winner.load], network))
     network = settled.next
   }
+}
+
+test "a run of days agrees with the model" (run: RunPlan) {
+  var seen = Seen {}
+  compare_with_model(run, edit seen)
+}
+
+// Generated numbers lean toward 0, which leaves kitchens with little room to win anything. These
+// runs are drawn evenly, and have 16 bids a day.
+fn busy_run(edit rng: Rng) -> RunPlan {
+  RunPlan {
+    kitchens: arrays.map([0; 4], _ => KitchenPlan {
+      points: rng.below(7),
+      excludes: some_indexes(edit rng),
+    }),
+    fund: rng.below(7),
+    fund_target: rng.below(7),
+    small_kitchen_meals: if rng.chance(0.5) { rng.below(7) } else { none },
+    days: arrays.map([0; 3], _ => busy_day(edit rng)),
+  }
+}
+
+fn busy_day(edit rng: Rng) -> DayPlan {
+  reports = arrays.map([0; 4], _ => ReportPlan {
+    meals: rng.below(7),
+    dry: rng.below(7),
+    chilled: rng.below(7),
+    frozen: rng.below(7),
+  })
+
+  loads = arrays.map([0; 4], _ => LoadPlan {
+    food: rng.below(4),
+    other_foods: some_indexes(edit rng),
+    storage: Storage.all[rng.below(3)],
+    kg: 2 + rng.below(3),
+    max_bonus: if rng.chance(0.5) { rng.below(7) } else { none },
+  })
+
+  bids = List.filled_by(16, _ => BidPlan {
+    load: rng.below(4),
+    kitchen: rng.below(4),
+    points: rng.below(10) - 3,
+    partner_points: List.filled_by(rng.below(3), _ => rng.below(3)),
+    gives_kg: rng.chance(0.5),
+    is_alternative: rng.chance(0.3),
+    mistake: if rng.chance(0.2) { rng.choice(Mistake.all) } else { none },
+  })
+
+  DayPlan { reports, loads, bids }
+}
+
+fn some_indexes(edit rng: Rng) -> Indexes {
+  if rng.chance(0.6) { [] } else { List.filled_by(1 + rng.below(2), _ => rng.below(4)) }
+}
+
+test "busy days agree with the model, and reach every kind of refusal, loss and win" {
+  var rng = random.new(1), seen = Seen {}
+  for _ in 0..200 { compare_with_model(busy_run(edit rng), edit seen) }
+
+  refusals: List<Refusal> = [
+    :repeated_request,
+    :no_bids,
+    :unknown_load("cake"),
+    :unknown_kitchen("cafe"),
+    :repeated_kitchen("k0"),
+    :not_small("k0"),
+    :not_whole_load("l0"),
+    :pays_and_asks("l0"),
+    :bonus_not_offered("l0"),
+  ]
+
+  obstacles: List<Obstacle> = [
+    :other_choice_won,
+    :load_taken,
+    :excluded_food("k0"),
+    :short_of_room("k0"),
+    :short_of_points("k0"),
+    :bonus_unfunded,
+  ]
+
+  expect refusals.filter(refusal => not seen.refusals.has(refusal)) == []
+  expect obstacles.filter(obstacle => not seen.obstacles.has(obstacle)) == []
+  expect Storage.all.all(storage => seen.wins.any(((_, load, _)) => load.storage == storage))
+  expect seen.wins.any(((winner, load, _)) => winner.price < 0 and winner.price == -load.max_bonus)
+  expect seen.wins.any(
+    ((winner, _, network)) => winner.pickups.size == 3 and network.small_kitchen_meals is not none
+  )
+
+  expect seen.wins.any(((winner, load, network)) => {
+    load.contains.size > 1 and network.kitchens[winner.pickups[0].kitchen].excludes.size > 1
+  })
 }
