@@ -22,6 +22,8 @@ pub fn Auction.open(take network: Network, take day: Day) -> Auction {
     identical(result.network, old network) and identical(result.day, old day)
   }
 
+  claim if succeeds { result.requests.is_empty() and result.bids.is_empty() }
+
   network.validate()
   day.validate(network)
   Auction { network, day }
@@ -30,6 +32,17 @@ pub fn Auction.open(take network: Network, take day: Day) -> Auction {
 // Enters a request under a name of the caller's choosing. With several choices it's an either-or
 // request, and at most one of them wins. If any choice is refused, none of them is entered.
 pub fn Auction.submit(edit self, request: Name, choices: [Bid]) {
+  // A valid request is always accepted, whatever anyone else has bid, and no other is.
+  spec is_new = not (old @requests).has(request)
+  spec is_valid = every bid in choices { rules.is_valid_bid(bid, old @network, old @day) }
+  claim succeeds == (is_new and is_valid and not choices.is_empty())
+
+  claim if succeeds {
+    every name: Name {
+      @requests.has(name) == (name == request or (old @requests).has(name))
+    }
+  }
+
   claim identical(@network, old @network) and identical(@day, old @day)
   claim if fails { identical(self, old self) }
   claim if succeeds {

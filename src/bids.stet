@@ -1,6 +1,7 @@
 // What kitchens ask for, and the checks that a request has to pass to enter the auction.
 import ./day { Day, Kilograms }
 import ./network { Name, Network }
+import ./rules
 
 // One kitchen's part in a bid. Negative points ask for a bonus. If `kg` is left out, it's the whole
 // load.
@@ -43,11 +44,14 @@ Refusal is Shown {
 }
 
 pub fn Bid.solo(take kitchen: Name, take load: Name, points: Int) -> Bid {
+  claim result.load == old load and result.shares == [Share { kitchen: old kitchen, points }]
+
   Bid { load, shares: [Share { kitchen, points }] }
 }
 
 pub fn Bid.seal(self, request: Name, network: Network, day: Day) -> SealedBid {
   proved require day.is_valid_for(network)
+  claim succeeds == rules.is_valid_bid(self, network, day)
   claim if succeeds {
     result.is_well_formed(network, day) and result.is_sealed_from(self, request, day)
   }
@@ -58,6 +62,10 @@ pub fn Bid.seal(self, request: Name, network: Network, day: Day) -> SealedBid {
   for at, share in @shares {
     invariant every done in @shares[..at] {
       kitchens.has(done.kitchen) and network.kitchens.has(done.kitchen)
+    }
+
+    invariant every seen in kitchens {
+      any done in @shares[..at] { done.kitchen == seen }
     }
 
     invariant @shares[..at].all_distinct(done => done.kitchen)

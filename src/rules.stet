@@ -1,11 +1,27 @@
 // The rules in NOTES.md, as the claims state them. They're worded in terms of the day's inputs and
 // its pickups, and none of them looks at the ledger's running totals.
 import ./apportion { is_fair_share }
-import ./bids { Pickup, SealedBid }
+import ./bids { Bid, Pickup, SealedBid }
 import ./day { Day, Storage }
 import ./foods
 import ./network { Name, Network }
 import ./settlement { Settlement }
+
+pub spec fn is_small_kitchen(kitchen: Name, network: Network, day: Day) -> Bool {
+  not (network.small_kitchen_meals is some(limit) and day.meals_of(kitchen) > limit)
+}
+
+// True if a bid may enter the auction. It needn't be one that its kitchens can pay for or store.
+pub spec fn is_valid_bid(bid: Bid, network: Network, day: Day) -> Bool {
+  day.loads.get(bid.load) is some(load)
+    and (every share in bid.shares { network.kitchens.has(share.kitchen) })
+    and bid.shares.all_distinct(share => share.kitchen)
+    and (bid.shares.size == 1
+      or every share in bid.shares { is_small_kitchen(share.kitchen, network, day) })
+    and bid.shares.sum(share => share.kg else load.kg) == load.kg
+    and (bid.shares.all(share => share.points >= 0) or bid.shares.all(share => share.points <= 0))
+    and bid.shares.sum(share => share.points) >= -load.max_bonus
+}
 
 pub spec fn spent_by(kitchen: Str, pickups: [Pickup]) -> Int {
   pickups.sum(pickup => if pickup.kitchen == kitchen { max(pickup.points, 0) } else { 0 })
