@@ -1,6 +1,7 @@
 // What changes from day to day: the loads on offer, and each kitchen's meals and free storage.
 import ./foods { Food }
 import ./network { Meals, Name, Network, Points }
+import ./rules
 
 pub type Capacity = Int where it >= 0, "can't be negative"
 pub type Kilograms = Int where it >= 1, "must be at least 1"
@@ -61,6 +62,8 @@ pub spec fn Day.is_valid_for(self, network: Network) -> Bool {
 // lose its share of the day's points, and nobody would be told.
 pub fn Day.validate(self, network: Network) {
   claim if succeeds and network.total_points() <= Int.max_value() { @is_valid_for(network) }
+  claim if succeeds { rules.offers_listed_foods(self, network) }
+  claim if @is_valid_for(network) and rules.offers_listed_foods(self, network) { succeeds }
 
   for name, _ in network.kitchens {
     if not @reports.has(name) { fail DayError.missing_report(name) }

@@ -5,6 +5,11 @@ pub type Food = Text where not it.is_empty(), "can't be empty"
 
 // Returns "meat/pork" for "meat/pork/ham", and none for "meat".
 pub fn group_of(food: Str) -> Str? {
+  claim (result is none) == not food.has('/')
+  claim if result is some(group) {
+    is_in_group(food, group) and not food.bytes[group.size + 1..].has('/')
+  }
+
   (group, name) = food.cut_last('/')
   if name is none { none } else { group }
 }

@@ -1,6 +1,7 @@
 // What a food network keeps from one day to the next.
 import json { Json }
 import ./foods { Food }
+import ./rules
 
 pub type Name = Text where not it.is_empty(), "can't be empty"
 pub type Points = Int where it >= 0, "can't be negative"
@@ -38,8 +39,12 @@ pub spec fn Network.total_points(self) -> Int {
   @kitchens.values().sum(kitchen => kitchen.points) + @fund
 }
 
+pub spec fn Network.lists(self, food: Str) -> Bool {
+  any listed in @foods { listed == food }
+}
+
 pub fn Network.validate(self) {
-  claim if succeeds { @total_points() <= Int.max_value() }
+  claim succeeds == (rules.lists_its_foods(self) and @total_points() <= Int.max_value())
 
   for food in @foods {
     if foods.group_of(food) is some(group) { @validate_food(group) }

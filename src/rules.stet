@@ -7,6 +7,22 @@ import ./foods
 import ./network { Name, Network }
 import ./settlement { Settlement }
 
+// True if every exclusion is of a listed food, and so is every listed food's group.
+pub spec fn lists_its_foods(network: Network) -> Bool {
+  (every _, kitchen in network.kitchens {
+    every food in kitchen.excludes { network.lists(food) }
+  })
+    and every food in network.foods {
+      if foods.group_of(food) is some(group) { network.lists(group) }
+    }
+}
+
+pub spec fn offers_listed_foods(day: Day, network: Network) -> Bool {
+  every _, load in day.loads {
+    every food in load.contains { network.lists(food) }
+  }
+}
+
 pub spec fn is_small_kitchen(kitchen: Name, network: Network, day: Day) -> Bool {
   not (network.small_kitchen_meals is some(limit) and day.meals_of(kitchen) > limit)
 }
