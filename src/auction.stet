@@ -74,6 +74,8 @@ pub fn Auction.settle(take self) -> Settlement {
   claim every pickup in result.pickups { rules.is_welcome(pickup, network, day) }
   claim rules.each_request_wins_one_load_at_most(result.pickups)
   claim rules.every_load_is_accounted_for(result.pickups, result.unclaimed_loads, day)
+  claim rules.no_bonus_exceeds_its_offer(result.pickups, day)
+  claim rules.only_small_kitchens_share(result.pickups, network, day)
   claim rules.only_bids_win(result.pickups, old @bids)
   claim every bid in old @bids { rules.is_treated_fairly(bid, result.pickups, network, day) }
   claim rules.statements_add_up(result, network)

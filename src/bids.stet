@@ -112,7 +112,10 @@ pub spec fn SealedBid.is_well_formed(self, network: Network, day: Day) -> Bool {
   day.loads.get(@load) is some(load)
     and @pickups.sum(pickup => pickup.kg) == load.kg
     and (@pickups.all(pickup => pickup.points >= 0) or @pickups.all(pickup => pickup.points <= 0))
+    and @pickups.sum(pickup => max(-pickup.points, 0)) <= load.max_bonus
     and @pickups.all_distinct(pickup => pickup.kitchen)
+    and (@pickups.size == 1
+      or every pickup in @pickups { rules.is_small_kitchen(pickup.kitchen, network, day) })
     and every pickup in @pickups {
       pickup.request == @request and pickup.load == @load and network.kitchens.has(pickup.kitchen)
     }

@@ -90,12 +90,16 @@ pub fn allocate(network: Network, day: Day, bids: [SealedBid]) -> Ledger {
   proved require day.is_valid_for(network), every bid in bids { bid.is_well_formed(network, day) }
   claim identical(result.network, network) and identical(result.day, day)
   claim result.awards_each_once() and rules.only_bids_win(result.pickups, bids)
+  claim rules.no_bonus_exceeds_its_offer(result.pickups, day)
+  claim rules.only_small_kitchens_share(result.pickups, network, day)
   claim every bid in bids { rules.is_treated_fairly(bid, result.pickups, network, day) }
 
   ranked = bids.sorted_by(bid => -bid.price())
   var ledger = Ledger.new(network, day)
   for at, bid in ranked {
     invariant ledger.awards_each_once() and rules.only_bids_win(ledger.pickups, bids)
+    invariant rules.no_bonus_exceeds_its_offer(ledger.pickups, day)
+    invariant rules.only_small_kitchens_share(ledger.pickups, network, day)
     invariant at >= ranked.size or all_went_for(rules.price_of(ranked[at]), ledger.pickups)
     invariant every done in ranked[..at] {
       rules.is_treated_fairly(done, ledger.pickups, network, day)

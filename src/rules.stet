@@ -93,6 +93,23 @@ pub spec fn every_load_is_accounted_for(pickups: [Pickup], unclaimed: [Name], da
   }
 }
 
+// The bonuses are added up on their own, so that no payment can hide one.
+pub spec fn bonus_for(load: Str, pickups: [Pickup]) -> Int {
+  pickups.sum(pickup => if pickup.load == load { max(-pickup.points, 0) } else { 0 })
+}
+
+pub spec fn no_bonus_exceeds_its_offer(pickups: [Pickup], day: Day) -> Bool {
+  every name, load in day.loads { bonus_for(name, pickups) <= load.max_bonus }
+}
+
+pub spec fn only_small_kitchens_share(pickups: [Pickup], network: Network, day: Day) -> Bool {
+  every a in pickups {
+    every b in pickups {
+      a.load != b.load or a.kitchen == b.kitchen or is_small_kitchen(a.kitchen, network, day)
+    }
+  }
+}
+
 pub spec fn has_won(bid: SealedBid, pickups: [Pickup]) -> Bool {
   every pickup in bid.pickups { pickups.has(pickup) }
 }
