@@ -143,6 +143,7 @@ fn Ledger.decide(edit self, bid: SealedBid) {
   claim rules.is_treated_fairly(bid, @pickups, @network, @day)
 
   if @obstacle(bid) is some(obstacle) {
+    prove rules.won_for_at_least(rules.price_of(bid), @pickups) == @pickups
     @lost_bids.push(LostBid { request: bid.request, load: bid.load, obstacle })
   } else {
     proof an_award_sets_only_its_own_price(bid, @pickups)

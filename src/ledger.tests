@@ -68,6 +68,21 @@ test "kitchens win together what neither could win alone, and each pays its own 
   expect ledger.accounts["temple"].room_left.dry == 160
 }
 
+test "a lower bid doesn't take the room that a kitchen's higher one needs" {
+  ledger = allocate_sample([solo("shelter", "beans", 1), solo("shelter", "rice", 2)])
+  expect ledger.wins() == ["shelter rice 2"]
+}
+
+test "a joint bid ranks by its whole price, and not by a kitchen's share" {
+  ledger = allocate_sample([
+    solo("shelter", "beans", 50),
+    joint("rice", [("shelter", 60, 1), ("temple", 40, 50)]),
+  ])
+
+  expect ledger.wins() == ["shelter rice 1", "temple rice 50"]
+  expect ledger.obstacles() == [:short_of_room("shelter")]
+}
+
 test "a joint bid loses whole if one partner can't take its share" {
   ledger = allocate_sample([
     joint("rice", [("temple", 39, 5), ("school", 61, 5)]),

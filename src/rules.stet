@@ -146,17 +146,27 @@ pub spec fn can_also_take(share: Pickup, pickups: [Pickup], network: Network, da
       <= report.room.for_storage(load.storage)
 }
 
-// A bid never loses to a lower one, or leaves its load behind, unless it can't be honored.
+// True if it asks for more of a bonus than these pickups leave, together with the fund.
+pub spec fn is_unfunded(bid: SealedBid, pickups: [Pickup], network: Network) -> Bool {
+  price_of(bid) < 0 and network.fund + pickups.sum(pickup => pickup.points) + price_of(bid) < 0
+}
+
+pub spec fn won_for_at_least(price: Int, pickups: [Pickup]) -> [Pickup] {
+  pickups.filter(won => paid_for(won.load, pickups) >= price)
+}
+
+// A bid loses only to bids that are at least as high. What a lower bid takes is no excuse, whether
+// it's the load, the room or points of a kitchen in both, or the points that pay for bonuses.
 pub spec fn is_treated_fairly(
   bid: SealedBid,
   pickups: [Pickup],
   network: Network,
   day: Day,
 ) -> Bool {
+  ahead = won_for_at_least(price_of(bid), pickups)
   is_matched(bid, pickups)
-    or (any share in bid.pickups { not can_also_take(share, pickups, network, day) })
-    or (price_of(bid) < 0
-      and network.fund + pickups.sum(pickup => pickup.points) + price_of(bid) < 0)
+    or (any share in bid.pickups { not can_also_take(share, ahead, network, day) })
+    or is_unfunded(bid, ahead, network)
 }
 
 // Each kitchen's new balance is explained by its own pickups and its return, and by nothing else.

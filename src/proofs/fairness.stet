@@ -21,6 +21,30 @@ proof fn an_award_sets_only_its_own_price(winner: SealedBid, pickups: [Pickup]) 
   }
 }
 
+proof fn an_award_is_ahead_or_behind(winner: SealedBid, price: Int, pickups: [Pickup]) {
+  require is_new_load(winner, pickups)
+  claim rules.won_for_at_least(price, pickups + winner.pickups)
+    == if rules.price_of(winner) >= price {
+      rules.won_for_at_least(price, pickups) + winner.pickups
+    } else {
+      rules.won_for_at_least(price, pickups)
+    }
+
+  an_award_sets_only_its_own_price(winner, pickups)
+  all = pickups + winner.pickups
+  filter_join(pickups, winner.pickups, won => rules.paid_for(won.load, all) >= price)
+  filter_same(
+    pickups,
+    won => rules.paid_for(won.load, all) >= price,
+    won => rules.paid_for(won.load, pickups) >= price,
+  )
+  if rules.price_of(winner) >= price {
+    filter_all(winner.pickups, won => rules.paid_for(won.load, all) >= price)
+  } else {
+    filter_none(winner.pickups, won => rules.paid_for(won.load, all) >= price)
+  }
+}
+
 proof fn a_lower_award_keeps_it_fair(
   earlier: SealedBid,
   winner: SealedBid,
@@ -31,4 +55,11 @@ proof fn a_lower_award_keeps_it_fair(
   require is_new_load(winner, pickups), rules.price_of(winner) <= rules.price_of(earlier)
   require rules.is_treated_fairly(earlier, pickups, network, day)
   claim rules.is_treated_fairly(earlier, pickups + winner.pickups, network, day)
+
+  price = rules.price_of(earlier)
+  an_award_sets_only_its_own_price(winner, pickups)
+  an_award_is_ahead_or_behind(winner, price, pickups)
+  prove rules.is_treated_fairly(earlier, pickups + winner.pickups, network, day) by {
+    cases rules.price_of(winner) >= price
+  }
 }
