@@ -78,6 +78,13 @@ pub fn Auction.settle(take self) -> Settlement {
   claim rules.only_small_kitchens_share(result.pickups, network, day)
   claim rules.only_bids_win(result.pickups, old @bids)
   claim every bid in old @bids { rules.is_treated_fairly(bid, result.pickups, network, day) }
+  claim rules.each_bid_wins_or_is_told_why(
+    ledger.in_turn(old @bids),
+    result.pickups,
+    result.lost_bids,
+    network,
+    day,
+  )
   claim rules.statements_add_up(result, network)
   claim rules.returns_follow_meals(result, network, day)
   claim rules.only_points_change(network, result.next)

@@ -93,13 +93,27 @@ pub fn allocate(network: Network, day: Day, bids: [SealedBid]) -> Ledger {
   claim rules.no_bonus_exceeds_its_offer(result.pickups, day)
   claim rules.only_small_kitchens_share(result.pickups, network, day)
   claim every bid in bids { rules.is_treated_fairly(bid, result.pickups, network, day) }
+  claim rules.each_bid_wins_or_is_told_why(
+    in_turn(bids),
+    result.pickups,
+    result.lost_bids,
+    network,
+    day,
+  )
 
-  ranked = bids.sorted_by(bid => -bid.price())
+  ranked = in_turn(bids)
   var ledger = Ledger.new(network, day)
   for at, bid in ranked {
     invariant ledger.awards_each_once() and rules.only_bids_win(ledger.pickups, bids)
     invariant rules.no_bonus_exceeds_its_offer(ledger.pickups, day)
     invariant rules.only_small_kitchens_share(ledger.pickups, network, day)
+    invariant rules.each_bid_wins_or_is_told_why(
+      ranked[..at],
+      ledger.pickups,
+      ledger.lost_bids,
+      network,
+      day,
+    )
     invariant at >= ranked.size or all_went_for(rules.price_of(ranked[at]), ledger.pickups)
     invariant every done in ranked[..at] {
       rules.is_treated_fairly(done, ledger.pickups, network, day)
@@ -107,6 +121,10 @@ pub fn allocate(network: Network, day: Day, bids: [SealedBid]) -> Ledger {
 
     spec before = ledger.pickups
     ledger.decide(bid)
+    prove rules.no_bonus_exceeds_its_offer(ledger.pickups, day) by {
+      if ledger.pickups != before { an_award_keeps_to_the_offers(bid, before, network, day) }
+    }
+
     prove every done in ranked[..at] {
       rules.is_treated_fairly(done, ledger.pickups, network, day)
     } by {
@@ -117,10 +135,17 @@ pub fn allocate(network: Network, day: Day, bids: [SealedBid]) -> Ledger {
   ledger
 }
 
+pub fn in_turn(bids: [SealedBid]) -> List<SealedBid> {
+  claim never panics
+  claim rules.is_in_turn(result, bids)
+
+  bids.sorted_by(bid => -bid.price())
+}
+
 fn Ledger.new(network: Network, day: Day) -> Ledger {
   proved require day.is_valid_for(network)
   claim identical(result.network, network) and identical(result.day, day)
-  claim result.pickups.is_empty() and result.awards_each_once()
+  claim result.pickups.is_empty() and result.lost_bids.is_empty() and result.awards_each_once()
 
   accounts = Map.of(
     network.kitchens.entry_list(),
@@ -137,8 +162,15 @@ fn Ledger.decide(edit self, bid: SealedBid) {
     @awards_each_once(),
     all_went_for(rules.price_of(bid), @pickups)
   claim identical(@network, old @network) and identical(@day, old @day)
-  claim @pickups == old @pickups
-    or (@pickups == old @pickups + bid.pickups and is_new_load(bid, old @pickups))
+  claim if @lost_bids == old @lost_bids {
+    @pickups == old @pickups + bid.pickups and is_new_load(bid, old @pickups)
+  } else {
+    @pickups == old @pickups
+      and @lost_bids.last() is some(lost)
+      and @lost_bids == old @lost_bids + [lost]
+      and rules.explains(lost, bid, @pickups, @network, @day)
+  }
+
   claim @awards_each_once() and all_went_for(rules.price_of(bid), @pickups)
   claim rules.is_treated_fairly(bid, @pickups, @network, @day)
 
@@ -152,7 +184,11 @@ fn Ledger.decide(edit self, bid: SealedBid) {
 }
 
 fn Ledger.obstacle(self, bid: SealedBid) -> Obstacle? {
-  proved require bid.is_well_formed(@network, @day)
+  proved require bid.is_well_formed(@network, @day), @awards_each_once()
+  claim if result is some(obstacle) {
+    rules.stands_in_the_way(obstacle, bid, @pickups, @network, @day)
+  }
+
   claim if result is none {
     not @met_requests.has(bid.request) and not @taken_loads.has(bid.load)
   }
@@ -202,6 +238,7 @@ fn Ledger.award(edit self, bid: SealedBid) {
     not @taken_loads.has(bid.load)
   claim identical(@network, old @network) and identical(@day, old @day)
   claim @pickups == old @pickups + bid.pickups and @awards_each_once()
+  claim @lost_bids == old @lost_bids
 
   for at, pickup in bid.pickups {
     invariant @pickups == old @pickups + bid.pickups[..at]

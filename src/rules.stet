@@ -4,6 +4,7 @@ import ./apportion { is_fair_share }
 import ./bids { Bid, Pickup, SealedBid }
 import ./day { Day, Storage }
 import ./foods
+import ./ledger { LostBid, Obstacle }
 import ./network { Name, Network }
 import ./settlement { Settlement }
 
@@ -135,15 +136,23 @@ pub spec fn is_matched(bid: SealedBid, pickups: [Pickup]) -> Bool {
   }
 }
 
+pub spec fn can_also_store(share: Pickup, pickups: [Pickup], day: Day) -> Bool {
+  day.reports.get(share.kitchen) is some(report)
+    and day.loads.get(share.load) is some(load)
+    and kg_stored_by(share.kitchen, load.storage, pickups, day) + share.kg
+      <= report.room.for_storage(load.storage)
+}
+
+pub spec fn can_also_pay(share: Pickup, pickups: [Pickup], network: Network) -> Bool {
+  network.kitchens.get(share.kitchen) is some(kitchen)
+    and spent_by(share.kitchen, pickups) + share.points <= kitchen.points
+}
+
 // True if a kitchen could take this share on top of the pickups that it already has.
 pub spec fn can_also_take(share: Pickup, pickups: [Pickup], network: Network, day: Day) -> Bool {
   is_welcome(share, network, day)
-    and network.kitchens.get(share.kitchen) is some(kitchen)
-    and day.reports.get(share.kitchen) is some(report)
-    and day.loads.get(share.load) is some(load)
-    and spent_by(share.kitchen, pickups) + share.points <= kitchen.points
-    and kg_stored_by(share.kitchen, load.storage, pickups, day) + share.kg
-      <= report.room.for_storage(load.storage)
+    and can_also_store(share, pickups, day)
+    and can_also_pay(share, pickups, network)
 }
 
 // True if it asks for more of a bonus than these pickups leave, together with the fund.
@@ -167,6 +176,76 @@ pub spec fn is_treated_fairly(
   is_matched(bid, pickups)
     or (any share in bid.pickups { not can_also_take(share, ahead, network, day) })
     or is_unfunded(bid, ahead, network)
+}
+
+// True if this is a reason for the bid to lose, after these pickups have been awarded.
+pub spec fn stands_in_the_way(
+  obstacle: Obstacle,
+  bid: SealedBid,
+  ahead: [Pickup],
+  network: Network,
+  day: Day,
+) -> Bool {
+  match obstacle {
+    :other_choice_won => ahead.any(won => won.request == bid.request)
+    :load_taken => ahead.any(won => won.load == bid.load)
+    :excluded_food(name) => any share in bid.pickups {
+      share.kitchen == name and not is_welcome(share, network, day)
+    }
+    :short_of_room(name) => any share in bid.pickups {
+      share.kitchen == name and not can_also_store(share, ahead, day)
+    }
+    :short_of_points(name) => any share in bid.pickups {
+      share.kitchen == name and not can_also_pay(share, ahead, network)
+    }
+    :bonus_unfunded => is_unfunded(bid, ahead, network)
+  }
+}
+
+pub spec fn explains(
+  lost: LostBid,
+  bid: SealedBid,
+  ahead: [Pickup],
+  network: Network,
+  day: Day,
+) -> Bool {
+  lost.request == bid.request
+    and lost.load == bid.load
+    and stands_in_the_way(lost.obstacle, bid, ahead, network, day)
+}
+
+// The same bids from the highest to the lowest, with equal ones in the order that they were sent.
+pub spec fn is_in_turn(turns: [SealedBid], bids: [SealedBid]) -> Bool {
+  turns.sorted((a, b) => price_of(a) > price_of(b))
+    and keeps_ties(turns, bids, (a, b) => price_of(a) > price_of(b))
+}
+
+// Each bid in its turn adds either its pickups, or one lost bid whose reason is true of the pickups
+// before it. The two lists hold nothing else.
+pub spec fn each_bid_wins_or_is_told_why(
+  turns: [SealedBid],
+  pickups: [Pickup],
+  lost_bids: [LostBid],
+  network: Network,
+  day: Day,
+) -> Bool {
+  bid = turns.last() else return pickups.is_empty() and lost_bids.is_empty()
+  earlier = turns[..turns.size - 1]
+  start = pickups.size - bid.pickups.size
+
+  wins = start >= 0
+    and pickups[start..] == bid.pickups
+    and each_bid_wins_or_is_told_why(earlier, pickups[..start], lost_bids, network, day)
+  loses = lost_bids.last() is some(lost)
+    and explains(lost, bid, pickups, network, day)
+    and each_bid_wins_or_is_told_why(
+      earlier,
+      pickups,
+      lost_bids[..lost_bids.size - 1],
+      network,
+      day,
+    )
+  wins or loses
 }
 
 // Each kitchen's new balance is explained by its own pickups and its return, and by nothing else.

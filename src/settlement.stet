@@ -29,7 +29,7 @@ pub data Settlement {
 pub fn close(ledger: Ledger) -> Settlement {
   spec network = ledger.network
 
-  claim result.pickups == ledger.pickups
+  claim result.pickups == ledger.pickups and result.lost_bids == ledger.lost_bids
   claim every name, _ in ledger.day.loads {
     result.unclaimed_loads.has(name) != ledger.taken_loads.has(name)
   }

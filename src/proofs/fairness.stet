@@ -1,5 +1,5 @@
-// Lemmas for the claim that every bid is treated fairly. The bids are decided from the highest
-// down, so an award never takes away the reason that an earlier bid lost.
+// Lemmas about what one award changes. The bids are decided from the highest down, so an award
+// never takes away the reason that an earlier bid lost.
 part of ledger
 
 // True if nothing has been collected from the winner's load yet, and all its pickups are from it.
@@ -62,4 +62,15 @@ proof fn a_lower_award_keeps_it_fair(
   prove rules.is_treated_fairly(earlier, pickups + winner.pickups, network, day) by {
     cases rules.price_of(winner) >= price
   }
+}
+
+proof fn an_award_keeps_to_the_offers(
+  winner: SealedBid,
+  pickups: [Pickup],
+  network: Network,
+  day: Day,
+) {
+  require winner.is_well_formed(network, day), is_new_load(winner, pickups)
+  require rules.no_bonus_exceeds_its_offer(pickups, day)
+  claim rules.no_bonus_exceeds_its_offer(pickups + winner.pickups, day)
 }
