@@ -87,11 +87,13 @@ pub spec fn kg_collected(load: Str, pickups: [Pickup]) -> Int {
   pickups.sum(pickup => if pickup.load == load { pickup.kg } else { 0 })
 }
 
-// Each load is collected exactly once, to the kilogram, unless it's listed as unclaimed.
+// Each load is collected exactly once, to the kilogram, or else listed once as unclaimed.
 pub spec fn every_load_is_accounted_for(pickups: [Pickup], unclaimed: [Name], day: Day) -> Bool {
-  every name, load in day.loads {
-    kg_collected(name, pickups) == if unclaimed.has(name) { 0 } else { load.kg }
-  }
+  unclaimed.all_distinct(name => name)
+    and (every name in unclaimed { day.loads.has(name) })
+    and every name, load in day.loads {
+      kg_collected(name, pickups) == if unclaimed.has(name) { 0 } else { load.kg }
+    }
 }
 
 // The bonuses are added up on their own, so that no payment can hide one.

@@ -30,6 +30,8 @@ pub fn close(ledger: Ledger) -> Settlement {
   spec network = ledger.network
 
   claim result.pickups == ledger.pickups and result.lost_bids == ledger.lost_bids
+  claim result.unclaimed_loads.all_distinct(name => name)
+  claim every name in result.unclaimed_loads { ledger.day.loads.has(name) }
   claim every name, _ in ledger.day.loads {
     result.unclaimed_loads.has(name) != ledger.taken_loads.has(name)
   }
