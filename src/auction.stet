@@ -20,6 +20,7 @@ pub unique type Auction {
 pub fn Auction.open(take network: Network, take day: Day) -> Auction {
   spec has_known_foods =
     rules.lists_its_foods(old network) and rules.offers_listed_foods(old day, old network)
+  claim never panics
   claim succeeds == (has_known_foods and (old day).is_valid_for(old network))
   claim if succeeds {
     identical(result.network, old network) and identical(result.day, old day)
@@ -46,6 +47,7 @@ pub fn Auction.submit(edit self, request: Name, choices: [Bid]) {
     }
   }
 
+  claim never panics
   claim identical(@network, old @network) and identical(@day, old @day)
   claim if fails { identical(self, old self) }
   claim if succeeds {
@@ -68,6 +70,7 @@ pub fn Auction.settle(take self) -> Settlement {
   spec network = old @network
   spec day = old @day
 
+  claim never panics
   claim result.next.total_points() == network.total_points()
   claim rules.nobody_overspends(result.pickups, network)
   claim rules.everything_can_be_stored(result.pickups, day)
