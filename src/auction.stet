@@ -90,6 +90,7 @@ pub fn Auction.settle(take self) -> Settlement {
   )
   claim rules.statements_add_up(result, network)
   claim rules.returns_follow_meals(result, network, day)
+  claim rules.returns_are_rounded_fairly(result, day)
   claim rules.only_points_change(network, result.next)
 
   settlement.close(ledger.allocate(@network, @day, @bids))

@@ -1,6 +1,6 @@
 // The rules in NOTES.md, as the claims state them. They're worded in terms of the day's inputs and
 // its pickups, and none of them looks at the ledger's running totals.
-import ./apportion { is_fair_share }
+import ./apportion { is_fair_share, is_rounded_fairly }
 import ./bids { Bid, Pickup, SealedBid }
 import ./day { Day, Storage }
 import ./foods
@@ -275,6 +275,13 @@ pub spec fn returns_follow_meals(settled: Settlement, network: Network, day: Day
     and every statement in settled.statements {
       meals == 0 or is_fair_share(statement.returned, due, day.meals_of(statement.kitchen), meals)
     }
+}
+
+// Points left over from rounding go to the kitchens that it cost most, and in a tie to the first.
+pub spec fn returns_are_rounded_fairly(settled: Settlement, day: Day) -> Bool {
+  returned = settled.statements.map(statement => statement.returned)
+  meals = settled.statements.map(statement => day.meals_of(statement.kitchen))
+  meals.sum() == 0 or is_rounded_fairly(returned, returned.sum(), meals)
 }
 
 // In particular, no kitchen loses its exclusions overnight.

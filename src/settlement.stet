@@ -39,6 +39,7 @@ pub fn close(ledger: Ledger) -> Settlement {
   claim result.next.total_points() == network.total_points()
   claim rules.statements_add_up(result, network)
   claim rules.returns_follow_meals(result, network, ledger.day)
+  claim rules.returns_are_rounded_fairly(result, ledger.day)
   claim rules.only_points_change(network, result.next)
 
   meals = ledger.network.kitchens.keys().map(name => ledger.day.reports[name].meals)
@@ -52,6 +53,9 @@ pub fn close(ledger: Ledger) -> Settlement {
       and kitchens.get(statement.kitchen)?.points == statement.closing
       and meals[at] == ledger.day.meals_of(statement.kitchen)
   }
+
+  prove statements.map(statement => statement.returned) == refunds
+  prove statements.map(statement => ledger.day.meals_of(statement.kitchen)) == meals
 
   Settlement {
     pickups: ledger.pickups,
