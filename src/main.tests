@@ -70,6 +70,44 @@ test "a mistake in the day's loads or reports stops the auction" with scenarios 
   })
 }
 
+test "of two equal bids, the one written first wins, whatever they're named" with scenarios {
+  with_sample(() => {
+    write_file("day", day_json.replace(`"points": 180`, `"points": 150`))
+    expect run_command("network day").stdout.contains("rice     temple   400   150      0\n")
+  })
+}
+
+test "the network's limit on small kitchens applies to the day's joint bids" with scenarios {
+  with_sample(() => {
+    write_file("network", network_json.replace("150", "100"))
+    expect run_command("network day") == CommandResult { stdout: sample_printout }
+
+    write_file("network", network_json.replace("150", "99"))
+    printed = run_command("network day").stdout
+    expect printed.contains("neighbors        school serves too many meals to join a joint bid\n")
+    expect printed.contains("Unclaimed load\nchicken\nyogurt\n")
+  })
+}
+
+test "a request that can't be read stops the auction, and nothing is saved" with scenarios {
+  with_sample(() => {
+    write_file("day", day_json.replace(`"kg": 80`, `"kg": 0`))
+    expect run_command("network day --next tuesday")
+      == failure(1, `day: "requests.*[0].shares[1].kg, line 28": must be at least 1`)
+
+    write_file("day", day_json.replace("temple-yogurt", "temple-staple"))
+    expect run_command("network day --next tuesday")
+      == failure(1, `day: "requests.*, line 20": appears twice`)
+    expect read_file("tuesday") is none
+  })
+}
+
+test "a wrong option" with scenarios {
+  with_sample(() => {
+    expect run_command("network day --all") == failure(2, "unknown option --all (see --help)")
+  })
+}
+
 test "a missing file" with scenarios {
   with_sample(() => {
     expect run_command("network x") == failure(2, `"x": no such file or folder`)
@@ -109,6 +147,21 @@ test "the next day starts from the saved balances" with scenarios {
 
     expect saved == expected
     expect run_command("tuesday day").stdout.contains("school has too few points left")
+  })
+}
+
+// Past 2^53, a number that went through a float would lose points. The order of the kitchens
+// matters too, since it breaks ties in rounding.
+test "a day with no bids saves the very same network, however large the balances" with scenarios {
+  var network = json.decode_strict<Network>(network_json)
+  network.kitchens["temple"].points = Int.max_value() - 800
+  with_sample(() => {
+    write_file("network", json.encode(network))
+    write_file("day", day_json.cut_text(`"requests"`).0 + `"requests": {}}`)
+    expect run_command("network day --next tuesday").exit_code == 0
+
+    saved = json.decode_strict<Network>(read_file("tuesday") else panic("it wasn't saved"))
+    expect saved == network and saved.kitchens.keys() == network.kitchens.keys()
   })
 }
 

@@ -1,4 +1,5 @@
 import ./auction { Auction }
+import ./ledger { Obstacle }
 import ./samples { sample_day, sample_network, solo }
 
 test "a day is printed as tables" {
@@ -36,4 +37,29 @@ test "a name can't add a line to the printout" {
   settled = Auction.open(sample_network(), sample_day()).settle()
   text = printout(settled, [RefusedRequest { request: "a\nb", refusal: :unknown_load("c\nd") }])
   expect text.contains("a\u{FFFD}b") and text.contains("c\u{FFFD}d")
+}
+
+fn lost_because(obstacle: Obstacle) -> Text { "{obstacle}" }
+
+test lost_because {
+  :other_choice_won        => "another of its choices won"
+  :load_taken              => "a higher or earlier bid won"
+  :excluded_food("hall")   => "hall has excluded this food"
+  :short_of_room("hall")   => "hall has too little room left"
+  :short_of_points("hall") => "hall has too few points left"
+  :bonus_unfunded          => "the day's spending and the fund don't cover the bonus"
+}
+
+fn refused_because(refusal: Refusal) -> Text { "{refusal}" }
+
+test refused_because {
+  :repeated_request          => "a request of that name has already been accepted"
+  :no_bids                   => "it has no bids"
+  :unknown_load("rice")      => "rice isn't on offer today"
+  :unknown_kitchen("hall")   => "hall isn't in the network"
+  :repeated_kitchen("hall")  => "hall has two shares in one bid"
+  :not_small("hall")         => "hall serves too many meals to join a joint bid"
+  :not_whole_load("rice")    => "the shares of rice don't add up to its weight"
+  :pays_and_asks("rice")     => "one share pays for rice while another asks for a bonus"
+  :bonus_not_offered("rice") => "it asks for more of a bonus than rice offers"
 }
