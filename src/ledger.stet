@@ -105,7 +105,11 @@ pub fn allocate(network: Network, day: Day, bids: [SealedBid]) -> Ledger {
   var ledger = Ledger.new(network, day)
   for at, bid in ranked {
     invariant ledger.awards_each_once() and rules.only_bids_win(ledger.pickups, bids)
+
+    // A load goes to one bid, so its bonus is the one that `seal` checked.
     invariant rules.no_bonus_exceeds_its_offer(ledger.pickups, day)
+
+    // For the same reason, the kitchens that share a load were partners in a bid.
     invariant rules.only_small_kitchens_share(ledger.pickups, network, day)
     invariant rules.each_bid_wins_or_is_told_why(
       ranked[..at],
@@ -175,7 +179,6 @@ fn Ledger.decide(edit self, bid: SealedBid) {
   claim rules.is_treated_fairly(bid, @pickups, @network, @day)
 
   if @obstacle(bid) is some(obstacle) {
-    prove rules.won_for_at_least(rules.price_of(bid), @pickups) == @pickups
     @lost_bids.push(LostBid { request: bid.request, load: bid.load, obstacle })
   } else {
     proof an_award_sets_only_its_own_price(bid, @pickups)

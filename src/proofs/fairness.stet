@@ -32,17 +32,11 @@ proof fn an_award_is_ahead_or_behind(winner: SealedBid, price: Int, pickups: [Pi
 
   an_award_sets_only_its_own_price(winner, pickups)
   all = pickups + winner.pickups
-  filter_join(pickups, winner.pickups, won => rules.paid_for(won.load, all) >= price)
   filter_same(
     pickups,
     won => rules.paid_for(won.load, all) >= price,
     won => rules.paid_for(won.load, pickups) >= price,
   )
-  if rules.price_of(winner) >= price {
-    filter_all(winner.pickups, won => rules.paid_for(won.load, all) >= price)
-  } else {
-    filter_none(winner.pickups, won => rules.paid_for(won.load, all) >= price)
-  }
 }
 
 proof fn a_lower_award_keeps_it_fair(
