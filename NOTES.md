@@ -19,6 +19,10 @@ SPEC.md is silent on these, so each has the answer that the program gives today.
 5. An either-or request wins at most one of its loads.
 6. No load is promised twice, and a kitchen only gets what it bid for, on the terms of its bid.
 7. Spent points come back in proportion to meals served, to within one point.
+8. A valid request is always accepted, and each of its bids either wins or is listed once as lost,
+   with a true reason.
+9. A bid never loses because of a lower one, even the same kitchen's.
+10. No load earns more of a bonus than it offers, and only small kitchens share a load.
 
 ## Other rules
 - Of two equal bids, the one submitted first wins. In a file, that's the one written first.

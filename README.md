@@ -82,30 +82,71 @@ test "the README's example" {
 
 ## What's proved
 
-These hold for every auction that the library settles. They're the claims on `Auction.settle`, in the
-terms of [src/rules.stet](src/rules.stet).
+These hold for every auction. They're the claims in [src/auction.stet](src/auction.stet), in the terms
+of [src/rules.stet](src/rules.stet).
 
-- The total number of points, in the kitchens and the fund together, never changes.
+**Opening and bidding**
+
+- An auction opens exactly when the reports are from the network's kitchens and all of them, every
+  food that's named is listed along with its group, and the points and the meals each total no more
+  than an Int holds. It opens with no bids.
+- A request is accepted exactly when its name is new, it has a bid, and all of its bids are valid. A
+  valid bid is for a load on offer, from kitchens in the network, with one share each. Its shares add
+  up to the load's weight, don't mix paying with asking, and ask for at most the load's `max_bonus`.
+  If there are several, they're all from small kitchens.
+- An accepted request is entered as it was written, after the earlier ones. A refused one changes
+  nothing.
+
+**Who gets what**
+
 - No kitchen spends more than it held at the start of the day.
 - A kitchen never receives a load that's labeled with a food it has excluded, or more kilograms of any
   kind of storage than it reported room for.
 - An either-or request wins at most one of its loads.
-- Each load is either collected once, to the kilogram, or listed as unclaimed.
+- Each load is either collected once, to the kilogram, or listed once as unclaimed.
 - A kitchen gets only what it bid for, at the price that it bid, and only along with its partners.
-- An accepted bid loses only if its load or its request was won at the same price or more, or if it
-  can't be honored alongside the day's pickups.
+- The bonuses paid for a load add up to at most its `max_bonus`, and only small kitchens share a load.
+- Bids take their turns from the highest down, and equal ones in the order that they were submitted.
+  Each either wins or is listed once as lost, with a reason that was true at its turn.
+- A bid never loses because of a lower one, even the same kitchen's. It loses only if its load or its
+  request was won at the same price or more, or if it can't be honored alongside the bids that won at
+  the same price or more.
+
+**Points**
+
+- The total number of points, in the kitchens and the fund together, never changes.
 - If any meals were served, all the points above the fund's target are returned, and each kitchen's
-  part is less than one point from its exact share by meals.
+  part is less than one point from its exact share by meals. The points left over from rounding go to
+  the kitchens that it cost most, and in a tie to the one that's listed first.
 - A kitchen's balance changes only by what it spent, its bonuses and its return. Its exclusions carry
   over to the next day.
-- No sum overflows, and no lookup misses.
+
+Opening, submitting and settling never panic, so no sum overflows and no lookup misses.
+
+### Where the proofs stop
+
+- They cover the values that go into and come out of an `Auction`. Nothing is proved about what the
+  command reads, prints or saves.
+- They take labels and reports as true. A load of pork that's labeled `rice` isn't stopped, and nor
+  is one labeled `pork` in a network that doesn't list it as `meat/pork`.
+- They cover one day. It's up to the caller to start the next from `next`, and to use that only once.
+- They assume that Stet's own library works as documented, and that memory doesn't run out.
+
+## What's checked at run time
+
+The limits on single values: no negative balance, meals, room or `max_bonus`, no weight under 1 kg,
+no empty name, and no load without a food. The command reports a file that breaks one. A program that
+builds such a value itself panics there, before it reaches the auction.
 
 ## What's only tested
 
-- Which networks, days and requests are refused, including the limits on bonuses and joint bids.
-- How ties are broken, which of its own bids a kitchen gives up when it can't have them all, and who
-  gets a point left over from rounding. Generated days are compared with an independent model.
-- The reason that's given for a lost bid.
+- The reason that's given for refusing a network, a day or a request.
+- Which reason a lost bid is given when several are true, and the words for each reason.
+- That a program can't read the sealed bids or settle a copy. [test/sealed.sh](test/sealed.sh) checks
+  that the compiler refuses both.
 - The command: reading the files, the printout, and saving, including crashes and two runs at once.
+
+Generated runs of days are also compared with an [independent model](src/model.tests), on refusals,
+pickups, lost bids and balances. One test checks that they reach every kind of refusal and loss.
 
 A day of 100,000 kitchens, 400,000 loads and 2 million requests took 7 seconds and 2.5 GB.
