@@ -1,7 +1,6 @@
 // Compares whole auctions with a slow model, which shares no code with the library. Where the
 // library sorts the bids once and keeps running totals, the model searches for the best bid that's
 // still possible, and counts everything again from the list of wins.
-import arrays
 import random { Rng }
 import ./auction { Auction }
 import ./bids { Bid, Pickup, Refusal, Share }
@@ -388,33 +387,45 @@ test "a run of days agrees with the model" (run: RunPlan) {
 // runs are drawn evenly, and have 16 bids a day.
 fn busy_run(edit rng: Rng) -> RunPlan {
   RunPlan {
-    kitchens: arrays.map([0; 4], _ => KitchenPlan {
-      points: rng.below(7),
-      excludes: some_indexes(edit rng),
-    }),
+    kitchens: [
+      busy_kitchen(edit rng),
+      busy_kitchen(edit rng),
+      busy_kitchen(edit rng),
+      busy_kitchen(edit rng),
+    ],
     fund: rng.below(7),
     fund_target: rng.below(7),
     small_kitchen_meals: if rng.chance(0.5) { rng.below(7) } else { none },
-    days: arrays.map([0; 3], _ => busy_day(edit rng)),
+    days: [busy_day(edit rng), busy_day(edit rng), busy_day(edit rng)],
   }
 }
 
-fn busy_day(edit rng: Rng) -> DayPlan {
-  reports = arrays.map([0; 4], _ => ReportPlan {
-    meals: rng.below(7),
-    dry: rng.below(7),
-    chilled: rng.below(7),
-    frozen: rng.below(7),
-  })
+fn busy_kitchen(edit rng: Rng) -> KitchenPlan {
+  KitchenPlan { points: rng.below(7), excludes: some_indexes(edit rng) }
+}
 
-  loads = arrays.map([0; 4], _ => LoadPlan {
+fn busy_report(edit rng: Rng) -> ReportPlan {
+  ReportPlan { meals: rng.below(7), dry: rng.below(7), chilled: rng.below(7), frozen: rng.below(7) }
+}
+
+fn busy_load(edit rng: Rng) -> LoadPlan {
+  LoadPlan {
     food: rng.below(4),
     other_foods: some_indexes(edit rng),
     storage: Storage.all[rng.below(3)],
     kg: 2 + rng.below(3),
     max_bonus: if rng.chance(0.5) { rng.below(7) } else { none },
-  })
+  }
+}
 
+fn busy_day(edit rng: Rng) -> DayPlan {
+  reports = [
+    busy_report(edit rng),
+    busy_report(edit rng),
+    busy_report(edit rng),
+    busy_report(edit rng),
+  ]
+  loads = [busy_load(edit rng), busy_load(edit rng), busy_load(edit rng), busy_load(edit rng)]
   bids = List.filled_by(16, _ => BidPlan {
     load: rng.below(4),
     kitchen: rng.below(4),
