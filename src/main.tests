@@ -56,6 +56,26 @@ test "a mistake in the network stops the auction" with scenarios {
   })
 }
 
+test "a second spelling of meat can't bring chicken to the temple" with scenarios {
+  other = each("Meat", "meat ", "meat/")
+  with_sample(() => {
+    write_file(
+      "network",
+      network_json.replace(`"meat/chicken"`, "\"{other}\", \"{other}/chicken\""),
+    )
+    write_file(
+      "day",
+      day_json
+        .replace("meat/chicken", "{other}/chicken")
+        .replace(`"chilled": 100`, `"frozen": 200`)
+        .replace(`"load": "yogurt"`, `"load": "chicken"`)
+        .replace(`"points": 30`, `"points": 200`),
+    )
+    expect run_command("network day")
+      == failure(1, "the network lists one food as both \"meat\" and \"{other}\"")
+  })
+}
+
 test "a mistake in the day's loads or reports stops the auction" with scenarios {
   with_sample(() => {
     write_file("day", day_json.replace("meat/chicken", "chicken"))
