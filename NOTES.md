@@ -43,6 +43,8 @@ SPEC.md is silent on these, so each has the answer that the program gives today.
 - Excluding `meat/pork` also rules out a load that's labeled only `meat`, since it may be pork.
 - A food that isn't in the network's list, a load with no food named or a kitchen with no report
   stops the whole day before any bid is decided. A closed kitchen reports 0 meals.
+- A network that lists one food under two spellings stops the day too. Those are names that differ
+  only in capitals, in how an accent was typed, in spaces around a part, or in stray slashes.
 - Points left over from rounding go to the kitchens that rounding cost most, and in a tie to the one
   that's listed first in the network.
 - If no meals were served at all, the spent points wait in the fund for a day when some are.

@@ -23,7 +23,7 @@ use as the first file the next day. It never replaces a file.
 
 | Field | Meaning |
 |-|-|
-| `foods` | Every food that may be named. A name begins with its group, so that excluding `meat` rules out `meat/chicken` too |
+| `foods` | Every food that may be named, each spelled one way. A name begins with its group, so that excluding `meat` rules out `meat/chicken` too |
 | `kitchens` | Each kitchen's `points`, and any foods that it `excludes` |
 | `fund`, `fund_target` | Optional. Points kept for bonuses, and the level that spending refills them to |
 | `small_kitchen_meals` | Optional. The most meals that a kitchen can report and still bid jointly |
@@ -88,8 +88,8 @@ of [src/rules.stet](src/rules.stet).
 **Opening and bidding**
 
 - An auction opens exactly when the reports are from the network's kitchens and all of them, every
-  food that's named is listed along with its group, and the points and the meals each total no more
-  than an Int holds. It opens with no bids.
+  food that's named is listed along with its group and spelled one way, and the points and the meals
+  each total no more than an Int holds. It opens with no bids.
 - A request is accepted exactly when its name is new, it has a bid, and all of its bids are valid. A
   valid bid is for a load on offer, from kitchens in the network, with one share each. Its shares add
   up to the load's weight, don't mix paying with asking, and ask for at most the load's `max_bonus`.
@@ -140,6 +140,7 @@ builds such a value itself panics there, before it reaches the auction.
 
 ## What's only tested
 
+- Which names count as two spellings of one food, such as `meat`, `Meat` and `meat/`.
 - The reason that's given for refusing a network, a day or a request.
 - Which reason a lost bid is given when several are true, and the words for each reason.
 - That a program can't read the sealed bids or settle a copy. [test/sealed.sh](test/sealed.sh) checks

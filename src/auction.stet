@@ -18,8 +18,9 @@ pub unique type Auction {
   claim every bid in @bids { bid.is_well_formed(@network, @day) }
 
 pub fn Auction.open(take network: Network, take day: Day) -> Auction {
-  spec has_known_foods =
-    rules.lists_its_foods(old network) and rules.offers_listed_foods(old day, old network)
+  spec has_known_foods = rules.lists_its_foods(old network)
+    and rules.spells_each_food_one_way(old network)
+    and rules.offers_listed_foods(old day, old network)
   claim never panics
   claim succeeds == (has_known_foods and (old day).is_valid_for(old network))
   claim if succeeds {

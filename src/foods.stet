@@ -1,4 +1,5 @@
 // The kinds of food that a load can contain and a kitchen can exclude.
+import unicode
 
 // A food's name begins with the groups that it belongs to, as in "meat/pork/ham".
 pub type Food = Text where not it.is_empty(), "can't be empty"
@@ -12,6 +13,12 @@ pub fn group_of(food: Str) -> Str? {
 
   (group, name) = food.cut_last('/')
   if name is none { none } else { group }
+}
+
+// Two names have the same key if they're one food to a reader: they differ only in capitals, in how
+// an accent was typed, in spaces around a part, or in stray slashes.
+pub fn spelling_key(food: Str) -> List<Text> {
+  food.split('/').map(part => unicode.name_key(part)).filter(part => not part.is_empty())
 }
 
 // True if either food includes the other. Excluding "meat" rules out "meat/pork". Excluding

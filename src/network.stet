@@ -24,12 +24,13 @@ pub data Network {
 
 pub Network is Json { is_saved = true }
 
-pub type NetworkError = unlisted_food(Text) | too_many_points
+pub type NetworkError = unlisted_food(Text) | two_spellings(Food, Food) | too_many_points
 
 NetworkError is Shown {
   fn text(self) -> Text {
     match self {
       :unlisted_food(food) => "the network's foods don't include \"{food}\""
+      :two_spellings(a, b) => "the network lists one food as both \"{a}\" and \"{b}\""
       :too_many_points => "the points add up to more than 64 bits can hold"
     }
   }
@@ -44,7 +45,8 @@ pub spec fn Network.lists(self, food: Str) -> Bool {
 }
 
 pub fn Network.validate(self) {
-  claim succeeds == (rules.lists_its_foods(self) and @total_points() <= Int.max_value())
+  spec has_clear_foods = rules.lists_its_foods(self) and rules.spells_each_food_one_way(self)
+  claim succeeds == (has_clear_foods and @total_points() <= Int.max_value())
 
   for food in @foods {
     if foods.group_of(food) is some(group) { @validate_food(group) }
@@ -54,12 +56,35 @@ pub fn Network.validate(self) {
     for food in kitchen.excludes { @validate_food(food) }
   }
 
+  @validate_spellings()
+
   total = @kitchens.values().sum(kitchen => i128(kitchen.points)) + @fund
   if total > Int.max_value() { fail NetworkError.too_many_points }
 }
 
 pub fn Network.validate_food(self, food: Str) {
   if not @foods.any(listed => listed == food) { fail NetworkError.unlisted_food(food) }
+}
+
+// Exclusions compare names exactly, so one of "meat" would let "Meat/pork" through. Every group is
+// listed, which means that "Meat" is here to be found.
+fn Network.validate_spellings(self) {
+  claim succeeds == rules.spells_each_food_one_way(self)
+
+  var spellings = Map<List<Text>, Food>()
+  for at, food in @foods {
+    invariant every done in @foods[..at] { spellings.get(foods.spelling_key(done)) == done }
+    invariant every known, name in spellings {
+      known == foods.spelling_key(name) and @foods.has(name)
+    }
+
+    key = foods.spelling_key(food)
+    if spellings.get(key) is some(other) and other != food {
+      fail NetworkError.two_spellings(other, food)
+    }
+
+    spellings[key] = food
+  }
 }
 
 pub fn Network.is_small(self, meals: Meals) -> Bool {

@@ -18,6 +18,12 @@ pub spec fn lists_its_foods(network: Network) -> Bool {
     }
 }
 
+pub spec fn spells_each_food_one_way(network: Network) -> Bool {
+  every a in network.foods {
+    every b in network.foods { a == b or foods.spelling_key(a) != foods.spelling_key(b) }
+  }
+}
+
 pub spec fn offers_listed_foods(day: Day, network: Network) -> Bool {
   every _, load in day.loads {
     every food in load.contains { network.lists(food) }
