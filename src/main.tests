@@ -109,16 +109,22 @@ test "the network's limit on small kitchens applies to the day's joint bids" wit
   })
 }
 
-test "a request that can't be read stops the auction, and nothing is saved" with scenarios {
+test "a request that can't be read is refused, and the rest are settled and saved" with scenarios {
   with_sample(() => {
     write_file("day", day_json.replace(`"kg": 80`, `"kg": 0`))
-    expect run_command("network day --next tuesday")
-      == failure(1, `day: "requests.*[0].shares[1].kg, line 28": must be at least 1`)
+    printed = run_command("network day --next tuesday").stdout
+    expect printed.contains("neighbors        [0].shares[1].kg: must be at least 1\n")
+    expect printed.contains("rice     shelter  400   180      0\n")
+    expect read_file("tuesday") is not none
+  })
+}
 
-    write_file("day", day_json.replace("temple-yogurt", "temple-staple"))
-    expect run_command("network day --next tuesday")
-      == failure(1, `day: "requests.*, line 20": appears twice`)
-    expect read_file("tuesday") is none
+test "of two requests with one name, the second is refused" with scenarios {
+  with_sample(() => {
+    write_file("day", day_json.replace("shelter-rice", "temple-staple"))
+    printed = run_command("network day").stdout
+    expect printed.contains("temple-staple    a request of that name has already been accepted\n")
+    expect printed.contains("rice     temple   400   150      0\n")
   })
 }
 
