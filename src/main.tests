@@ -128,6 +128,64 @@ test "of two requests with one name, the second is refused" with scenarios {
   })
 }
 
+// Every value in a request, from the whole list down to a share's weight. Its load isn't on offer,
+// so it has to be refused whichever of them is replaced.
+const stray_request_parts: List<Text> = [
+  `[{"load": "cake", "shares": [{"kitchen": "school", "points": 7, "kg": 9}]}]`,
+  `{"load": "cake", "shares": [{"kitchen": "school", "points": 7, "kg": 9}]}`,
+  `"cake"`,
+  `[{"kitchen": "school", "points": 7, "kg": 9}]`,
+  `{"kitchen": "school", "points": 7, "kg": 9}`,
+  `"school"`,
+  "7",
+  "9",
+]
+
+const odd_values: List<Text> = [
+  "null",
+  "true",
+  "0",
+  "-1",
+  "2.5",
+  "99999999999999999999",
+  `""`,
+  `"7"`,
+  `"\ud800"`,
+  "[]",
+  "[".repeat(200) + "]".repeat(200),
+  `{}`,
+  `{"pionts": 7}`,
+  `{"load": "cake", "load": "cake"}`,
+]
+
+// Checks that the sample day comes out as ever with this request added, apart from its refusal.
+fn expect_only_refused(name: Str, request: Str) {
+  with_sample(() => {
+    write_file(
+      "day",
+      day_json.replace(`"temple-yogurt"`, "{json.quote(name)}: {request}, \"temple-yogurt\""),
+    )
+    result = run_command("network day")
+    expect result.exit_code == 0
+
+    (before, some(rest)) = result.stdout.cut_text("Refused request") else panic("none was refused")
+    (refusals, some(after)) = rest.cut_text("\n\n") else panic("the balances are missing")
+    expect before + after == sample_printout
+    expect refusals.lines().size == 2
+  })
+}
+
+test "whatever JSON a request holds, it doesn't affect the others" with scenarios {
+  request = stray_request_parts[0].replace(each(stray_request_parts), each(odd_values))
+  expect_only_refused("stray", request)
+}
+
+test "whatever a refused request is named, it doesn't affect the others" (name: Text)
+    with scenarios {
+  request = each(stray_request_parts[0], "null")
+  expect_only_refused(each(name, "", "temple-staple", "neighbors"), request)
+}
+
 test "a wrong option" with scenarios {
   with_sample(() => {
     expect run_command("network day --all") == failure(2, "unknown option --all (see --help)")
