@@ -38,8 +38,8 @@ SPEC.md is silent on these, so each has the answer that the program gives today.
   one partner can't pay while another asks for a bonus.
 - If one bid in a request is malformed, the whole request is refused. An accepted request can't be
   changed or withdrawn, and its name can't be used again that day.
-- A request that the command can't even read, such as one with a share of 0 kg or a name that's in
-  the file twice, is a mistake in the file, and stops the whole day.
+- A request that the command can't read, such as one with a share of 0 kg or a misspelled field, is
+  refused like any other. But the day's file has to be JSON in UTF-8 throughout, and under 1 GiB.
 - Excluding `meat/pork` also rules out a load that's labeled only `meat`, since it may be pork.
 - A food that isn't in the network's list, a load with no food named or a kitchen with no report
   stops the whole day before any bid is decided. A closed kitchen reports 0 meals.

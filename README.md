@@ -135,8 +135,9 @@ Opening, submitting and settling never panic, so no sum overflows and no lookup 
 ## What's checked at run time
 
 The limits on single values: no negative balance, meals, room or `max_bonus`, no weight under 1 kg,
-no empty name, and no load without a food. The command reports a file that breaks one. A program that
-builds such a value itself panics there, before it reaches the auction.
+no empty name, and no load without a food. The command refuses a request that breaks one, and stops
+if anything else in a file does. A program that builds such a value itself panics there, before it
+reaches the auction.
 
 ## What's only tested
 

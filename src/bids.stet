@@ -1,4 +1,5 @@
 // What kitchens ask for, and the checks that a request has to pass to enter the auction.
+import json { Json }
 import ./day { Day, Kilograms }
 import ./network { Name, Network }
 import ./rules
@@ -9,6 +10,8 @@ pub data Share { kitchen: Name, points: Int, kg: Kilograms? = none }
 
 // With several shares it's a joint bid, whose kitchens win or lose together.
 pub data Bid { load: Name, shares: List<Share> }
+
+pub Bid is Json
 
 // What one kitchen collects, and the points that it pays. They're negative for a bonus.
 pub data Pickup { request: Name, load: Name, kitchen: Name, kg: Kilograms, points: Int }

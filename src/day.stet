@@ -1,4 +1,5 @@
 // What changes from day to day: the loads on offer, and each kitchen's meals and free storage.
+import json { Json }
 import ./foods { Food }
 import ./network { Meals, Name, Network, Points }
 import ./rules
@@ -26,6 +27,9 @@ pub data Room { dry: Capacity = 0, chilled: Capacity = 0, frozen: Capacity = 0 }
 pub data Report { meals: Meals, room: Room = Room {} }
 
 pub data Day { reports: Map<Name, Report>, loads: Map<Name, Load> }
+
+pub Load is Json
+pub Report is Json
 
 pub type DayError = missing_report(Name) | unexpected_report(Name) | too_many_meals
 

@@ -3,11 +3,10 @@ must only panic explicitly
 
 import cli
 import io
-import json { Json }
+import json
 import system
 import ./auction { Auction }
-import ./bids { Bid }
-import ./day { Day, Load, Report }
+import ./day_file { DayFile, Request }
 import ./network { Name, Network }
 import ./printout { printout, RefusedRequest }
 
@@ -20,26 +19,28 @@ data Options {
 
 Options is cli.Cli { network as "NETWORK", day as "DAY", next as "--next FILE" }
 
-data DayFile is Json {
-  reports: Map<Name, Report>,
-  loads: Map<Name, Load>,
-  requests: Map<Name, List<Bid>>,
-}
-
 data Failure { exit_code: u8, message: Text }
 
 const invalid_input: u8 = 1
 const unreadable_input: u8 = 2
 const lost_output: u8 = 3
 
-// It's strict, because a misspelled "excludes" would otherwise be skipped.
-fn read_json<T: Json + Owned>(file: cli.File) -> T {
-  contents = io.read(file.path()) catch e {
-    fail Failure { exit_code: unreadable_input, message: "{e}" }
-  }
+fn contents_of(file: cli.File) -> List<u8> {
+  io.read(file.path()) catch e { fail Failure { exit_code: unreadable_input, message: "{e}" } }
+}
 
-  json.decode_strict<T>(contents) catch e {
+// It's strict, because a misspelled "excludes" would otherwise be skipped.
+fn read_network(file: cli.File) -> Network {
+  contents = contents_of(file)
+  json.decode_strict<Network>(contents) catch e {
     fail Failure { exit_code: invalid_input, message: "{file.path()}: {e}" }
+  }
+}
+
+fn read_day(file: cli.File) -> DayFile {
+  contents = contents_of(file)
+  day_file.parse(contents) catch e {
+    fail Failure { exit_code: invalid_input, message: "{file.path()}: {day_file.describe(e)}" }
   }
 }
 
@@ -50,18 +51,29 @@ fn save_network(file: cli.File, network: Network) {
   }
 }
 
+// Returns the reason if the request is refused.
+fn submit(edit auction: Auction, request: Request) -> Text? {
+  name = Name.of(request.name) else return "its name is empty"
+  match request.contents {
+    :unreadable(reason) => return reason
+    :bids(choices) => auction.submit(name, choices) catch refusal { return "{refusal}" }
+  }
+
+  none
+}
+
 fn run(options: Options) {
-  network = read_json<Network>(options.network)
-  DayFile { reports, loads, requests } = read_json<DayFile>(options.day)
-  var auction = Auction.open(network, Day { reports, loads }) catch e {
+  network = read_network(options.network)
+  DayFile { day, requests } = read_day(options.day)
+  var auction = Auction.open(network, day) catch e {
     fail Failure { exit_code: invalid_input, message: "{e}" }
   }
 
   // One kitchen's mistake doesn't hold up everyone else's food.
   var refused = List<RefusedRequest>()
-  for request, choices in requests {
-    auction.submit(request, choices) catch refusal {
-      refused.push(RefusedRequest { request, refusal })
+  for request in requests {
+    if submit(edit auction, request) is some(reason) {
+      refused.push(RefusedRequest { request: request.name, reason })
     }
   }
 

@@ -83,7 +83,7 @@ test "a mistake in the day's loads or reports stops the auction" with scenarios 
 
     write_file("day", day_json.replace(`["meat/chicken"]`, "[]"))
     expect run_command("network day")
-      == failure(1, `day: "loads.*.contains, line 11": must name at least one food`)
+      == failure(1, "day: loads.chicken.contains: must name at least one food")
 
     write_file("day", day_json.replace("seniors", "elders"))
     expect run_command("network day") == failure(1, `there's no report from "seniors"`)
@@ -113,7 +113,9 @@ test "a request that can't be read is refused, and the rest are settled and save
   with_sample(() => {
     write_file("day", day_json.replace(`"kg": 80`, `"kg": 0`))
     printed = run_command("network day --next tuesday").stdout
-    expect printed.contains("neighbors        [0].shares[1].kg: must be at least 1\n")
+    expect printed.contains(
+      "neighbors        requests.neighbors[0].shares[1].kg: must be at least 1\n"
+    )
     expect printed.contains("rice     shelter  400   180      0\n")
     expect read_file("tuesday") is not none
   })

@@ -1,11 +1,11 @@
 // Writes a settled day as plain-text tables.
 import unicode
-import ./bids { Pickup, Refusal }
+import ./bids { Pickup }
 import ./ledger { LostBid }
 import ./network { Name }
 import ./settlement { Settlement, Statement }
 
-pub data RefusedRequest { request: Name, refusal: Refusal }
+pub data RefusedRequest { request: Text, reason: Text }
 
 pub fn printout(settled: Settlement, refused: [RefusedRequest]) -> Text {
   sections = [
@@ -56,7 +56,7 @@ fn unclaimed_row(load: Name) -> List<Text> { [load] }
 
 fn lost_row(lost: LostBid) -> List<Text> { [lost.request, lost.load, "{lost.obstacle}"] }
 
-fn refused_row(refused: RefusedRequest) -> List<Text> { [refused.request, "{refused.refusal}"] }
+fn refused_row(refused: RefusedRequest) -> List<Text> { [refused.request, refused.reason] }
 
 fn statement_row(statement: Statement) -> List<Text> {
   Statement { kitchen, opening, spent, bonus, returned, closing } = statement

@@ -1,4 +1,5 @@
 import ./auction { Auction }
+import ./bids { Refusal }
 import ./ledger { Obstacle }
 import ./samples { sample_day, sample_network, solo }
 
@@ -6,7 +7,7 @@ test "a day is printed as tables" {
   var auction = Auction.open(sample_network(), sample_day())
   auction.submit("dinner", [solo("temple", "stew", 60), solo("temple", "rice", 50)])
   auction.submit("haul", [solo("shelter", "beans", -10)])
-  refused = [RefusedRequest { request: "treat", refusal: :unknown_load("cake") }]
+  refused = [RefusedRequest { request: "treat", reason: "cake isn't on offer today" }]
 
   expect printout(auction.settle(), refused) == """
     Pickup  Kitchen   Kg  Paid  Bonus
@@ -35,7 +36,7 @@ test "a day is printed as tables" {
 
 test "a name can't add a line to the printout" {
   settled = Auction.open(sample_network(), sample_day()).settle()
-  text = printout(settled, [RefusedRequest { request: "a\nb", refusal: :unknown_load("c\nd") }])
+  text = printout(settled, [RefusedRequest { request: "a\nb", reason: "c\nd" }])
   expect text.contains("a\u{FFFD}b") and text.contains("c\u{FFFD}d")
 }
 

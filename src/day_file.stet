@@ -1,0 +1,46 @@
+// Reads the day's file. A mistake in a request spoils only that request, and any other fails.
+import json { Json }
+import ./bids { Bid }
+import ./day { Day, Load, Report }
+import ./network { Name }
+
+// The requests are in the order that they were written, and their names may repeat.
+pub data DayFile { day: Day, requests: List<Request> }
+
+pub data Request { name: Text, contents: Contents }
+
+pub type Contents = bids(List<Bid>) | unreadable(Text)
+
+const sections: List<Str> = ["reports", "loads", "requests"]
+
+pub fn parse(source: [u8]) -> DayFile {
+  // This stops at the requests' names, and lets them repeat. What's below is then read strictly.
+  options = json.Options { max_depth: 2, keep_deeper_raw: true, allow_duplicates: true }
+  doc = json.parse_with(source, options)
+  doc.deny_unknown_names(sections)
+  for name in sections {
+    if doc.root().entries().filter(entry => entry.name == name).size > 1 {
+      fail doc.at(name).error("appears twice")
+    }
+  }
+
+  day = Day {
+    reports: doc.at("reports").decode_strict<Map<Name, Report>>(),
+    loads: doc.at("loads").decode_strict<Map<Name, Load>>(),
+  }
+
+  requests = doc.at("requests")
+    .entries()
+    .map(entry => Request { name: entry.name, contents: contents_of(entry.value) })
+
+  DayFile { day, requests }
+}
+
+fn contents_of(request: json.Node) -> Contents {
+  :bids(request.decode_strict<List<Bid>>() catch e { return :unreadable(describe(e)) })
+}
+
+// The error's own text hides the name of the kitchen, load or request that it's in.
+pub fn describe(error: json.Error) -> Text {
+  if error.path.is_empty() { "{error.reason}" } else { "{error.path}: {error.reason}" }
+}
