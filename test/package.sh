@@ -8,3 +8,28 @@ stet add "$src" food/auction
 
 sed 's|^import \./auction|import food/auction|' "$src/readme.tests" > src/readme.tests
 stet test src/readme.tests
+
+# A caller can name everything that goes in or comes out, including each kind of failure.
+cat > src/caller.stet <<'END'
+import food/auction {
+  Auction, Bid, Capacity, Contents, Day, DayError, Food, Kilograms, Kitchen, Load, LostBid, Meals,
+  Name, Network, NetworkError, Obstacle, Pickup, Points, Refusal, Report, Room, Settlement, Share,
+  Statement, Storage,
+}
+
+pub fn kitchen(points: Points, excluded: Food) -> Kitchen { Kitchen { points, excludes: [excluded] } }
+pub fn report(meals: Meals, dry: Capacity) -> Report { Report { meals, room: Room { dry } } }
+pub fn load(contains: Contents, storage: Storage) -> Load { Load { contains, storage, kg: 1 } }
+pub fn share(name: Name, kg: Kilograms) -> Share { Share { kitchen: name, points: 1, kg } }
+pub fn obstacle(lost: LostBid) -> Obstacle { lost.obstacle }
+pub fn pickups(settled: Settlement) -> List<Pickup> { settled.pickups }
+pub fn statements(settled: Settlement) -> List<Statement> { settled.statements }
+
+pub fn settle(network: Network, day: Day, bids: [Bid]) -> Settlement
+    fails NetworkError | DayError | Refusal {
+  var opened = Auction.open(network, day)
+  opened.submit("dinner", bids)
+  opened.settle()
+}
+END
+stet check src/caller.stet
