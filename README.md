@@ -41,14 +41,13 @@ file, 2 for a wrong option or a file that can't be read, and 3 if it couldn't sa
 
 ## The library
 
-Start at [src/auction.stet](src/auction.stet). The library does no input or output. From a module in
-src/:
+Start at [src/auction.stet](src/auction.stet). The library does no input or output. To use it in
+another Stet project, run this there, where DIR is this folder:
+
+    stet add DIR/src food/auction
 
 ```stet
-import ./auction { Auction }
-import ./bids { Bid }
-import ./day { Day, Load, Report, Room }
-import ./network { Kitchen, Network }
+import food/auction { Auction, Bid, Day, Kitchen, Load, Network, Report, Room }
 
 test "the README's example" {
   network = Network {

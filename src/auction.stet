@@ -1,10 +1,39 @@
 // The library's entry point: open a day's auction, submit the kitchens' requests, and settle it.
-import ./bids { Bid, Refusal, SealedBid }
-import ./day { Day }
+pub module
+
+import ./bids { SealedBid }
+import ./day
+import ./foods
 import ./ledger
-import ./network { Name, Network }
+import ./network
 import ./rules
-import ./settlement { Settlement }
+import ./settlement
+
+// Other projects can import only this module, so it names all that goes in or comes out.
+pub type Bid = bids.Bid
+pub type Pickup = bids.Pickup
+pub type Refusal = bids.Refusal
+pub type Share = bids.Share
+pub type Capacity = day.Capacity
+pub type Contents = day.Contents
+pub type Day = day.Day
+pub type DayError = day.DayError
+pub type Kilograms = day.Kilograms
+pub type Load = day.Load
+pub type Report = day.Report
+pub type Room = day.Room
+pub type Storage = day.Storage
+pub type Food = foods.Food
+pub type LostBid = ledger.LostBid
+pub type Obstacle = ledger.Obstacle
+pub type Kitchen = network.Kitchen
+pub type Meals = network.Meals
+pub type Name = network.Name
+pub type Network = network.Network
+pub type NetworkError = network.NetworkError
+pub type Points = network.Points
+pub type Settlement = settlement.Settlement
+pub type Statement = settlement.Statement
 
 // The bids are sealed: no method shows them, and the type is unique, so nobody can settle a copy to
 // see who's ahead and then bid again.
@@ -17,7 +46,7 @@ pub unique type Auction {
   claim @day.is_valid_for(@network)
   claim every bid in @bids { bid.is_well_formed(@network, @day) }
 
-pub fn Auction.open(take network: Network, take day: Day) -> Auction {
+pub fn Auction.open(take network: Network, take day: Day) -> Auction fails NetworkError | DayError {
   spec has_known_foods = rules.lists_its_foods(old network)
     and rules.spells_each_food_one_way(old network)
     and rules.offers_listed_foods(old day, old network)
@@ -36,7 +65,7 @@ pub fn Auction.open(take network: Network, take day: Day) -> Auction {
 
 // Enters a request under a name of the caller's choosing. With several choices it's an either-or
 // request, and at most one of them wins. If any choice is refused, none of them is entered.
-pub fn Auction.submit(edit self, request: Name, choices: [Bid]) {
+pub fn Auction.submit(edit self, request: Name, choices: [Bid]) fails Refusal {
   // A valid request is always accepted, whatever anyone else has bid, and no other is.
   spec is_new = not (old @requests).has(request)
   spec is_valid = every bid in choices { rules.is_valid_bid(bid, old @network, old @day) }

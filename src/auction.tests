@@ -64,21 +64,23 @@ test "an auction doesn't open on a bad network or a bad day" {
   }) fails day.DayError.missing_report("temple")
 }
 
-fn Settlement.wins(self) -> List<Text> { @pickups.map(pickup => "{pickup.kitchen} {pickup.load}") }
+fn wins(settled: Settlement) -> List<Text> {
+  settled.pickups.map(pickup => "{pickup.kitchen} {pickup.load}")
+}
 
 test "an either-or request wins only its highest choice, though both would fit" {
   var auction = sample_auction()
   auction.submit("staple", [solo("temple", "rice", 10), solo("temple", "beans", 11)])
   auction.submit("b", [solo("shelter", "rice", 1)])
   settled = auction.settle()
-  expect settled.wins() == ["temple beans", "shelter rice"]
+  expect wins(settled) == ["temple beans", "shelter rice"]
   expect settled.lost_bids.map(lost => lost.obstacle) == [:other_choice_won]
 }
 
 test "of two equal choices, the first is preferred" {
   var auction = sample_auction()
   auction.submit("staple", [solo("temple", "beans", 10), solo("temple", "rice", 10)])
-  expect auction.settle().wins() == ["temple beans"]
+  expect wins(auction.settle()) == ["temple beans"]
 }
 
 test "an either-or request falls back on its next choice" {
@@ -89,7 +91,7 @@ test "an either-or request falls back on its next choice" {
     solo("temple", "beans", 10),
   ])
   auction.submit("b", [solo("shelter", "rice", 21)])
-  expect auction.settle().wins() == ["shelter rice", "temple beans"]
+  expect wins(auction.settle()) == ["shelter rice", "temple beans"]
 }
 
 test "a request with a bad choice, or with none, is refused whole" {

@@ -52,7 +52,7 @@ pub fn Bid.solo(take kitchen: Name, take load: Name, points: Int) -> Bid {
   Bid { load, shares: [Share { kitchen, points }] }
 }
 
-pub fn Bid.seal(self, request: Name, network: Network, day: Day) -> SealedBid {
+internal fn Bid.seal(self, request: Name, network: Network, day: Day) -> SealedBid {
   proved require day.is_valid_for(network)
   claim succeeds == rules.is_valid_bid(self, network, day)
   claim if succeeds {

@@ -64,7 +64,7 @@ pub spec fn Day.is_valid_for(self, network: Network) -> Bool {
 
 // Every kitchen has to report, even a closed one. Otherwise one that was left out by mistake would
 // lose its share of the day's points, and nobody would be told.
-pub fn Day.validate(self, network: Network) {
+internal fn Day.validate(self, network: Network) {
   claim if succeeds and network.total_points() <= Int.max_value() { @is_valid_for(network) }
   claim if succeeds { rules.offers_listed_foods(self, network) }
   claim if @is_valid_for(network) and rules.offers_listed_foods(self, network) { succeeds }

@@ -44,7 +44,7 @@ pub spec fn Network.lists(self, food: Str) -> Bool {
   any listed in @foods { listed == food }
 }
 
-pub fn Network.validate(self) {
+internal fn Network.validate(self) {
   spec has_clear_foods = rules.lists_its_foods(self) and rules.spells_each_food_one_way(self)
   claim succeeds == (has_clear_foods and @total_points() <= Int.max_value())
 
@@ -62,7 +62,7 @@ pub fn Network.validate(self) {
   if total > Int.max_value() { fail NetworkError.too_many_points }
 }
 
-pub fn Network.validate_food(self, food: Str) {
+internal fn Network.validate_food(self, food: Str) {
   if not @foods.any(listed => listed == food) { fail NetworkError.unlisted_food(food) }
 }
 

@@ -1,8 +1,5 @@
 // README.md shows this test, so change the two together.
-import ./auction { Auction }
-import ./bids { Bid }
-import ./day { Day, Load, Report, Room }
-import ./network { Kitchen, Network }
+import ./auction { Auction, Bid, Day, Kitchen, Load, Network, Report, Room }
 
 test "the README's example" {
   network = Network {
