@@ -25,7 +25,7 @@ use as the first file the next day. It never replaces a file.
 |-|-|
 | `foods` | Every food that may be named, each spelled one way. A name begins with its group, so that excluding `meat` rules out `meat/chicken` too |
 | `kitchens` | Each kitchen's `points`, and any foods that it `excludes` |
-| `fund`, `fund_target` | Optional. Points kept for bonuses, and the level that spending refills them to |
+| `fund`, `fund_target` | Optional. Points kept for bonuses, and the level that spending refills them to. Set both, since anything above the target, which is 0 if left out, is handed to the kitchens |
 | `small_kitchen_meals` | Optional. The most meals that a kitchen can report and still bid jointly |
 
 **The day** ([sample](sample/day.json)) has the rest.
@@ -37,7 +37,8 @@ use as the first file the next day. It never replaces a file.
 | `requests` | A list of bids under each request's name. A bid has a `load` and `shares`, each with a `kitchen`, its `points` and, in a joint bid, its `kg` |
 
 It exits with 0 if the day was settled, even if some requests were refused, 1 for a mistake in a
-file, 2 for a wrong option or a file that can't be read, and 3 if it couldn't save or print.
+file, 2 for a wrong option or a file that can't be read, and 3 if it couldn't save or print. It
+saves first, so if only the printing failed, run it on the same two files without `--next`.
 
 ## The library
 
@@ -128,6 +129,7 @@ Opening, submitting and settling never panic, so no sum overflows and no lookup 
   command reads, prints or saves.
 - They take labels and reports as true. A load of pork that's labeled `rice` isn't stopped, and nor
   is one labeled `pork` in a network that doesn't list it as `meat/pork`.
+- They take each request as agreed to by the kitchens in it. It's up to the caller to check that.
 - They cover one day. It's up to the caller to start the next from `next`, and to use that only once.
 - They assume that Stet's own library works as documented, and that memory doesn't run out.
 
@@ -145,6 +147,7 @@ reaches the auction.
 - Which reason a lost bid is given when several are true, and the words for each reason.
 - That a program can't read the sealed bids or settle a copy. [test/sealed.sh](test/sealed.sh) checks
   that the compiler refuses both.
+- That another project can add the library and use all of its types.
 - The command: reading the files, the printout, and saving, including crashes and two runs at once.
 
 Generated runs of days are also compared with an [independent model](src/model.tests), on refusals,
