@@ -3,27 +3,12 @@
 ## Open questions
 SPEC.md is silent on these, so each has the answer that the program gives today.
 
-- **Who pays for a bonus?** Points can't be created, so a bonus comes out of the day's spending and
-  a bonus fund that the network may keep. The fund counts toward the total, and is refilled before
-  any points are returned. Without a fund, no bonus can be paid on a day when nobody spends.
-- **Highest bid first, or most food placed?** Highest bid first, so that every lost bid has a plain
-  reason. A load can stay behind that another pairing of either-or requests would have placed.
-- **Which kitchens are small?** The network may set a number of meals above which a kitchen can't
-  join a joint bid. If it sets none, any kitchen can. It's compared with that day's report, so a big
-  kitchen that was closed counts as small. The alternative is to mark them in the network.
-- **Who checks that a kitchen agreed to a bid?** Nobody here. A request can name any kitchen, so one
-  partner can write a joint bid in which it takes 99 kg and the other pays everything for 1 kg. The
-  alternative is to record who sent each request, and have every partner confirm it.
-- **Should a joint bid rank by its whole price?** It does. So a kitchen's 1-point share can take the
-  room that its own 50-point bid needed. The alternative is to let a kitchen rank its own bids.
 - **Should `pork` be allowed beside `meat/pork`?** They count as different foods, so excluding one
   lets the other through. Refusing it would also refuse `soup/chicken` beside `meat/chicken`.
 - **Should a `fund` with no `fund_target` be kept?** The target is then 0, so the whole fund is
   handed out on the first day with any meals. The alternative is to require a target with a fund.
 - **Should a day be stopped from being settled twice?** Days have no date or number, so running
   Monday's file on Tuesday's network charges the kitchens again. Both files would need one.
-- **How long may a name be?** There's no limit, and the printout pads every row to the longest. One
-  request with a name of 100,000 letters made a day of 5,000 bids print 400 MB.
 
 ## Rules that must always hold
 1. The total number of points never changes.
@@ -39,6 +24,18 @@ SPEC.md is silent on these, so each has the answer that the program gives today.
 10. No load earns more of a bonus than it offers, and only small kitchens share a load.
 
 ## Other rules
+- A bonus comes out of the day's spending and the network's fund. The fund counts toward the total,
+  and is refilled before any points are returned. Without one, no bonus can be paid on a day when
+  nobody spends.
+- The highest bid goes first, even if that leaves behind a load that another pairing of either-or
+  requests would have placed.
+- A joint bid ranks by its whole price. So a kitchen's 1-point share can take the room that its own
+  50-point bid needed.
+- If the network sets no `small_kitchen_meals`, any kitchen can join a joint bid. The limit is
+  compared with that day's report, so a big kitchen that was closed counts as small.
+- A request can name any kitchen. Whoever gathers the requests checks that the kitchens agreed to them.
+- An either-or request may hold bids from different kitchens.
+- Names have no length limit, and the printout pads every row to the longest.
 - Of two equal bids, the one submitted first wins. In a file, that's the one written first.
 - An either-or request tries its highest bid first, whatever order they're listed in.
 - A kitchen may bid more in all than it can pay for or store. Its higher bids come first.
