@@ -32,6 +32,7 @@ use as the first file the next day. It never replaces a file.
 
 | Field | Meaning |
 |-|-|
+| `date` | Optional. A real calendar date, written as `2027-01-11` |
 | `reports` | Each kitchen's `meals` since the last auction, and its free `room` in kg: `dry`, `chilled` and `frozen` |
 | `loads` | What each load `contains`, the `storage` that it needs, its `kg`, and any `max_bonus` |
 | `requests` | A list of bids under each request's name. A bid has a `load` and `shares`, each with a `kitchen`, its `points` and, in a joint bid, its `kg` |

@@ -1,6 +1,7 @@
 // The library's entry point: open a day's auction, submit the kitchens' requests, and settle it.
 pub module
 
+import time
 import ./bids { SealedBid }
 import ./day
 import ./foods
@@ -34,6 +35,7 @@ pub type NetworkError = network.NetworkError
 pub type Points = network.Points
 pub type Settlement = settlement.Settlement
 pub type Statement = settlement.Statement
+pub type Date = time.Date
 
 // The bids are sealed: no method shows them, and the type is unique, so nobody can settle a copy to
 // see who's ahead and then bid again.

@@ -1,5 +1,6 @@
 // What changes from day to day: the loads on offer, and each kitchen's meals and free storage.
 import json { Json }
+import time { Date }
 import ./foods { Food }
 import ./network { Meals, Name, Network, Points }
 import ./rules
@@ -26,7 +27,7 @@ pub data Room { dry: Capacity = 0, chilled: Capacity = 0, frozen: Capacity = 0 }
 // What a kitchen tells the network each day. `meals` is how many it has served since the last one.
 pub data Report { meals: Meals, room: Room = Room {} }
 
-pub data Day { reports: Map<Name, Report>, loads: Map<Name, Load> }
+pub data Day { reports: Map<Name, Report>, loads: Map<Name, Load>, date: Date? = none }
 
 pub Load is Json
 pub Report is Json

@@ -1,5 +1,6 @@
 // Reads the day's file. A mistake in a request spoils only that request, and any other fails.
 import json { Json }
+import time { Date }
 import ./bids { Bid }
 import ./day { Day, Load, Report }
 import ./network { Name }
@@ -11,7 +12,7 @@ pub data Request { name: Text, contents: Contents }
 
 pub type Contents = bids(List<Bid>) | unreadable(Text)
 
-const sections: List<Str> = ["reports", "loads", "requests"]
+const sections: List<Str> = ["date", "reports", "loads", "requests"]
 
 pub fn parse(source: [u8]) -> DayFile {
   // This stops at the requests' names, and lets them repeat. What's below is then read strictly.
@@ -27,6 +28,7 @@ pub fn parse(source: [u8]) -> DayFile {
   day = Day {
     reports: doc.at("reports").decode_strict<Map<Name, Report>>(),
     loads: doc.at("loads").decode_strict<Map<Name, Load>>(),
+    date: if doc.root().get("date") is some(date) { date.decode_strict<Date>() } else { none },
   }
 
   requests = doc.at("requests")

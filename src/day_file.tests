@@ -17,3 +17,12 @@ test mistake_after {
   `"points": 30`, `"points": ,`               => "must be JSON, but has a syntax error at line 20, column 87"
   `"points": 30`, `"points": 30, "points": 1` => none
 }
+
+test "a date is read if it's there, and can't be null or given twice" {
+  expect parse(day_json).day.date is none
+  expect parse(day_json.replace(`"loads"`, `"date": "2027-01-11", "loads"`)).day.date
+    == Date.of(2027, 1, 11)
+  expect mistake_after(`"loads"`, `"date": null, "loads"`) == "date: is null"
+  expect mistake_after(`"loads"`, `"date": "2027-01-11", "date": "2027-01-12", "loads"`)
+    == "date: appears twice"
+}

@@ -21,6 +21,10 @@ fn failure(exit_code: u8, message: Str) -> CommandResult {
   CommandResult { exit_code, stderr: "food-auction: {message}\n" }
 }
 
+fn dated(date: Str) -> Text {
+  day_json.replace(`"reports"`, "\"date\": \"{date}\", \"reports\"")
+}
+
 test "the sample day" with scenarios {
   with_sample(() => {
     expect run_command("network day") == CommandResult { stdout: sample_printout }
@@ -87,6 +91,21 @@ test "a mistake in the day's loads or reports stops the auction" with scenarios 
 
     write_file("day", day_json.replace("seniors", "elders"))
     expect run_command("network day") == failure(1, `there's no report from "seniors"`)
+  })
+}
+
+test "a day's date doesn't change its printout" with scenarios {
+  with_sample(() => {
+    write_file("day", dated(each("2027-01-11", "2028-02-29")))
+    expect run_command("network day") == CommandResult { stdout: sample_printout }
+  })
+}
+
+test "a date that isn't real, or is written another way, stops the auction" with scenarios {
+  date = each("2027-02-29", "2027-1-11", "11/01/2027", "", "2027-01-11 ", "2027-01-11T09:00:00Z")
+  with_sample(() => {
+    write_file("day", dated(date))
+    expect run_command("network day") == failure(1, "day: date: must be a date, such as 2026-01-02")
   })
 }
 

@@ -12,15 +12,16 @@ stet test src/readme.tests
 # A caller can name everything that goes in or comes out, including each kind of failure.
 cat > src/caller.stet <<'END'
 import food/auction {
-  Auction, Bid, Capacity, Contents, Day, DayError, Food, Kilograms, Kitchen, Load, LostBid, Meals,
-  Name, Network, NetworkError, Obstacle, Pickup, Points, Refusal, Report, Room, Settlement, Share,
-  Statement, Storage,
+  Auction, Bid, Capacity, Contents, Date, Day, DayError, Food, Kilograms, Kitchen, Load, LostBid,
+  Meals, Name, Network, NetworkError, Obstacle, Pickup, Points, Refusal, Report, Room, Settlement,
+  Share, Statement, Storage,
 }
 
 pub fn kitchen(points: Points, excluded: Food) -> Kitchen { Kitchen { points, excludes: [excluded] } }
 pub fn report(meals: Meals, dry: Capacity) -> Report { Report { meals, room: Room { dry } } }
 pub fn load(contains: Contents, storage: Storage) -> Load { Load { contains, storage, kg: 1 } }
 pub fn share(name: Name, kg: Kilograms) -> Share { Share { kitchen: name, points: 1, kg } }
+pub fn dated(day: Day) -> Day { Day { ..day, date: Date.of(2027, 1, 11) } }
 pub fn obstacle(lost: LostBid) -> Obstacle { lost.obstacle }
 pub fn pickups(settled: Settlement) -> List<Pickup> { settled.pickups }
 pub fn statements(settled: Settlement) -> List<Statement> { settled.statements }
