@@ -255,6 +255,28 @@ test "the next day starts from the saved balances" with scenarios {
   })
 }
 
+test "a settled day isn't charged again, and nor is an earlier or an undated one" with scenarios {
+  (again, message) = each(
+    (
+      dated("2027-01-11"),
+      "the day's date, 2027-01-11, isn't after the network's last_settled, 2027-01-11",
+    ),
+    (
+      dated("2027-01-10"),
+      "the day's date, 2027-01-10, isn't after the network's last_settled, 2027-01-11",
+    ),
+    (Text(day_json), "the day needs a date, since the network's last_settled is 2027-01-11"),
+  )
+  with_sample(() => {
+    write_file("day", dated("2027-01-11"))
+    expect run_command("network day --next tuesday") == CommandResult { stdout: sample_printout }
+
+    write_file("again", again)
+    expect run_command("tuesday again --next wednesday") == failure(1, message)
+    expect read_file("wednesday") is none
+  })
+}
+
 // Past 2^53, a number that went through a float would lose points. The order of the kitchens
 // matters too, since it breaks ties in rounding.
 test "a day with no bids saves the very same network, however large the balances" with scenarios {
