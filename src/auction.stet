@@ -46,6 +46,7 @@ pub unique type Auction {
   bids: List<SealedBid> = [],
 }
   claim @day.is_valid_for(@network)
+  claim rules.is_new_day(@day, @network)
   claim every bid in @bids { bid.is_well_formed(@network, @day) }
 
 pub fn Auction.open(take network: Network, take day: Day) -> Auction fails NetworkError | DayError {
@@ -124,6 +125,14 @@ pub fn Auction.settle(take self) -> Settlement {
   claim rules.returns_follow_meals(result, network, day)
   claim rules.returns_are_rounded_fairly(result, day)
   claim rules.only_points_change(network, result.next)
+
+  // No auction holds a date that's past. This day's becomes past, along with all before it, and a
+  // past date stays so. So no network that follows from this one charges for any of them.
+  claim every date: Date {
+    if rules.is_past(date, network) or (day.date is some(today) and date <= today) {
+      rules.is_past(date, result.next)
+    }
+  }
 
   settlement.close(ledger.allocate(@network, @day, @bids))
 }

@@ -1,5 +1,6 @@
 // What a food network keeps from one day to the next.
 import json { Json }
+import time { Date }
 import ./foods { Food }
 import ./rules
 
@@ -20,6 +21,8 @@ pub data Network {
   fund_target: Points = 0,
   // The most meals that a kitchen can report and still join that day's joint bids.
   small_kitchen_meals: Meals? = none,
+  // The date of the latest day that was settled. Once there is one, every day needs a later date.
+  last_settled: Date? = none,
 }
 
 pub Network is Json { is_saved = true }

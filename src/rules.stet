@@ -1,5 +1,6 @@
 // The rules in NOTES.md, as the claims state them. They're worded in terms of the day's inputs and
 // its pickups, and none of them looks at the ledger's running totals.
+import time { Date }
 import ./apportion { is_fair_share, is_rounded_fairly }
 import ./bids { Bid, Pickup, SealedBid }
 import ./day { Day, Storage }
@@ -28,6 +29,16 @@ pub spec fn offers_listed_foods(day: Day, network: Network) -> Bool {
   every _, load in day.loads {
     every food in load.contains { network.lists(food) }
   }
+}
+
+// True if the network has settled this date or a later one.
+pub spec fn is_past(date: Date, network: Network) -> Bool {
+  network.last_settled is some(last) and date <= last
+}
+
+// An undated day could be any day, so it's new only to a network that has settled no date.
+pub spec fn is_new_day(day: Day, network: Network) -> Bool {
+  if day.date is some(date) { not is_past(date, network) } else { network.last_settled is none }
 }
 
 pub spec fn is_small_kitchen(kitchen: Name, network: Network, day: Day) -> Bool {

@@ -1,0 +1,30 @@
+// Offers a network one day after another, with dates in any order, and remembers which it settled.
+import time { Date }
+import ./auction { Auction }
+import ./day { Day }
+import ./samples { sample_day, sample_network, solo }
+
+// There are few, so that they often repeat, and a later one may have a smaller month or day.
+type Year = Int where 2026 <= it <= 2028
+type Small = Int where 1 <= it <= 3
+data Written { year: Year, month: Small, day: Small }
+
+fn Written.number(self) -> Int { @year * 10_000 + @month * 100 + @day }
+
+test "a day is settled exactly when it can't be one that's settled already" (days: List<Written?>) {
+  var network = sample_network(), settled = List<Written>()
+  for written in days {
+    is_new = settled.all(past => written is some(today) and today.number() > past.number())
+    date = if written is some(today) { Date.of(today.year, today.month, today.day) } else { none }
+
+    var auction = Auction.open(network, Day { ..sample_day(), date }) catch _ {
+      expect not is_new
+      continue
+    }
+
+    expect is_new
+    auction.submit("dinner", [solo("temple", "rice", 5)])
+    network = auction.settle().next
+    if written is some(today) { settled.push(today) }
+  }
+}
