@@ -7,8 +7,6 @@ SPEC.md is silent on these, so each has the answer that the program gives today.
   lets the other through. Refusing it would also refuse `soup/chicken` beside `meat/chicken`.
 - **Should a `fund` with no `fund_target` be kept?** The target is then 0, so the whole fund is
   handed out on the first day with any meals. The alternative is to require a target with a fund.
-- **Should a day be stopped from being settled twice?** Days have no date or number, so running
-  Monday's file on Tuesday's network charges the kitchens again. Both files would need one.
 
 ## Rules that must always hold
 1. The total number of points never changes.
@@ -22,6 +20,7 @@ SPEC.md is silent on these, so each has the answer that the program gives today.
    with a true reason.
 9. A bid never loses because of a lower one, even the same kitchen's.
 10. No load earns more of a bonus than it offers, and only small kitchens share a load.
+11. Once a dated day is settled, no network that follows from it settles that date or an earlier one.
 
 ## Other rules
 - A bonus comes out of the day's spending and the network's fund. The fund counts toward the total,
@@ -59,3 +58,6 @@ SPEC.md is silent on these, so each has the answer that the program gives today.
   that's listed first in the network.
 - If no meals were served at all, the spent points wait in the fund for a day when some are.
 - Unclaimed loads aren't carried over. The network lists them again, perhaps with a bonus.
+- A date isn't compared with the clock. After a day that's dated too late by mistake, the days up to
+  that date are refused until `last_settled` is corrected by hand.
+- A `date` of null is a mistake in the file. A `last_settled` of null is the same as none.

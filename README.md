@@ -27,6 +27,7 @@ use as the first file the next day. It never replaces a file.
 | `kitchens` | Each kitchen's `points`, and any foods that it `excludes` |
 | `fund`, `fund_target` | Optional. Points kept for bonuses, and the level that spending refills them to. Set both, since anything above the target, which is 0 if left out, is handed to the kitchens |
 | `small_kitchen_meals` | Optional. The most meals that a kitchen can report and still bid jointly |
+| `last_settled` | The date of the latest dated day, which settling one records |
 
 **The day** ([sample](sample/day.json)) has the rest.
 
@@ -37,9 +38,14 @@ use as the first file the next day. It never replaces a file.
 | `loads` | What each load `contains`, the `storage` that it needs, its `kg`, and any `max_bonus` |
 | `requests` | A list of bids under each request's name. A bid has a `load` and `shares`, each with a `kitchen`, its `points` and, in a joint bid, its `kg` |
 
+Date each day, so that it can't be charged twice. A network with `last_settled` takes only a day with
+a later date, and refuses one that has none. Days may be skipped. Going back to an older network file
+isn't detected.
+
 It exits with 0 if the day was settled, even if some requests were refused, 1 for a mistake in a
-file, 2 for a wrong option or a file that can't be read, and 3 if it couldn't save or print. It
-saves first, so if only the printing failed, run it on the same two files without `--next`.
+file, 2 for a wrong option or a file that can't be read, and 3 if it couldn't save or print. With 1,
+it prints no pickups and saves nothing. It saves first, so if only the printing failed, run it on the
+same two files without `--next`.
 
 ## The library
 
@@ -88,9 +94,13 @@ of [src/rules.stet](src/rules.stet).
 
 **Opening and bidding**
 
-- An auction opens exactly when the reports are from the network's kitchens and all of them, every
-  food that's named is listed along with its group and spelled one way, and the points and the meals
-  each total no more than an Int holds. It opens with no bids.
+- An auction opens, with no bids, exactly when all of these hold:
+  - The reports are from the network's kitchens, and all of them.
+  - Every food that's named is listed along with its group, and spelled one way.
+  - If the network has `last_settled`, the day has a later date.
+  - The points and the meals each total no more than an Int holds.
+- Settling a dated day records its date in the next network. No network that follows from it opens
+  an auction for that date, an earlier one or an undated day.
 - A request is accepted exactly when its name is new, it has a bid, and all of its bids are valid. A
   valid bid is for a load on offer, from kitchens in the network, with one share each. Its shares add
   up to the load's weight, don't mix paying with asking, and ask for at most the load's `max_bonus`.
@@ -131,15 +141,16 @@ Opening, submitting and settling never panic, so no sum overflows and no lookup 
 - They take labels and reports as true. A load of pork that's labeled `rice` isn't stopped, and nor
   is one labeled `pork` in a network that doesn't list it as `meat/pork`.
 - They take each request as agreed to by the kitchens in it. It's up to the caller to check that.
-- They cover one day. It's up to the caller to start the next from `next`, and to use that only once.
+- It's up to the caller to start the next day from `next` as it was returned, and to use that only
+  once. They take a date as true, so the same loads and bids under a later date are a new day.
 - They assume that Stet's own library works as documented, and that memory doesn't run out.
 
 ## What's checked at run time
 
 The limits on single values: no negative balance, meals, room or `max_bonus`, no weight under 1 kg,
-no empty name, and no load without a food. The command refuses a request that breaks one, and stops
-if anything else in a file does. A program that builds such a value itself panics there, before it
-reaches the auction.
+no empty name, no load without a food, and no date that isn't on the calendar. The command refuses a
+request that breaks one, and stops if anything else in a file does. A program that builds such a value
+itself panics there, before it reaches the auction.
 
 ## What's only tested
 

@@ -53,8 +53,9 @@ pub fn Auction.open(take network: Network, take day: Day) -> Auction fails Netwo
   spec has_known_foods = rules.lists_its_foods(old network)
     and rules.spells_each_food_one_way(old network)
     and rules.offers_listed_foods(old day, old network)
+  spec is_new = rules.is_new_day(old day, old network)
   claim never panics
-  claim succeeds == (has_known_foods and (old day).is_valid_for(old network))
+  claim succeeds == (has_known_foods and is_new and (old day).is_valid_for(old network))
   claim if succeeds {
     identical(result.network, old network) and identical(result.day, old day)
   }
@@ -124,7 +125,7 @@ pub fn Auction.settle(take self) -> Settlement {
   claim rules.statements_add_up(result, network)
   claim rules.returns_follow_meals(result, network, day)
   claim rules.returns_are_rounded_fairly(result, day)
-  claim rules.only_points_change(network, result.next)
+  claim rules.only_points_and_date_change(network, day, result.next)
 
   // No auction holds a date that's past. This day's becomes past, along with all before it, and a
   // past date stays so. So no network that follows from this one charges for any of them.

@@ -1,7 +1,7 @@
 // Offers a network one day after another, with dates in any order, and remembers which it settled.
 import time { Date }
 import ./auction { Auction }
-import ./day { Day }
+import ./day { Day, DayError }
 import ./samples { sample_day, sample_network, solo }
 
 // There are few, so that they often repeat, and a later one may have a smaller month or day.
@@ -27,4 +27,17 @@ test "a day is settled exactly when it can't be one that's settled already" (day
     network = auction.settle().next
     if written is some(today) { settled.push(today) }
   }
+}
+
+fn january(day: Int) -> Date { Date.of(2027, 1, day) else panic("January has 31 days") }
+
+fn on(date: Date?) -> Day { Day { ..sample_day(), date } }
+
+test "an auction doesn't open on a settled date, an earlier one or none" {
+  network = Auction.open(sample_network(), on(january(11))).settle().next
+  expect network.last_settled == january(11)
+
+  date = january(each(10, 11))
+  expect Auction.open(network, on(date)) fails DayError.past_date(date, january(11))
+  expect Auction.open(network, on(none)) fails DayError.missing_date(january(11))
 }

@@ -32,11 +32,19 @@ pub data Day { reports: Map<Name, Report>, loads: Map<Name, Load>, date: Date? =
 pub Load is Json
 pub Report is Json
 
-pub type DayError = missing_report(Name) | unexpected_report(Name) | too_many_meals
+pub type DayError =
+  | missing_date(last_settled: Date)
+  | past_date(date: Date, last_settled: Date)
+  | missing_report(Name)
+  | unexpected_report(Name)
+  | too_many_meals
 
 DayError is Shown {
   fn text(self) -> Text {
     match self {
+      :missing_date(last) => "the day needs a date, since the network's last_settled is {last}"
+      :past_date(date, last) =>
+        "the day's date, {date}, isn't after the network's last_settled, {last}"
       :missing_report(name) => "there's no report from \"{name}\""
       :unexpected_report(name) => "there's a report from \"{name}\", which isn't in the network"
       :too_many_meals => "the meals add up to more than 64 bits can hold"
@@ -66,9 +74,16 @@ pub spec fn Day.is_valid_for(self, network: Network) -> Bool {
 // Every kitchen has to report, even a closed one. Otherwise one that was left out by mistake would
 // lose its share of the day's points, and nobody would be told.
 internal fn Day.validate(self, network: Network) {
+  spec is_new_and_listed =
+    rules.is_new_day(self, network) and rules.offers_listed_foods(self, network)
   claim if succeeds and network.total_points() <= Int.max_value() { @is_valid_for(network) }
-  claim if succeeds { rules.offers_listed_foods(self, network) }
-  claim if @is_valid_for(network) and rules.offers_listed_foods(self, network) { succeeds }
+  claim if succeeds { is_new_and_listed }
+  claim if @is_valid_for(network) and is_new_and_listed { succeeds }
+
+  if network.last_settled is some(last) {
+    date = @date else fail DayError.missing_date(last)
+    if date <= last { fail DayError.past_date(date, last) }
+  }
 
   for name, _ in network.kitchens {
     if not @reports.has(name) { fail DayError.missing_report(name) }

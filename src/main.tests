@@ -25,6 +25,12 @@ fn dated(date: Str) -> Text {
   day_json.replace(`"reports"`, "\"date\": \"{date}\", \"reports\"")
 }
 
+fn saved_network(file: Str) -> Network {
+  json.decode_strict<Network>(read_file(file) else panic("it wasn't saved"))
+}
+
+fn balances(network: Network) -> List<Int> { network.kitchens.map((_, kitchen) => kitchen.points) }
+
 test "the sample day" with scenarios {
   with_sample(() => {
     expect run_command("network day") == CommandResult { stdout: sample_printout }
@@ -244,7 +250,7 @@ test "the next day starts from the saved balances" with scenarios {
   with_sample(() => {
     expect run_command("network day --next tuesday") == CommandResult { stdout: sample_printout }
 
-    saved = json.decode_strict<Network>(read_file("tuesday") else panic("it wasn't saved"))
+    saved = saved_network("tuesday")
     var expected = json.decode_strict<Network>(network_json)
     for (name, points) in [("temple", 450), ("shelter", 524), ("school", 72), ("seniors", 104)] {
       expected.kitchens[name].points = points
@@ -252,6 +258,42 @@ test "the next day starts from the saved balances" with scenarios {
 
     expect saved == expected
     expect run_command("tuesday day").stdout.contains("school has too few points left")
+  })
+}
+
+test "a day's date is saved, and a later day may skip some" with scenarios {
+  with_sample(() => {
+    write_file("day", dated("2027-01-11"))
+    expect run_command("network day --next tuesday") == CommandResult { stdout: sample_printout }
+    expect balances(saved_network("tuesday")) == [450, 524, 72, 104]
+    expect saved_network("tuesday").fund == 50
+    expect read_file("tuesday")?.contains(`"last_settled": "2027-01-11"`) == true
+
+    // The same two files can still be run again, to reprint the day.
+    expect run_command("network day") == CommandResult { stdout: sample_printout }
+
+    write_file("later", dated("2027-02-01"))
+    expect run_command("tuesday later --next february").exit_code == 0
+    expect balances(saved_network("february")) == [440, 485, 99, 126]
+    expect read_file("february")?.contains(`"last_settled": "2027-02-01"`) == true
+  })
+}
+
+test "a network that has settled no date takes undated days" with scenarios {
+  with_sample(() => {
+    expect run_command("network day --next tuesday").exit_code == 0
+    expect run_command("tuesday day --next wednesday").exit_code == 0
+    expect balances(saved_network("wednesday")) == [440, 485, 99, 126]
+    expect read_file("wednesday")?.contains("last_settled") == false
+  })
+}
+
+test "a last_settled that isn't a date stops the auction" with scenarios {
+  with_sample(() => {
+    write_file("network", network_json.replace(`"fund":`, `"last_settled": "Monday", "fund":`))
+    write_file("day", dated("2027-01-11"))
+    expect run_command("network day")
+      == failure(1, `network: "last_settled": must be a date, such as 2026-01-02`)
   })
 }
 
@@ -287,7 +329,7 @@ test "a day with no bids saves the very same network, however large the balances
     write_file("day", day_json.cut_text(`"requests"`).0 + `"requests": {}}`)
     expect run_command("network day --next tuesday").exit_code == 0
 
-    saved = json.decode_strict<Network>(read_file("tuesday") else panic("it wasn't saved"))
+    saved = saved_network("tuesday")
     expect saved == network and saved.kitchens.keys() == network.kitchens.keys()
   })
 }

@@ -2,6 +2,7 @@
 // library sorts the bids once and keeps running totals, the model searches for the best bid that's
 // still possible, and counts everything again from the list of wins.
 import random { Rng }
+import time { Date }
 import ./auction { Auction }
 import ./bids { Bid, Pickup, Refusal, Share }
 import ./day { Day, Load, Report, Room, Storage }
@@ -61,6 +62,8 @@ data RunPlan {
   fund_target: Few,
   small_kitchen_meals: Few?,
   days: [DayPlan; 3],
+  // How many of the days come before the first that has a date.
+  undated_days: Index,
 }
 
 data Request { name: Name, choices: List<Bid> }
@@ -84,8 +87,8 @@ fn network_of(run: RunPlan) -> Network {
   network
 }
 
-fn day_of(plan: DayPlan) -> Day {
-  var day = Day { reports: Map(), loads: Map() }
+fn day_of(plan: DayPlan, date: Date?) -> Day {
+  var day = Day { reports: Map(), loads: Map(), date }
   for at, report in plan.reports {
     day.reports["k{at}"] = Report {
       meals: report.meals,
@@ -314,6 +317,7 @@ fn model_lost_bids(
 // Returns the points one at a time, each to the kitchen that's furthest below its exact share.
 fn model_next(network: Network, day: Day, wins: [Pickup]) -> Network {
   var next = copy network
+  if day.date is some(date) { next.last_settled = date }
   for win in wins {
     next.kitchens[win.kitchen].points -= win.points
     next.fund += win.points
@@ -346,8 +350,8 @@ data Seen {
 
 fn compare_with_model(run: RunPlan, edit seen: Seen) {
   var network = network_of(run)
-  for plan in run.days {
-    day = day_of(plan)
+  for at, plan in run.days {
+    day = day_of(plan, if at < run.undated_days { none } else { Date.of(2027, 1, 11 + at) })
     var auction = Auction.open(network, day), accepted = List<Request>()
     for request in requests_of(plan, day) {
       faults = request_faults(request, accepted, network, day)
@@ -397,6 +401,7 @@ fn busy_run(edit rng: Rng) -> RunPlan {
     fund_target: rng.below(7),
     small_kitchen_meals: if rng.chance(0.5) { rng.below(7) } else { none },
     days: [busy_day(edit rng), busy_day(edit rng), busy_day(edit rng)],
+    undated_days: rng.below(4),
   }
 }
 

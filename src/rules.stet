@@ -302,8 +302,13 @@ pub spec fn returns_are_rounded_fairly(settled: Settlement, day: Day) -> Bool {
 }
 
 // In particular, no kitchen loses its exclusions overnight.
-pub spec fn only_points_change(network: Network, next: Network) -> Bool {
-  identical(next, Network { ..network, kitchens: next.kitchens, fund: next.fund })
+pub spec fn only_points_and_date_change(network: Network, day: Day, next: Network) -> Bool {
+  identical(next, Network {
+    ..network,
+    kitchens: next.kitchens,
+    fund: next.fund,
+    last_settled: day.date,
+  })
     and next.kitchens.keys() == network.kitchens.keys()
     and every name, kitchen in network.kitchens {
       next.kitchens.get(name)?.excludes == kitchen.excludes

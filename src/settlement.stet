@@ -22,7 +22,7 @@ pub data Settlement {
   unclaimed_loads: List<Name>,
   // There's one for each kitchen, in the network's order.
   statements: List<Statement>,
-  // The network with its new balances, which the next day starts from.
+  // The network with its new balances and this day's date, which the next day starts from.
   next: Network,
 }
 
@@ -40,7 +40,7 @@ pub fn close(ledger: Ledger) -> Settlement {
   claim rules.statements_add_up(result, network)
   claim rules.returns_follow_meals(result, network, ledger.day)
   claim rules.returns_are_rounded_fairly(result, ledger.day)
-  claim rules.only_points_change(network, result.next)
+  claim rules.only_points_and_date_change(network, ledger.day, result.next)
 
   meals = ledger.network.kitchens.keys().map(name => ledger.day.reports[name].meals)
   prove meals.sum() == network.kitchens.keys().sum(name => ledger.day.meals_of(name))
@@ -62,7 +62,12 @@ pub fn close(ledger: Ledger) -> Settlement {
     lost_bids: ledger.lost_bids,
     unclaimed_loads: ledger.day.loads.keys().filter(load => not ledger.taken_loads.has(load)),
     statements,
-    next: Network { ..ledger.network, kitchens, fund: ledger.pool - refunds.sum() },
+    next: Network {
+      ..ledger.network,
+      kitchens,
+      fund: ledger.pool - refunds.sum(),
+      last_settled: ledger.day.date,
+    },
   }
 }
 
