@@ -319,6 +319,34 @@ test "a settled day isn't charged again, and nor is an earlier or an undated one
   })
 }
 
+// The sample network, with these fields in place of its fund and its target.
+fn funded(fields: Str) -> Text {
+  network_json.replace("\"fund\": 50,\n  \"fund_target\": 50,", fields)
+}
+
+test "a fund with no target isn't given away" with scenarios {
+  with_sample(() => {
+    write_file("network", funded(`"fund": 500,`))
+    expect run_command("network day --next tuesday")
+      == failure(1, "network: a fund above 0 needs a fund_target, the points to keep in it")
+    expect read_file("tuesday") is none
+  })
+}
+
+test "a fund is handed out down to its target, and an empty one needs none" with scenarios {
+  (fields, expected, fund) = each(
+    (`"fund": 500, "fund_target": 500,`, [450, 524, 72, 104], 500),
+    (`"fund": 500, "fund_target": 0,`, [650, 734, 122, 144], 0),
+    (`"fund": 0,`, [450, 524, 72, 104], 0),
+  )
+  with_sample(() => {
+    write_file("network", funded(fields))
+    expect run_command("network day --next tuesday").exit_code == 0
+    expect balances(saved_network("tuesday")) == expected
+    expect saved_network("tuesday").fund == fund
+  })
+}
+
 // Past 2^53, a number that went through a float would lose points. The order of the kitchens
 // matters too, since it breaks ties in rounding.
 test "a day with no bids saves the very same network, however large the balances" with scenarios {
