@@ -347,6 +347,38 @@ test "a fund is handed out down to its target, and an empty one needs none" with
   })
 }
 
+type Amount = Int where 0 <= it <= 1000
+
+// With no meals, the day's spending stays in the fund, so the saved one can be above its target.
+test "a fund only shrinks to a target that was written, and what's saved opens again" (
+  fund: Amount?,
+  target: Amount?,
+  has_meals: Bool,
+) with scenarios {
+  var fields = ""
+  if target is some(points) { fields.add("\"fund_target\": {points},") }
+  if fund is some(points) { fields.add("\"fund\": {points},") }
+
+  var day = Text(day_json)
+  if not has_meals {
+    for meals in [400, 420, 100, 80] { day = day.replace("\"meals\": {meals}", `"meals": 0`) }
+  }
+
+  opening = fund else 0
+  with_sample(() => {
+    write_file("network", funded(fields))
+    write_file("day", day)
+    result = run_command("network day --next tuesday")
+    if result.exit_code == 0 {
+      expect saved_network("tuesday").fund >= min(opening, target else opening)
+      expect run_command("tuesday day").exit_code == 0
+    } else {
+      expect opening > 0 and target is none
+      expect result.exit_code == 1 and result.stdout.is_empty() and read_file("tuesday") is none
+    }
+  })
+}
+
 // Past 2^53, a number that went through a float would lose points. The order of the kitchens
 // matters too, since it breaks ties in rounding.
 test "a day with no bids saves the very same network, however large the balances" with scenarios {
