@@ -5,8 +5,6 @@ SPEC.md is silent on these, so each has the answer that the program gives today.
 
 - **Should `pork` be allowed beside `meat/pork`?** They count as different foods, so excluding one
   lets the other through. Refusing it would also refuse `soup/chicken` beside `meat/chicken`.
-- **Should a `fund` with no `fund_target` be kept?** The target is then 0, so the whole fund is
-  handed out on the first day with any meals. The alternative is to require a target with a fund.
 
 ## Rules that must always hold
 1. The total number of points never changes.
@@ -61,3 +59,5 @@ SPEC.md is silent on these, so each has the answer that the program gives today.
 - A date isn't compared with the clock. After a day that's dated too late by mistake, the days up to
   that date are refused until `last_settled` is corrected by hand.
 - A `date` of null is a mistake in the file. A `last_settled` of null is the same as none.
+- A saved network always gives its `fund_target`, as 0 if the first file had none. So a `fund` that's
+  added to one by hand is handed out, unless the target is raised too.

@@ -25,7 +25,7 @@ use as the first file the next day. It never replaces a file.
 |-|-|
 | `foods` | Every food that may be named, each spelled one way. A name begins with its group, so that excluding `meat` rules out `meat/chicken` too |
 | `kitchens` | Each kitchen's `points`, and any foods that it `excludes` |
-| `fund`, `fund_target` | Optional. Points kept for bonuses, and the level that spending refills them to. Set both, since anything above the target, which is 0 if left out, is handed to the kitchens |
+| `fund`, `fund_target` | Optional. Points kept for bonuses, and the level that spending refills them to. Anything above the target is handed to the kitchens, so a file with a `fund` above 0 has to give its `fund_target`, even if that's 0 |
 | `small_kitchen_meals` | Optional. The most meals that a kitchen can report and still bid jointly |
 | `last_settled` | The date of the latest dated day, which settling one records |
 
@@ -86,6 +86,8 @@ test "the README's example" {
   expect settled.next.kitchens["temple"].points == 100 - 30 + 20
 }
 ```
+
+A `Network` that's built in code has a `fund_target` of 0 unless it's given one, whatever its `fund`.
 
 ## What's proved
 
@@ -160,6 +162,7 @@ itself panics there, before it reaches the auction.
 - That a program can't read the sealed bids or settle a copy. [test/sealed.sh](test/sealed.sh) checks
   that the compiler refuses both.
 - That another project can add the library and use all of its types.
+- That a network file with a fund and no `fund_target` is refused.
 - The command: reading the files, the printout, and saving, including crashes and two runs at once.
 
 Generated runs of days are also compared with an [independent model](src/model.tests), on refusals,

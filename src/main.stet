@@ -3,11 +3,11 @@ must only panic explicitly
 
 import cli
 import io
-import json
+import json { Json }
 import system
 import ./auction { Auction }
 import ./day_file { DayFile, Request }
-import ./network { Name, Network }
+import ./network { Name, Network, Points }
 import ./printout { printout, RefusedRequest }
 
 // Settles a day's bids for donated food, and prints the pickups and the new balances.
@@ -29,12 +29,26 @@ fn contents_of(file: cli.File) -> List<u8> {
   io.read(file.path()) catch e { fail Failure { exit_code: unreadable_input, message: "{e}" } }
 }
 
+// A Network takes a target that's left out as 0, which hands out the whole fund. This tells the two
+// apart.
+data WrittenTarget is Json { fund_target: Points? }
+
 // It's strict, because a misspelled "excludes" would otherwise be skipped.
 fn read_network(file: cli.File) -> Network {
   contents = contents_of(file)
-  json.decode_strict<Network>(contents) catch e {
+  (network, written) = (
+    json.decode_strict<Network>(contents),
+    json.decode<WrittenTarget>(contents),
+  ) catch e {
     fail Failure { exit_code: invalid_input, message: "{file.path()}: {e}" }
   }
+
+  if network.fund > 0 and written.fund_target is none {
+    message = "{file.path()}: a fund above 0 needs a fund_target, the points to keep in it"
+    fail Failure { exit_code: invalid_input, message }
+  }
+
+  network
 }
 
 fn read_day(file: cli.File) -> DayFile {
