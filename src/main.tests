@@ -66,6 +66,15 @@ test "a mistake in the network stops the auction" with scenarios {
   })
 }
 
+// The sample day with this label on its chicken, which the temple has room for and bids most on.
+fn with_temple_bidding_on(label: Str) -> Text {
+  day_json
+    .replace("meat/chicken", label)
+    .replace(`"chilled": 100`, `"frozen": 200`)
+    .replace(`"load": "yogurt"`, `"load": "chicken"`)
+    .replace(`"points": 30`, `"points": 200`)
+}
+
 test "a second spelling of meat can't bring chicken to the temple" with scenarios {
   other = each("Meat", "meat ", "meat/")
   with_sample(() => {
@@ -73,16 +82,35 @@ test "a second spelling of meat can't bring chicken to the temple" with scenario
       "network",
       network_json.replace(`"meat/chicken"`, "\"{other}\", \"{other}/chicken\""),
     )
-    write_file(
-      "day",
-      day_json
-        .replace("meat/chicken", "{other}/chicken")
-        .replace(`"chilled": 100`, `"frozen": 200`)
-        .replace(`"load": "yogurt"`, `"load": "chicken"`)
-        .replace(`"points": 30`, `"points": 200`),
-    )
+    write_file("day", with_temple_bidding_on("{other}/chicken"))
     expect run_command("network day")
       == failure(1, "the network lists one food as both \"meat\" and \"{other}\"")
+  })
+}
+
+test "chicken that's listed without its group can't reach the temple" with scenarios {
+  (name, network) = each(
+    ("chicken", network_json.replace(`"meat/chicken"`, `"meat/chicken", "chicken"`)),
+    ("Chicken", network_json.replace(`"rice"`, `"Chicken", "rice"`)),
+  )
+  with_sample(() => {
+    write_file("network", network)
+    write_file("day", with_temple_bidding_on(name))
+    expect run_command("network day --next tuesday") == failure(
+      1,
+      "the network lists \"{name}\" with no group, though it also lists \"meat/chicken\"",
+    )
+    expect read_file("tuesday") is none
+  })
+}
+
+test "a name may be in two groups, or in its own" with scenarios {
+  with_sample(() => {
+    write_file(
+      "network",
+      network_json.replace(`"dairy"`, `"dairy", "soup", "soup/chicken", "chickens", "rice/rice"`),
+    )
+    expect run_command("network day") == CommandResult { stdout: sample_printout }
   })
 }
 
