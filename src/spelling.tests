@@ -44,9 +44,9 @@ fn mean_the_same_or_a_group(a: Parts, b: Parts) -> Bool {
 }
 
 // Says whether the only bidder gets the load, or returns none if the auction doesn't open.
-fn is_delivered(excluded: Food, label: Food) -> Bool? {
+fn is_delivered(excluded: Food, label: Food, also_listed: [Food] = []) -> Bool? {
   network = Network {
-    foods: with_its_groups(excluded) + with_its_groups(label),
+    foods: ([excluded, label] + also_listed).flat_map(food => with_its_groups(food)),
     kitchens: Map.of_pairs([("temple", Kitchen { points: 1, excludes: [excluded] })]),
   }
 
@@ -77,4 +77,17 @@ test "a network may spell its foods as it likes, if it keeps to one way" (
   a: Parts = excluded.map(part => Part { ..part, spelling })
   b: Parts = label.map(part => Part { ..part, spelling })
   expect is_delivered(name_of(a), name_of(b)) == not mean_the_same_or_a_group(a, b)
+}
+
+test "leaving a listed food's groups off its name never gets it past an exclusion" (
+  parts: Parts,
+  spelling: Spelling,
+) {
+  full = name_of(parts)
+  short = Part { ..parts[parts.size - 1], spelling }.text()
+  for excluded in with_its_groups(full) {
+    expect is_delivered(excluded, short, also_listed: [full]) != true
+  }
+
+  expect is_delivered(short, full) != true
 }
