@@ -1,10 +1,7 @@
 # Notes
 
 ## Open questions
-SPEC.md is silent on these, so each has the answer that the program gives today.
-
-- **Should `pork` be allowed beside `meat/pork`?** They count as different foods, so excluding one
-  lets the other through. Refusing it would also refuse `soup/chicken` beside `meat/chicken`.
+None.
 
 ## Rules that must always hold
 1. The total number of points never changes.
@@ -52,6 +49,8 @@ SPEC.md is silent on these, so each has the answer that the program gives today.
   stops the whole day before any bid is decided. A closed kitchen reports 0 meals.
 - A network that lists one food under two spellings stops the day too. Those are names that differ
   only in capitals, in how an accent was typed, in spaces around a part, or in stray slashes.
+- A food with no group is compared with the last part of other foods in that same way, even if it's a
+  group itself. So `Chicken` can't be listed beside `meat/chicken`, nor `meat` beside `soup/meat`.
 - Points left over from rounding go to the kitchens that rounding cost most, and in a tie to the one
   that's listed first in the network.
 - If no meals were served at all, the spent points wait in the fund for a day when some are.

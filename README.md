@@ -23,7 +23,7 @@ use as the first file the next day. It never replaces a file.
 
 | Field | Meaning |
 |-|-|
-| `foods` | Every food that may be named, each spelled one way. A name begins with its group, so that excluding `meat` rules out `meat/chicken` too |
+| `foods` | Every food that may be named, each spelled one way. A name begins with its group, so that excluding `meat` rules out `meat/chicken` too. For that reason, a plain `chicken` can't be listed beside `meat/chicken`, though `soup/chicken` can |
 | `kitchens` | Each kitchen's `points`, and any foods that it `excludes` |
 | `fund`, `fund_target` | Optional. Points kept for bonuses, and the level that spending refills them to. Anything above the target is handed to the kitchens, so a file with a `fund` above 0 has to give its `fund_target`, even if that's 0 |
 | `small_kitchen_meals` | Optional. The most meals that a kitchen can report and still bid jointly |
@@ -99,6 +99,7 @@ of [src/rules.stet](src/rules.stet).
 - An auction opens, with no bids, exactly when all of these hold:
   - The reports are from the network's kitchens, and all of them.
   - Every food that's named is listed along with its group, and spelled one way.
+  - No food without a group has the name of the last part of a listed food outside its own group.
   - If the network has `last_settled`, the day has a later date.
   - The points and the meals each total no more than an Int holds.
 - Settling a dated day records its date in the next network. No network that follows from it opens
@@ -140,8 +141,9 @@ Opening, submitting and settling never panic, so no sum overflows and no lookup 
 
 - They cover the values that go into and come out of an `Auction`. Nothing is proved about what the
   command reads, prints or saves.
-- They take labels and reports as true. A load of pork that's labeled `rice` isn't stopped, and nor
-  is one labeled `pork` in a network that doesn't list it as `meat/pork`.
+- They take labels and reports as true, since the program can't know what a food really is. Excluding
+  `meat` doesn't stop a load of pork that's labeled `rice` or `soup/pork`, nor one labeled `pork` in a
+  network that doesn't list it as `meat/pork`.
 - They take each request as agreed to by the kitchens in it. It's up to the caller to check that.
 - It's up to the caller to start the next day from `next` as it was returned, and to use that only
   once. They take a date as true, so the same loads and bids under a later date are a new day.
@@ -156,7 +158,8 @@ itself panics there, before it reaches the auction.
 
 ## What's only tested
 
-- Which names count as two spellings of one food, such as `meat`, `Meat` and `meat/`.
+- Which names count as two spellings of one food, such as `meat`, `Meat` and `meat/`, and how a
+  name is split into parts to compare `Chicken` with `meat/chicken`.
 - The reason that's given for refusing a network, a day or a request.
 - Which reason a lost bid is given when several are true, and the words for each reason.
 - That a program can't read the sealed bids or settle a copy. [test/sealed.sh](test/sealed.sh) checks

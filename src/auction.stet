@@ -52,6 +52,7 @@ pub unique type Auction {
 pub fn Auction.open(take network: Network, take day: Day) -> Auction fails NetworkError | DayError {
   spec has_known_foods = rules.lists_its_foods(old network)
     and rules.spells_each_food_one_way(old network)
+    and rules.keeps_each_food_in_its_group(old network)
     and rules.offers_listed_foods(old day, old network)
   spec is_new = rules.is_new_day(old day, old network)
   claim never panics

@@ -64,6 +64,13 @@ test "an auction doesn't open on a bad network or a bad day" {
   }) fails day.DayError.missing_report("temple")
 }
 
+test "an auction doesn't open with pork listed beside meat/pork" {
+  var network = sample_network()
+  (at, name) = each((network.foods.size, "pork"), (0, "Pork"))
+  network.foods.insert(at, name)
+  expect Auction.open(network, sample_day()) fails NetworkError.missing_group(name, "meat/pork")
+}
+
 fn wins(settled: Settlement) -> List<Text> {
   settled.pickups.map(pickup => "{pickup.kitchen} {pickup.load}")
 }

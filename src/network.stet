@@ -27,13 +27,19 @@ pub data Network {
 
 pub Network is Json { is_saved = true }
 
-pub type NetworkError = unlisted_food(Text) | two_spellings(Food, Food) | too_many_points
+pub type NetworkError =
+  | unlisted_food(Text)
+  | two_spellings(Food, Food)
+  | missing_group(short: Food, full: Food)
+  | too_many_points
 
 NetworkError is Shown {
   fn text(self) -> Text {
     match self {
       :unlisted_food(food) => "the network's foods don't include \"{food}\""
       :two_spellings(a, b) => "the network lists one food as both \"{a}\" and \"{b}\""
+      :missing_group(short, full) =>
+        "the network lists \"{short}\" with no group, though it also lists \"{full}\""
       :too_many_points => "the points add up to more than 64 bits can hold"
     }
   }
@@ -48,7 +54,9 @@ pub spec fn Network.lists(self, food: Str) -> Bool {
 }
 
 internal fn Network.validate(self) {
-  spec has_clear_foods = rules.lists_its_foods(self) and rules.spells_each_food_one_way(self)
+  spec has_clear_foods = rules.lists_its_foods(self)
+    and rules.spells_each_food_one_way(self)
+    and rules.keeps_each_food_in_its_group(self)
   claim succeeds == (has_clear_foods and @total_points() <= Int.max_value())
 
   for food in @foods {
@@ -60,6 +68,7 @@ internal fn Network.validate(self) {
   }
 
   @validate_spellings()
+  @validate_groups()
 
   total = @kitchens.values().sum(kitchen => i128(kitchen.points)) + @fund
   if total > Int.max_value() { fail NetworkError.too_many_points }
@@ -87,6 +96,31 @@ fn Network.validate_spellings(self) {
     }
 
     spellings[key] = food
+  }
+}
+
+// An exclusion of "meat" would also let "pork" through, if that were listed beside "meat/pork".
+fn Network.validate_groups(self) {
+  claim succeeds == rules.keeps_each_food_in_its_group(self)
+
+  var ungrouped = Map<Text, Food>()
+  for at, food in @foods {
+    invariant every done in @foods[..at] {
+      if foods.spelling_key(done) is [name] { ungrouped.has(name) }
+    }
+
+    invariant every name, short in ungrouped {
+      foods.spelling_key(short) == [name] and @foods.has(short)
+    }
+
+    if foods.spelling_key(food) is [name] { ungrouped[name] = food }
+  }
+
+  for food in @foods {
+    [group, .., name] = foods.spelling_key(food) else continue
+    if name != group and ungrouped.get(name) is some(short) {
+      fail NetworkError.missing_group(short, food)
+    }
   }
 }
 

@@ -20,6 +20,22 @@ test "a food in a misspelled group is refused" {
   )
 }
 
+test "a food with no group can't be named like one in another group" {
+  expect network_of(["meat", "meat/chicken", "chicken"], Kitchen { points: 5 })
+    .validate() fails :missing_group("chicken", "meat/chicken")
+
+  // It makes no difference that the short name is a group itself, or comes first.
+  expect network_of(["Ham", "Ham/bone", "meat", "meat/pork", "meat/pork/ham"], Kitchen {
+    points: 5,
+  }).validate() fails :missing_group("Ham", "meat/pork/ham")
+
+  // A stray slash doesn't give a food a group.
+  expect network_of([" ", " /pork", "meat", "meat/pork"], Kitchen { points: 5 })
+    .validate() fails :missing_group(" /pork", "meat/pork")
+
+  network_of(["rice", "rice/brown", "rice/brown/Rice"], Kitchen { points: 5 }).validate()
+}
+
 test "the total has to fit in an Int" {
   network_of([], Kitchen { points: Int.max_value() - 1 }).validate()
   expect network_of([], Kitchen { points: Int.max_value() }).validate() fails :too_many_points

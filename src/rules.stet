@@ -25,6 +25,17 @@ pub spec fn spells_each_food_one_way(network: Network) -> Bool {
   }
 }
 
+// True if no food without a group is named like the last part of a food outside its own group.
+pub spec fn keeps_each_food_in_its_group(network: Network) -> Bool {
+  every a in network.foods {
+    every b in network.foods {
+      short = foods.spelling_key(a)
+      full = foods.spelling_key(b)
+      if short.size == 1 and full.last() == short.first() { full.first() == short.first() }
+    }
+  }
+}
+
 pub spec fn offers_listed_foods(day: Day, network: Network) -> Bool {
   every _, load in day.loads {
     every food in load.contains { network.lists(food) }

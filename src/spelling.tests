@@ -43,6 +43,12 @@ fn mean_the_same_or_a_group(a: Parts, b: Parts) -> Bool {
   a[..shared].map(part => part.word) == b[..shared].map(part => part.word)
 }
 
+// Every group is listed, so each name's first word is a food with no group, and each of its words
+// ends some food's name.
+fn has_a_word_out_of_its_group(names: [Parts]) -> Bool {
+  names.any(a => names.any(b => b[0].word != a[0].word and b.any(part => part.word == a[0].word)))
+}
+
 // Says whether the only bidder gets the load, or returns none if the auction doesn't open.
 fn is_delivered(excluded: Food, label: Food, also_listed: [Food] = []) -> Bool? {
   network = Network {
@@ -76,7 +82,13 @@ test "a network may spell its foods as it likes, if it keeps to one way" (
   spelling = each(Spelling.all.filter(way => way != :slash_after))
   a: Parts = excluded.map(part => Part { ..part, spelling })
   b: Parts = label.map(part => Part { ..part, spelling })
-  expect is_delivered(name_of(a), name_of(b)) == not mean_the_same_or_a_group(a, b)
+  expected = if has_a_word_out_of_its_group([a, b]) {
+    none
+  } else {
+    some(not mean_the_same_or_a_group(a, b))
+  }
+
+  expect is_delivered(name_of(a), name_of(b)) == expected
 }
 
 test "leaving a listed food's groups off its name never gets it past an exclusion" (
