@@ -8,13 +8,15 @@ None.
 2. No kitchen spends more than it holds.
 3. A kitchen never receives food that it has excluded.
 4. A kitchen never receives food that it can't store.
-5. An either-or request wins at most one of its loads.
-6. No load is promised twice, and a kitchen only gets what it bid for, on the terms of its bid.
+5. At most one bid of an either-or request wins anything, even if several are for one load.
+6. Every kilogram is picked up once, or listed as unclaimed or left over, and no crate is broken. A
+   kitchen only gets what it bid for, on the terms of its bid. So a part bid wins nothing, or between
+   its minimum and what it asked for, at its own price.
 7. Spent points come back in proportion to meals served, to within one point.
 8. A valid request is always accepted, and each of its bids either wins or is listed once as lost,
-   with a true reason.
-9. A bid never loses because of a lower one, even the same kitchen's.
-10. No load earns more of a bonus than it offers, and only small kitchens share a load.
+   with a true reason. A part bid that wins fewer crates than it asked for is listed as cut short.
+9. A bid never loses, or gets fewer crates, because of one that ranks lower, even the same kitchen's.
+10. No load earns more of a bonus than it offers, and only small kitchens join a joint bid.
 11. Once a dated day is settled, no network that follows from it settles that date or an earlier one.
 
 ## Other rules
@@ -34,12 +36,21 @@ None.
 - An either-or request tries its highest bid first, whatever order they're listed in.
 - A kitchen may bid more in all than it can pay for or store. Its higher bids come first.
 - A lost bid is given one reason, as things stood at its turn. It's the first of these that applies:
-  another choice won, the load was taken, a kitchen couldn't take its share, or the bonus wasn't
-  covered. Kitchens are tried in the bid's order, each for exclusions, then room, then points.
+  another choice won, too little of the load was left, a kitchen couldn't take its share, or the
+  bonus wasn't covered. Kitchens are tried in the bid's order, each for exclusions, then room, then
+  points. A part bid that loses is given the first reason that stops its `min_crates`, and one that's
+  cut short, the first that stops one more crate.
 - A bonus or a return can't be spent until the next day.
-- A bonus that the day's spending and the fund can't cover isn't paid in part. The bid loses.
+- A bonus that the day's spending and the fund can't cover isn't paid in part. A whole or joint bid
+  loses, and a part bid wins only the crates whose bonus is covered.
+- A part bid is refused if its bonus a crate, times all the load's crates, is over `max_bonus`,
+  however few crates it asks for.
+- A kitchen's separate requests may each win part of one load, each as its own pickup.
+- A part bid in a file is refused if it has `shares` at all, even an empty list, or if any of its
+  fields is null. A `crate_kg` of null is the same as none.
 - A joint bid's shares have to add up to the load's weight, a kitchen can have only one of them, and
-  one partner can't pay while another asks for a bonus.
+  one partner can't pay while another asks for a bonus. If the load has crates, each share has to be
+  whole crates.
 - If one bid in a request is malformed, the whole request is refused. An accepted request can't be
   changed or withdrawn, and its name can't be used again that day.
 - A request that the command can't read, such as one with a share of 0 kg or a misspelled field, is
@@ -54,7 +65,8 @@ None.
 - Points left over from rounding go to the kitchens that rounding cost most, and in a tie to the one
   that's listed first in the network.
 - If no meals were served at all, the spent points wait in the fund for a day when some are.
-- Unclaimed loads aren't carried over. The network lists them again, perhaps with a bonus.
+- Unclaimed loads and leftover crates aren't carried over. The network lists them again, perhaps with
+  a bonus.
 - A date isn't compared with the clock. After a day that's dated too late by mistake, the days up to
   that date are refused until `last_settled` is corrected by hand.
 - A `date` of null is a mistake in the file. A `last_settled` of null is the same as none.
