@@ -64,6 +64,12 @@ test "an auction doesn't open on a bad network or a bad day" {
   }) fails day.DayError.missing_report("temple")
 }
 
+test "an auction doesn't open on a load that isn't a whole number of crates" {
+  var uneven = sample_day()
+  uneven.loads["rice"].crate_kg = each(30, 0)
+  expect Auction.open(sample_network(), uneven) fails DayError.uneven_crates("rice")
+}
+
 test "an auction doesn't open with pork listed beside meat/pork" {
   var network = sample_network()
   (at, name) = each((network.foods.size, "pork"), (0, "Pork"))

@@ -27,6 +27,7 @@ pub type Refusal =
   | repeated_kitchen(Name)
   | not_small(Name)
   | not_whole_load(Name)
+  | broken_crate(Name)
   | pays_and_asks(Name)
   | bonus_not_offered(Name)
 
@@ -40,6 +41,7 @@ Refusal is Shown {
       :repeated_kitchen(kitchen) => "{kitchen} has two shares in one bid"
       :not_small(kitchen) => "{kitchen} serves too many meals to join a joint bid"
       :not_whole_load(load) => "the shares of {load} don't add up to its weight"
+      :broken_crate(load) => "the shares of {load} aren't whole crates"
       :pays_and_asks(load) => "one share pays for {load} while another asks for a bonus"
       :bonus_not_offered(load) => "it asks for more of a bonus than {load} offers"
     }
@@ -92,6 +94,9 @@ internal fn Bid.seal(self, request: Name, network: Network, day: Day) -> SealedB
   })
 
   if pickups.sum(pickup => i128(pickup.kg)) != load.kg { fail Refusal.not_whole_load(@load) }
+  if load.crate_kg is some(crate_kg) and pickups.any(pickup => pickup.kg % crate_kg != 0) {
+    fail Refusal.broken_crate(@load)
+  }
 
   // Such a bid would pass points from one partner to another, outside the returns by meals.
   if pickups.any(pickup => pickup.points > 0) and pickups.any(pickup => pickup.points < 0) {

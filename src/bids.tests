@@ -1,6 +1,7 @@
-import ./samples { joint, sample_day, sample_network, solo }
+import ./samples { crated_day, joint, sample_day, sample_network, solo }
 
 fn seal(bid: Bid) -> SealedBid { bid.seal("a", sample_network(), sample_day()) }
+fn seal_crated(bid: Bid) -> SealedBid { bid.seal("a", sample_network(), crated_day()) }
 
 test "a bid is for the whole load" {
   expect seal(solo("school", "milk", 7)).pickups
@@ -49,4 +50,12 @@ test "partners can't pay each other through a bid" {
   expect seal(joint("beans", [("school", 50, 10), ("temple", 50, -10)])) fails :pays_and_asks(
     "beans"
   )
+}
+
+test "a joint bid can't break a crate" {
+  _ = seal_crated(joint("rice", [("temple", 60, 1), ("school", 40, 2)]))
+  _ = seal_crated(joint("milk", [("temple", 49, 1), ("school", 1, 2)]))
+
+  broken = joint("rice", [("shelter", 50, 1), ("temple", 25, 1), ("school", 25, 1)])
+  expect seal_crated(broken) fails :broken_crate("rice")
 }

@@ -19,6 +19,9 @@ pub data Load {
   kg: Kilograms,
   // The most that the network will pay to have this load hauled, if nobody takes it for less.
   max_bonus: Points = 0,
+  // The weight of one crate, if the load can be split. No auction opens unless it's at least 1 and
+  // divides `kg`.
+  crate_kg: Int? = none,
 }
 
 // The kilograms that a kitchen has room for.
@@ -38,6 +41,7 @@ pub type DayError =
   | missing_report(Name)
   | unexpected_report(Name)
   | too_many_meals
+  | uneven_crates(Name)
 
 DayError is Shown {
   fn text(self) -> Text {
@@ -48,6 +52,7 @@ DayError is Shown {
       :missing_report(name) => "there's no report from \"{name}\""
       :unexpected_report(name) => "there's a report from \"{name}\", which isn't in the network"
       :too_many_meals => "the meals add up to more than 64 bits can hold"
+      :uneven_crates(load) => "the crate_kg of \"{load}\" must be at least 1 and divide its kg"
     }
   }
 }
@@ -63,12 +68,13 @@ pub fn Room.for_storage(self, storage: Storage) -> edit Capacity {
 pub spec fn Day.meals_of(self, kitchen: Name) -> Int { @reports.get(kitchen)?.meals else 0 }
 
 // What the two `validate` methods guarantee: the reports are from exactly the network's kitchens,
-// and the totals fit in an Int.
+// the totals fit in an Int, and a load with crates is a whole number of them.
 pub spec fn Day.is_valid_for(self, network: Network) -> Bool {
   (every name, _ in network.kitchens { @reports.has(name) })
     and (every name, _ in @reports { network.kitchens.has(name) })
     and network.kitchens.keys().sum(name => @meals_of(name)) <= Int.max_value()
     and network.total_points() <= Int.max_value()
+    and every _, load in @loads { rules.is_whole_crates(load.kg, load) }
 }
 
 // Every kitchen has to report, even a closed one. Otherwise one that was left out by mistake would
@@ -96,7 +102,10 @@ internal fn Day.validate(self, network: Network) {
   meals = network.kitchens.keys().sum(name => i128(@reports[name].meals))
   if meals > Int.max_value() { fail DayError.too_many_meals }
 
-  for _, load in @loads {
+  for name, load in @loads {
     for food in load.contains { network.validate_food(food) }
+    if load.crate_kg is some(crate_kg) and (crate_kg < 1 or load.kg % crate_kg != 0) {
+      fail DayError.uneven_crates(name)
+    }
   }
 }

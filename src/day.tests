@@ -27,3 +27,12 @@ test "the meals have to fit in an Int" {
   day.reports["school"].meals = Int.max_value()
   expect day.validate(sample_network()) fails :too_many_meals
 }
+
+test "a crate has to weigh at least 1 kg, and divide its load" {
+  var day = sample_day()
+  day.loads["rice"].crate_kg = each(1, 25, 100)
+  day.validate(sample_network())
+
+  day.loads["rice"].crate_kg = each(30, 200, 0, -1, -25, Int.min_value())
+  expect day.validate(sample_network()) fails :uneven_crates("rice")
+}

@@ -128,6 +128,16 @@ test "a mistake in the day's loads or reports stops the auction" with scenarios 
   })
 }
 
+test "a crate that doesn't divide its load stops the auction" with scenarios {
+  crate_kg = each(30, 0)
+  with_sample(() => {
+    write_file("day", day_json.replace(`"kg": 400`, "\"kg\": 400, \"crate_kg\": {crate_kg}"))
+    expect run_command("network day --next tuesday")
+      == failure(1, `the crate_kg of "rice" must be at least 1 and divide its kg`)
+    expect read_file("tuesday") is none
+  })
+}
+
 test "a day's date doesn't change its printout" with scenarios {
   with_sample(() => {
     write_file("day", dated(each("2027-01-11", "2028-02-29")))

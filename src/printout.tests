@@ -61,6 +61,7 @@ test refused_because {
   :repeated_kitchen("hall")  => "hall has two shares in one bid"
   :not_small("hall")         => "hall serves too many meals to join a joint bid"
   :not_whole_load("rice")    => "the shares of rice don't add up to its weight"
+  :broken_crate("rice")      => "the shares of rice aren't whole crates"
   :pays_and_asks("rice")     => "one share pays for rice while another asks for a bonus"
   :bonus_not_offered("rice") => "it asks for more of a bonus than rice offers"
 }

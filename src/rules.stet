@@ -3,7 +3,7 @@
 import time { Date }
 import ./apportion { is_fair_share, is_rounded_fairly }
 import ./bids { Bid, Pickup, SealedBid }
-import ./day { Day, Storage }
+import ./day { Day, Load, Storage }
 import ./foods
 import ./ledger { LostBid, Obstacle }
 import ./network { Name, Network }
@@ -56,6 +56,11 @@ pub spec fn is_small_kitchen(kitchen: Name, network: Network, day: Day) -> Bool 
   not (network.small_kitchen_meals is some(limit) and day.meals_of(kitchen) > limit)
 }
 
+// True of any weight if the load has no crates.
+pub spec fn is_whole_crates(kg: Int, load: Load) -> Bool {
+  if load.crate_kg is some(crate_kg) { crate_kg >= 1 and kg % crate_kg == 0 } else { true }
+}
+
 // True if a bid may enter the auction. It needn't be one that its kitchens can pay for or store.
 pub spec fn is_valid_bid(bid: Bid, network: Network, day: Day) -> Bool {
   day.loads.get(bid.load) is some(load)
@@ -64,6 +69,7 @@ pub spec fn is_valid_bid(bid: Bid, network: Network, day: Day) -> Bool {
     and (bid.shares.size == 1
       or every share in bid.shares { is_small_kitchen(share.kitchen, network, day) })
     and bid.shares.sum(share => share.kg else load.kg) == load.kg
+    and (every share in bid.shares { is_whole_crates(share.kg else load.kg, load) })
     and (bid.shares.all(share => share.points >= 0) or bid.shares.all(share => share.points <= 0))
     and bid.shares.sum(share => share.points) >= -load.max_bonus
 }

@@ -36,3 +36,13 @@ pub fn sample_day() -> Day {
     ]),
   }
 }
+
+// The same day, with 10 crates of rice, 5 of beans and 4 of stew. The milk has none.
+pub fn crated_day() -> Day {
+  var day = sample_day()
+  for (load, crate_kg) in [("rice", 10), ("beans", 20), ("stew", 20)] {
+    day.loads[load].crate_kg = crate_kg
+  }
+
+  day
+}
