@@ -14,7 +14,14 @@ pub data Bid { load: Name, shares: List<Share> }
 pub Bid is Json
 
 // What one kitchen collects, and the points that it pays. They're negative for a bonus.
-pub data Pickup { request: Name, load: Name, kitchen: Name, kg: Kilograms, points: Int }
+pub data Pickup {
+  request: Name,
+  load: Name,
+  kitchen: Name,
+  kg: Kilograms,
+  points: Int,
+  crates: Int? = none,  // This is none if the load has no crates.
+}
 
 // A bid that has entered the auction, with the pickups that it leads to if it wins.
 pub data SealedBid { request: Name, load: Name, pickups: List<Pickup> }
@@ -85,18 +92,26 @@ internal fn Bid.seal(self, request: Name, network: Network, day: Day) -> SealedB
     kitchens.add(name)
   }
 
-  pickups = @shares.map(share => Pickup {
-    request,
-    load: @load,
-    kitchen: share.kitchen,
-    kg: share.kg else load.kg,
-    points: share.points,
-  })
+  if @shares.sum(share => i128(share.kg else load.kg)) != load.kg {
+    fail Refusal.not_whole_load(@load)
+  }
 
-  if pickups.sum(pickup => i128(pickup.kg)) != load.kg { fail Refusal.not_whole_load(@load) }
-  if load.crate_kg is some(crate_kg) and pickups.any(pickup => pickup.kg % crate_kg != 0) {
+  if load.crate_kg is some(crate_kg)
+      and @shares.any(share => (share.kg else load.kg) % crate_kg != 0) {
     fail Refusal.broken_crate(@load)
   }
+
+  pickups = @shares.map(share => {
+    kg = share.kg else load.kg
+    Pickup {
+      request,
+      load: @load,
+      kitchen: share.kitchen,
+      kg,
+      points: share.points,
+      crates: load.crates_in(kg),
+    }
+  })
 
   // Such a bid would pass points from one partner to another, outside the returns by meals.
   if pickups.any(pickup => pickup.points > 0) and pickups.any(pickup => pickup.points < 0) {
@@ -125,7 +140,10 @@ pub spec fn SealedBid.is_well_formed(self, network: Network, day: Day) -> Bool {
     and (@pickups.size == 1
       or every pickup in @pickups { rules.is_small_kitchen(pickup.kitchen, network, day) })
     and every pickup in @pickups {
-      pickup.request == @request and pickup.load == @load and network.kitchens.has(pickup.kitchen)
+      pickup.request == @request
+        and pickup.load == @load
+        and network.kitchens.has(pickup.kitchen)
+        and rules.counts_crates(pickup.crates, pickup.kg, load)
     }
 }
 

@@ -57,6 +57,14 @@ DayError is Shown {
   }
 }
 
+// Returns how many crates make up this weight, or none if the load has no crates.
+internal fn Load.crates_in(self, kg: Capacity) -> Int? {
+  proved require rules.is_whole_crates(kg, self)
+  claim rules.counts_crates(result, kg, self)
+
+  @crate_kg.map(crate_kg => kg / crate_kg)
+}
+
 pub fn Room.for_storage(self, storage: Storage) -> edit Capacity {
   match storage {
     :dry => @dry

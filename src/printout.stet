@@ -9,11 +9,7 @@ pub data RefusedRequest { request: Text, reason: Text }
 
 pub fn printout(settled: Settlement, refused: [RefusedRequest]) -> Text {
   sections = [
-    section(
-      ["Pickup", "Kitchen", "Kg", "Paid", "Bonus"],
-      settled.pickups.map(pickup_row),
-      text_columns: 2,
-    ),
+    pickups_section(settled),
     section(["Unclaimed load"], settled.unclaimed_loads.map(unclaimed_row), text_columns: 1),
     section(["Lost bid", "Load", "Why"], settled.lost_bids.map(lost_row), text_columns: 3),
     section(["Refused request", "Why"], refused.map(refused_row), text_columns: 2),
@@ -42,14 +38,27 @@ fn section(take headings: List<Text>, take rows: List<List<Text>>, text_columns:
   unicode.format_table(rows, alignments)
 }
 
-fn pickup_row(pickup: Pickup) -> List<Text> {
+fn pickups_section(settled: Settlement) -> Text {
+  var headings: List<Text> = ["Pickup", "Kitchen", "Kg", "Paid", "Bonus"]
+  if settled.has_crates { headings.push("Crates") }
+
+  rows = settled.pickups.map(pickup => pickup_row(pickup, settled.has_crates))
+  section(headings, rows, text_columns: 2)
+}
+
+fn pickup_row(pickup: Pickup, shows_crates: Bool) -> List<Text> {
   points = if pickup.points >= 0 {
     ["{pickup.points}", "0"]
   } else {
     ["0", "{-i128(pickup.points)}"]
   }
 
-  [pickup.load, pickup.kitchen, "{pickup.kg}"] + points
+  var row: List<Text> = [pickup.load, pickup.kitchen, "{pickup.kg}"] + points
+  if shows_crates {
+    row.push(if pickup.crates is some(crates) { "{crates}" } else { "-" })
+  }
+
+  row
 }
 
 fn unclaimed_row(load: Name) -> List<Text> { [load] }

@@ -1,7 +1,7 @@
 import ./auction { Auction }
 import ./bids { Refusal }
 import ./ledger { Obstacle }
-import ./samples { sample_day, sample_network, solo }
+import ./samples { crated_day, joint, sample_day, sample_network, solo }
 
 test "a day is printed as tables" {
   var auction = Auction.open(sample_network(), sample_day())
@@ -32,6 +32,28 @@ test "a day is printed as tables" {
     The fund holds 0 points.
 
     """
+}
+
+test "on a day with crates, each pickup shows how many it has" {
+  var auction = Auction.open(sample_network(), crated_day())
+  auction.submit("a", [joint("rice", [("temple", 70, 5), ("school", 30, 5)])])
+  auction.submit("b", [solo("shelter", "stew", 2)])
+  auction.submit("c", [solo("school", "milk", 1)])
+
+  expect printout(auction.settle(), []).starts_with("""
+    Pickup  Kitchen  Kg  Paid  Bonus  Crates
+    rice    temple   70     5      0       7
+    rice    school   30     5      0       3
+    stew    shelter  80     2      0       4
+    milk    school   50     1      0       -
+
+    """)
+}
+
+test "the column of crates is there even if no load with crates was taken" {
+  var auction = Auction.open(sample_network(), crated_day())
+  auction.submit("a", [solo("school", "milk", 1)])
+  expect printout(auction.settle(), []).starts_with("Pickup  Kitchen  Kg  Paid  Bonus  Crates\n")
 }
 
 test "a name can't add a line to the printout" {

@@ -61,6 +61,12 @@ pub spec fn is_whole_crates(kg: Int, load: Load) -> Bool {
   if load.crate_kg is some(crate_kg) { crate_kg >= 1 and kg % crate_kg == 0 } else { true }
 }
 
+// True if exactly this many crates make up the weight, or there's no count and the load has none.
+pub spec fn counts_crates(crates: Int?, kg: Int, load: Load) -> Bool {
+  crate_kg = load.crate_kg else return crates is none
+  crates is some(count) and count * crate_kg == kg
+}
+
 // True if a bid may enter the auction. It needn't be one that its kitchens can pay for or store.
 pub spec fn is_valid_bid(bid: Bid, network: Network, day: Day) -> Bool {
   day.loads.get(bid.load) is some(load)

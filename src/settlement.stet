@@ -24,6 +24,8 @@ pub data Settlement {
   statements: List<Statement>,
   // The network with its new balances and this day's date, which the next day starts from.
   next: Network,
+  // True if any of the day's loads has crates, even one that nobody took.
+  has_crates: Bool = false,
 }
 
 pub fn close(ledger: Ledger) -> Settlement {
@@ -68,6 +70,7 @@ pub fn close(ledger: Ledger) -> Settlement {
       fund: ledger.pool - refunds.sum(),
       last_settled: ledger.day.date,
     },
+    has_crates: ledger.day.loads.any((_, load) => load.crate_kg is not none),
   }
 }
 
