@@ -12,6 +12,7 @@ import ./settlement
 
 // Other projects can import only this module, so it names all that goes in or comes out.
 pub type Bid = bids.Bid
+pub type Part = bids.Part
 pub type Pickup = bids.Pickup
 pub type Refusal = bids.Refusal
 pub type Share = bids.Share

@@ -1,5 +1,5 @@
 import ./network { Kitchen }
-import ./samples { sample_day, sample_network, solo }
+import ./samples { crated_day, crates, sample_day, sample_network, solo }
 import ./settlement { Statement }
 
 fn sample_auction() -> Auction { Auction.open(sample_network(), sample_day()) }
@@ -105,6 +105,18 @@ test "an either-or request falls back on its next choice" {
   ])
   auction.submit("b", [solo("shelter", "rice", 21)])
   expect wins(auction.settle()) == ["shelter rice", "temple beans"]
+}
+
+test "once a choice wins a crate, the others lose, even for the same load" {
+  var auction = Auction.open(sample_network(), crated_day())
+  auction.submit("any", [
+    crates("temple", "rice", 1, at: 3),
+    crates("temple", "rice", 5, at: 2),
+    solo("temple", "beans", 10),
+  ])
+  settled = auction.settle()
+  expect settled.pickups.map(pickup => pickup.kg) == [10]
+  expect settled.lost_bids.map(lost => lost.obstacle) == [:other_choice_won, :other_choice_won]
 }
 
 test "a request with a bad choice, or with none, is refused whole" {

@@ -1,6 +1,6 @@
 // What kitchens ask for, and the checks that a request has to pass to enter the auction.
 import json { Json }
-import ./day { Day, Kilograms }
+import ./day { Day, Kilograms, Load }
 import ./network { Name, Network }
 import ./rules
 
@@ -8,10 +8,14 @@ import ./rules
 // load.
 pub data Share { kitchen: Name, points: Int, kg: Kilograms? = none }
 
-// With several shares it's a joint bid, whose kitchens win or lose together.
-pub data Bid { load: Name, shares: List<Share> }
+// One kitchen's bid for as many as `crates` of a load's crates, but no fewer than `min_crates`. A
+// negative price asks for a bonus.
+pub data Part { kitchen: Name, crates: Int, min_crates: Int = 1, points_per_crate: Int }
 
-pub Bid is Json
+// With several shares it's a joint bid, whose kitchens win or lose together. A part bid has none.
+pub data Bid { load: Name, shares: List<Share>, part: Part? = none }
+
+pub Bid is Json { skip part }
 
 // What one kitchen collects, and the points that it pays. They're negative for a bonus.
 pub data Pickup {
@@ -23,8 +27,20 @@ pub data Pickup {
   crates: Int? = none,  // This is none if the load has no crates.
 }
 
-// A bid that has entered the auction, with the pickups that it leads to if it wins.
-pub data SealedBid { request: Name, load: Name, pickups: List<Pickup> }
+pub type Lots = Int where it >= 1
+
+// A bid that has entered the auction, as a request for some number of equal lots. A part bid's lot
+// is one crate. Any other bid asks for a single lot, which is the whole load.
+pub data SealedBid {
+  request: Name,
+  load: Name,
+  // The pickups that one lot leads to.
+  pickups: List<Pickup>,
+  min_lots: Lots = 1,
+  max_lots: Lots = 1,
+  // What the whole load would cost at this bid's price.
+  rank: i128,
+}
 
 pub type Refusal =
   | repeated_request
@@ -37,6 +53,9 @@ pub type Refusal =
   | broken_crate(Name)
   | pays_and_asks(Name)
   | bonus_not_offered(Name)
+  | part_with_shares
+  | no_crates(Name)
+  | crates_out_of_range(load: Name, load_crates: Int)
 
 Refusal is Shown {
   fn text(self) -> Text {
@@ -51,14 +70,32 @@ Refusal is Shown {
       :broken_crate(load) => "the shares of {load} aren't whole crates"
       :pays_and_asks(load) => "one share pays for {load} while another asks for a bonus"
       :bonus_not_offered(load) => "it asks for more of a bonus than {load} offers"
+      :part_with_shares => "a part bid can't also have shares"
+      :no_crates(load) => "{load} has no crates"
+      :crates_out_of_range(load, load_crates) =>
+        "a part bid for {load} needs 1 <= min_crates <= crates <= {load_crates}"
     }
   }
 }
 
 pub fn Bid.solo(take kitchen: Name, take load: Name, points: Int) -> Bid {
   claim result.load == old load and result.shares == [Share { kitchen: old kitchen, points }]
+  claim result.part is none
 
   Bid { load, shares: [Share { kitchen, points }] }
+}
+
+pub fn Bid.by_crate(
+  take kitchen: Name,
+  take load: Name,
+  crates: Int,
+  points_per_crate: Int,
+  min_crates: Int = 1,
+) -> Bid {
+  claim result.load == old load and result.shares.is_empty()
+  claim result.part == Part { kitchen: old kitchen, crates, min_crates, points_per_crate }
+
+  Bid { load, shares: [], part: Part { kitchen, crates, min_crates, points_per_crate } }
 }
 
 internal fn Bid.seal(self, request: Name, network: Network, day: Day) -> SealedBid {
@@ -69,6 +106,50 @@ internal fn Bid.seal(self, request: Name, network: Network, day: Day) -> SealedB
   }
 
   load = day.loads.get(@load) else fail Refusal.unknown_load(@load)
+  sealed = if @part is some(part) {
+    @seal_part(part, request, load, network)
+  } else {
+    @seal_shares(request, load, network, day)
+  }
+
+  if sealed.rank < -load.max_bonus { fail Refusal.bonus_not_offered(@load) }
+  sealed
+}
+
+fn Bid.seal_part(self, part: Part, request: Name, load: Load, network: Network) -> SealedBid {
+  proved require rules.is_whole_crates(load.kg, load)
+
+  Part { kitchen, crates, min_crates, points_per_crate } = part
+  if not network.kitchens.has(kitchen) { fail Refusal.unknown_kitchen(kitchen) }
+  if not @shares.is_empty() { fail Refusal.part_with_shares }
+
+  crate_kg = load.crate_kg else fail Refusal.no_crates(@load)
+  load_crates = load.kg / crate_kg
+  if not 1 <= min_crates <= crates <= load_crates {
+    fail Refusal.crates_out_of_range(@load, load_crates)
+  }
+
+  one_crate = Pickup {
+    request,
+    load: @load,
+    kitchen,
+    kg: crate_kg,
+    points: points_per_crate,
+    crates: 1,
+  }
+
+  SealedBid {
+    request,
+    load: @load,
+    pickups: [one_crate],
+    min_lots: min_crates,
+    max_lots: crates,
+    rank: i128(points_per_crate) * load_crates,
+  }
+}
+
+fn Bid.seal_shares(self, request: Name, load: Load, network: Network, day: Day) -> SealedBid {
+  proved require day.is_valid_for(network), rules.is_whole_crates(load.kg, load)
 
   var kitchens = Set<Name>()
   for at, share in @shares {
@@ -118,16 +199,31 @@ internal fn Bid.seal(self, request: Name, network: Network, day: Day) -> SealedB
     fail Refusal.pays_and_asks(@load)
   }
 
-  sealed = SealedBid { request, load: @load, pickups }
-  if sealed.price() < -load.max_bonus { fail Refusal.bonus_not_offered(@load) }
-  sealed
+  rank = pickups.sum(pickup => i128(pickup.points))
+  SealedBid { request, load: @load, pickups, rank }
 }
 
-// Kitchens can bid more than they hold, so this may not fit in an Int.
+// The price of one lot. Kitchens can bid more than they hold, so this may not fit in an Int.
 pub fn SealedBid.price(self) -> i128 {
   claim result == @pickups.sum(pickup => pickup.points)
 
   @pickups.sum(pickup => i128(pickup.points))
+}
+
+pub fn SealedBid.lot_kg(self) -> i128 {
+  claim result == @pickups.sum(pickup => pickup.kg)
+
+  @pickups.sum(pickup => i128(pickup.kg))
+}
+
+// Returns the pickups that this bid leads to if it wins this many lots.
+pub fn SealedBid.pickups_for(self, lots: Lots) -> List<Pickup> {
+  @pickups.map(one => Pickup {
+    ..one,
+    kg: one.kg * lots,
+    points: one.points * lots,
+    crates: one.crates.map(crates => crates * lots),
+  })
 }
 
 // What `seal` guarantees, and the ledger relies on.

@@ -1,4 +1,4 @@
-import ./samples { crated_day, joint, sample_day, sample_network, solo }
+import ./samples { crated_day, crates, joint, sample_day, sample_network, solo }
 
 fn seal(bid: Bid) -> SealedBid { bid.seal("a", sample_network(), sample_day()) }
 fn seal_crated(bid: Bid) -> SealedBid { bid.seal("a", sample_network(), crated_day()) }
@@ -58,4 +58,39 @@ test "a joint bid can't break a crate" {
 
   broken = joint("rice", [("shelter", 50, 1), ("temple", 25, 1), ("school", 25, 1)])
   expect seal_crated(broken) fails :broken_crate("rice")
+}
+
+test "a part bid ranks by what the whole load would cost, even past 64 bits" {
+  expect seal_crated(crates("school", "rice", each(1, 10), at: 12)).rank == 120
+  expect seal_crated(crates("school", "rice", 1, at: Int.max_value())).rank
+    == i128(Int.max_value()) * 10
+}
+
+test "a part bid needs a known kitchen, a load with crates, and no shares" {
+  expect seal_crated(crates("school", "cake", 1, at: 1)) fails :unknown_load("cake")
+  expect seal_crated(crates("cafe", "rice", 1, at: 1)) fails :unknown_kitchen("cafe")
+  expect seal_crated(crates("school", "milk", 1, at: 1)) fails :no_crates("milk")
+
+  both = Bid { ..crates("school", "rice", 1, at: 1), shares: solo("school", "rice", 1).shares }
+  expect seal_crated(both) fails :part_with_shares
+}
+
+test "a part bid asks for at least its minimum, and at most the load" {
+  _ = seal_crated(crates("school", "rice", 10, at: 1, min: 10))
+
+  (count, least) = each((11, 1), (0, 1), (0, 0), (2, 3), (2, 0), (-1, -1), (Int.max_value(), 1))
+  bid = crates("school", "rice", count, at: 1, min: least)
+  expect seal_crated(bid) fails :crates_out_of_range("rice", 10)
+}
+
+test "a part bid's bonus is limited as if it were for every crate" {
+  expect seal_crated(crates("temple", "beans", 5, at: -4)).rank == -20
+
+  greedy = crates("temple", "beans", 1, at: each(-5, Int.min_value()))
+  expect seal_crated(greedy) fails :bonus_not_offered("beans")
+}
+
+test "a kitchen needn't be small to bid for part of a load" {
+  network = Network { ..sample_network(), small_kitchen_meals: 0 }
+  _ = crates("shelter", "rice", 1, at: 1).seal("a", network, crated_day())
 }

@@ -1,8 +1,8 @@
 // Decides which bids win, and keeps count of the points and the storage that they use.
 part proofs/fairness
 
-import ./bids { Pickup, SealedBid }
-import ./day { Day, Load, Room }
+import ./bids { Lots, Pickup, SealedBid }
+import ./day { Capacity, Day, Load, Room }
 import ./network { Name, Network, Points }
 import ./rules { bonus_of, is_welcome, kg_collected, kg_stored_by, spent_by }
 
@@ -43,7 +43,7 @@ pub type Ledger {
   pub readonly pool: Points,
   pub readonly pickups: List<Pickup> = [],
   pub readonly lost_bids: List<LostBid> = [],
-  pub readonly taken_loads: Set<Name> = Set(),
+  pub readonly kg_left: Map<Name, Capacity>,
   met_requests: Set<Name> = Set(),
 }
   claim @day.is_valid_for(@network)
@@ -64,28 +64,23 @@ pub type Ledger {
       and account.room_left.frozen
         == report.room.frozen - kg_stored_by(name, :frozen, @pickups, @day)
   }
+  claim every name, load in @day.loads {
+    @kg_left.get(name) is some(kg) and kg == load.kg - kg_collected(name, @pickups)
+  }
   claim every pickup in @pickups { is_welcome(pickup, @network, @day) }
 
 // This holds between bids, but not while a joint bid's shares are being booked.
 pub spec fn Ledger.awards_each_once(self) -> Bool {
   rules.each_request_wins_one_load_at_most(@pickups)
-    and (every pickup in @pickups {
-      @met_requests.has(pickup.request) and @taken_loads.has(pickup.load)
-    })
+    and (every pickup in @pickups { @met_requests.has(pickup.request) })
     and (every request in @met_requests {
       any pickup in @pickups { pickup.request == request }
     })
-    and (every load in @taken_loads {
-      any pickup in @pickups { pickup.load == load }
-    })
-    and every name, load in @day.loads {
-      kg_collected(name, @pickups) == if @taken_loads.has(name) { load.kg } else { 0 }
-    }
 }
 
-// Goes through the bids from the highest to the lowest, and awards each one that nothing stands in
-// the way of. Of two equal bids, the earlier goes first. So requests for a bonus come last, the
-// smallest first, when all of the day's spending is there to pay for them.
+// Goes through the bids from the highest rank to the lowest, and awards each one as much as nothing
+// stands in the way of. Of two equal bids, the earlier goes first. So requests for a bonus come
+// last, the smallest first, when all of the day's spending is there to pay for them.
 pub fn allocate(network: Network, day: Day, bids: [SealedBid]) -> Ledger {
   proved require day.is_valid_for(network), every bid in bids { bid.is_well_formed(network, day) }
   claim identical(result.network, network) and identical(result.day, day)
@@ -143,7 +138,7 @@ pub fn in_turn(bids: [SealedBid]) -> List<SealedBid> {
   claim never panics
   claim rules.is_in_turn(result, bids)
 
-  bids.sorted_by(bid => -bid.price())
+  bids.sorted_by(bid => -bid.rank)
 }
 
 fn Ledger.new(network: Network, day: Day) -> Ledger {
@@ -158,7 +153,8 @@ fn Ledger.new(network: Network, day: Day) -> Ledger {
       Account { opening: entry.value.points, room_left: day.reports[entry.key].room },
     ),
   )
-  Ledger { network, day, accounts, pool: network.fund }
+  kg_left = Map.of(day.loads.entry_list(), entry => (entry.key, Capacity(entry.value.kg)))
+  Ledger { network, day, accounts, pool: network.fund, kg_left }
 }
 
 fn Ledger.decide(edit self, bid: SealedBid) {
@@ -178,49 +174,51 @@ fn Ledger.decide(edit self, bid: SealedBid) {
   claim @awards_each_once() and all_went_for(rules.price_of(bid), @pickups)
   claim rules.is_treated_fairly(bid, @pickups, @network, @day)
 
-  if @obstacle(bid) is some(obstacle) {
+  if @obstacle(bid, bid.min_lots) is some(obstacle) {
     @lost_bids.push(LostBid { request: bid.request, load: bid.load, obstacle })
   } else {
-    proof an_award_sets_only_its_own_price(bid, @pickups)
-    @award(bid)
+    @award(bid, @most_lots(bid))
   }
 }
 
-fn Ledger.obstacle(self, bid: SealedBid) -> Obstacle? {
+// Returns the most lots that a bid can have, given that it can have its minimum. A load may have
+// trillions of crates, so this searches by halves.
+fn Ledger.most_lots(self, bid: SealedBid) -> Lots {
+  var low = bid.min_lots, high = bid.max_lots
+  while low < high {
+    middle = high - (high - low) / 2
+    if @obstacle(bid, middle) is none { low = middle } else { high = middle - 1 }
+  }
+
+  low
+}
+
+// Returns the first thing that stops a bid from winning this many lots.
+fn Ledger.obstacle(self, bid: SealedBid, lots: Lots) -> Obstacle? {
   proved require bid.is_well_formed(@network, @day), @awards_each_once()
-  claim if result is some(obstacle) {
-    rules.stands_in_the_way(obstacle, bid, @pickups, @network, @day)
-  }
-
-  claim if result is none {
-    not @met_requests.has(bid.request) and not @taken_loads.has(bid.load)
-  }
-
-  claim if result is none {
-    @pool + rules.price_of(bid) >= 0 and every pickup in bid.pickups { @can_book(pickup) }
-  }
 
   if @met_requests.has(bid.request) { return :other_choice_won }
-  if @taken_loads.has(bid.load) { return :load_taken }
+  if bid.lot_kg() * lots > @kg_left[bid.load] { return :load_taken }
 
   for pickup in bid.pickups {
-    if @kitchen_obstacle(pickup) is some(obstacle) { return obstacle }
+    if @kitchen_obstacle(pickup, lots) is some(obstacle) { return obstacle }
   }
 
-  if bid.price() < -@pool { return :bonus_unfunded }
+  if bid.price() * lots < -@pool { return :bonus_unfunded }
   none
 }
 
-fn Ledger.kitchen_obstacle(self, pickup: Pickup) -> Obstacle? {
+fn Ledger.kitchen_obstacle(self, pickup: Pickup, lots: Lots) -> Obstacle? {
   proved require @network.kitchens.has(pickup.kitchen) and @day.loads.has(pickup.load)
-  claim (result is none) == @can_book(pickup)
 
   name = pickup.kitchen
   account = @accounts[name]
   load = @day.loads[pickup.load]
+  kg = i128(pickup.kg) * lots
+  points = i128(pickup.points) * lots
   if @network.kitchens[name].excludes_any(load.contains) { return :excluded_food(name) }
-  if pickup.kg > account.room_left.for_storage(load.storage) { return :short_of_room(name) }
-  if pickup.points > account.opening - account.spent { return :short_of_points(name) }
+  if kg > account.room_left.for_storage(load.storage) { return :short_of_room(name) }
+  if points > account.opening - account.spent { return :short_of_points(name) }
   none
 }
 
@@ -232,37 +230,32 @@ spec fn Ledger.can_book(self, pickup: Pickup) -> Bool {
     and pickup.points <= account.opening - account.spent
 }
 
-fn Ledger.award(edit self, bid: SealedBid) {
-  proved require bid.is_well_formed(@network, @day),
-    every pickup in bid.pickups { @can_book(pickup) }
-  proved require @pool + rules.price_of(bid) >= 0
-  proved require @awards_each_once(),
-    not @met_requests.has(bid.request),
-    not @taken_loads.has(bid.load)
+fn Ledger.award(edit self, bid: SealedBid, lots: Lots) {
+  proved require bid.is_well_formed(@network, @day), @awards_each_once()
   claim identical(@network, old @network) and identical(@day, old @day)
-  claim @pickups == old @pickups + bid.pickups and @awards_each_once()
-  claim @lost_bids == old @lost_bids
+  claim @lost_bids == old @lost_bids and @awards_each_once()
 
-  for at, pickup in bid.pickups {
-    invariant @pickups == old @pickups + bid.pickups[..at]
-    invariant @pool == old @pool + bid.pickups[..at].sum(done => done.points)
-    invariant every later in bid.pickups[at..] { @can_book(later) }
+  for pickup in bid.pickups_for(lots) { @book(pickup) }
 
-    @book(pickup)
-  }
-
-  @taken_loads.add(bid.load)
   @met_requests.add(bid.request)
 }
 
 fn Ledger.book(edit self, pickup: Pickup) {
   proved require @can_book(pickup), @pool + pickup.points >= 0
-  claim identical(self, Ledger { ..old self, accounts: @accounts, pool: @pool, pickups: @pickups })
+  claim identical(self, Ledger {
+    ..old self,
+    accounts: @accounts,
+    pool: @pool,
+    pickups: @pickups,
+    kg_left: @kg_left,
+  })
+
   claim @pickups == old @pickups + [pickup]
   claim every other: Name {
     other == pickup.kitchen or @accounts.get(other) == (old @accounts).get(other)
   }
 
+  @kg_left[pickup.load] -= pickup.kg
   edit account = @accounts[pickup.kitchen]
   account.room_left.for_storage(@day.loads[pickup.load].storage) -= pickup.kg
   if pickup.points >= 0 { account.spent += pickup.points } else { account.bonus -= pickup.points }

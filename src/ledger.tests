@@ -1,11 +1,14 @@
 import ./bids { Bid }
-import ./samples { joint, sample_day, sample_network, solo }
+import ./samples { crated_day, crates, joint, sample_day, sample_network, solo }
 
 // Makes each bid a request of its own, named by its position.
-fn allocate_sample(bids: [Bid]) -> Ledger {
-  sealed = List.filled_by(bids.size, at => bids[at].seal("{at}", sample_network(), sample_day()))
-  allocate(sample_network(), sample_day(), sealed)
+fn allocate_on(day: Day, bids: [Bid]) -> Ledger {
+  sealed = List.filled_by(bids.size, at => bids[at].seal("{at}", sample_network(), day))
+  allocate(sample_network(), day, sealed)
 }
+
+fn allocate_sample(bids: [Bid]) -> Ledger { allocate_on(sample_day(), bids) }
+fn allocate_crated(bids: [Bid]) -> Ledger { allocate_on(crated_day(), bids) }
 
 fn Ledger.wins(self) -> List<Text> {
   @pickups.map(pickup => "{pickup.kitchen} {pickup.load} {pickup.points}")
@@ -127,4 +130,43 @@ test "a bonus can't be spent on the day that it's earned" {
     solo("shelter", "rice", 9),
   ])
   expect ledger.wins() == ["shelter rice 9", "temple beans -5"]
+}
+
+test "part bids share a load, and each pays for its own crates" {
+  ledger = allocate_crated([crates("temple", "rice", 9, at: 2), crates("school", "rice", 4, at: 3)])
+  expect ledger.pickups == [
+    Pickup { request: "1", load: "rice", kitchen: "school", kg: 40, points: 12, crates: 4 },
+    Pickup { request: "0", load: "rice", kitchen: "temple", kg: 60, points: 12, crates: 6 },
+  ]
+}
+
+test "a whole or a joint bid loses once any crate has gone" {
+  whole = each(solo("temple", "rice", 19), joint("rice", [("temple", 90, 9), ("school", 10, 10)]))
+  ledger = allocate_crated([whole, crates("shelter", "rice", 1, at: 2)])
+  expect ledger.wins() == ["shelter rice 2"] and ledger.obstacles() == [:load_taken]
+}
+
+// Room stops the school's seventh crate, and points stop its sixth.
+test "a part bid loses for the first reason that stops its minimum" {
+  (least, obstacle) = each(
+    (6, Obstacle.short_of_points("school")),
+    (7, Obstacle.short_of_room("school")),
+    (9, Obstacle.load_taken),
+  )
+  ledger = allocate_crated([
+    crates("temple", "rice", 2, at: 7),
+    crates("school", "rice", 10, at: 6, min: least),
+  ])
+
+  expect ledger.obstacles() == [obstacle]
+}
+
+test "a part bid's bonus is paid only for the crates that the pool covers" {
+  ledger = allocate_crated([solo("school", "milk", 11), crates("temple", "beans", 5, at: -4)])
+  expect ledger.wins() == ["school milk 11", "temple beans -8"] and ledger.pool == 3
+}
+
+test "a price that's too large to multiply in 64 bits just loses" {
+  ledger = allocate_crated([crates("temple", "rice", 10, at: Int.max_value(), min: 10)])
+  expect ledger.obstacles() == [:short_of_points("temple")]
 }

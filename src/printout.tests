@@ -76,14 +76,17 @@ test lost_because {
 fn refused_because(refusal: Refusal) -> Text { "{refusal}" }
 
 test refused_because {
-  :repeated_request          => "a request of that name has already been accepted"
-  :no_bids                   => "it has no bids"
-  :unknown_load("rice")      => "rice isn't on offer today"
-  :unknown_kitchen("hall")   => "hall isn't in the network"
-  :repeated_kitchen("hall")  => "hall has two shares in one bid"
-  :not_small("hall")         => "hall serves too many meals to join a joint bid"
-  :not_whole_load("rice")    => "the shares of rice don't add up to its weight"
-  :broken_crate("rice")      => "the shares of rice aren't whole crates"
-  :pays_and_asks("rice")     => "one share pays for rice while another asks for a bonus"
-  :bonus_not_offered("rice") => "it asks for more of a bonus than rice offers"
+  :repeated_request                => "a request of that name has already been accepted"
+  :no_bids                         => "it has no bids"
+  :unknown_load("rice")            => "rice isn't on offer today"
+  :unknown_kitchen("hall")         => "hall isn't in the network"
+  :repeated_kitchen("hall")        => "hall has two shares in one bid"
+  :not_small("hall")               => "hall serves too many meals to join a joint bid"
+  :not_whole_load("rice")          => "the shares of rice don't add up to its weight"
+  :broken_crate("rice")            => "the shares of rice aren't whole crates"
+  :pays_and_asks("rice")           => "one share pays for rice while another asks for a bonus"
+  :bonus_not_offered("rice")       => "it asks for more of a bonus than rice offers"
+  :part_with_shares                => "a part bid can't also have shares"
+  :no_crates("rice")               => "rice has no crates"
+  :crates_out_of_range("rice", 16) => "a part bid for rice needs 1 <= min_crates <= crates <= 16"
 }

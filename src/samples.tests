@@ -5,6 +5,10 @@ import ./network { Kitchen, Name, Network }
 
 pub fn solo(kitchen: Name, load: Name, points: Int) -> Bid { Bid.solo(kitchen, load, points) }
 
+pub fn crates(kitchen: Name, load: Name, count: Int, at: Int, min: Int = 1) -> Bid {
+  Bid.by_crate(kitchen, load, count, at, min)
+}
+
 // Each share is a kitchen, its kilograms and its points.
 pub fn joint(load: Name, shares: [(Str, Int, Int)]) -> Bid {
   Bid { load, shares: shares.map(((kitchen, kg, points)) => Share { kitchen, points, kg }) }

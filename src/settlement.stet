@@ -35,7 +35,7 @@ pub fn close(ledger: Ledger) -> Settlement {
   claim result.unclaimed_loads.all_distinct(name => name)
   claim every name in result.unclaimed_loads { ledger.day.loads.has(name) }
   claim every name, _ in ledger.day.loads {
-    result.unclaimed_loads.has(name) != ledger.taken_loads.has(name)
+    result.unclaimed_loads.has(name) == (rules.kg_collected(name, ledger.pickups) == 0)
   }
 
   claim result.next.total_points() == network.total_points()
@@ -62,7 +62,8 @@ pub fn close(ledger: Ledger) -> Settlement {
   Settlement {
     pickups: ledger.pickups,
     lost_bids: ledger.lost_bids,
-    unclaimed_loads: ledger.day.loads.keys().filter(load => not ledger.taken_loads.has(load)),
+    unclaimed_loads: ledger.day.loads.keys()
+      .filter(name => ledger.kg_left[name] == ledger.day.loads[name].kg),
     statements,
     next: Network {
       ..ledger.network,
