@@ -28,12 +28,14 @@ pub type Storage = day.Storage
 pub type Food = foods.Food
 pub type LostBid = ledger.LostBid
 pub type Obstacle = ledger.Obstacle
+pub type ShortBid = ledger.ShortBid
 pub type Kitchen = network.Kitchen
 pub type Meals = network.Meals
 pub type Name = network.Name
 pub type Network = network.Network
 pub type NetworkError = network.NetworkError
 pub type Points = network.Points
+pub type Leftover = settlement.Leftover
 pub type Settlement = settlement.Settlement
 pub type Statement = settlement.Statement
 pub type Date = time.Date

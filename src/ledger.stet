@@ -6,7 +6,7 @@ import ./day { Capacity, Day, Load, Room }
 import ./network { Name, Network, Points }
 import ./rules { bonus_of, is_welcome, kg_collected, kg_stored_by, spent_by }
 
-// Why a bid lost. Where one kitchen was the cause, it's named.
+// Why a bid lost, or was cut short. Where one kitchen was the cause, it's named.
 pub type Obstacle =
   | other_choice_won
   | load_taken
@@ -30,6 +30,9 @@ Obstacle is Shown {
 
 pub data LostBid { request: Name, load: Name, obstacle: Obstacle }
 
+// A part bid that won fewer crates than it asked for, and what stopped it from having one more.
+pub data ShortBid { request: Name, load: Name, obstacle: Obstacle, asked: Int, won: Int }
+
 pub data Account { opening: Points, spent: Points = 0, bonus: Points = 0, room_left: Room }
   where spent <= opening
 
@@ -43,6 +46,7 @@ pub type Ledger {
   pub readonly pool: Points,
   pub readonly pickups: List<Pickup> = [],
   pub readonly lost_bids: List<LostBid> = [],
+  pub readonly cut_short: List<ShortBid> = [],
   pub readonly kg_left: Map<Name, Capacity>,
   met_requests: Set<Name> = Set(),
 }
@@ -176,21 +180,39 @@ fn Ledger.decide(edit self, bid: SealedBid) {
 
   if @obstacle(bid, bid.min_lots) is some(obstacle) {
     @lost_bids.push(LostBid { request: bid.request, load: bid.load, obstacle })
-  } else {
-    @award(bid, @most_lots(bid))
+    return
   }
+
+  (won, limit) = @most_lots(bid)
+  if limit is some(obstacle) {
+    @cut_short.push(ShortBid {
+      request: bid.request,
+      load: bid.load,
+      obstacle,
+      asked: bid.max_lots,
+      won,
+    })
+  }
+
+  @award(bid, won)
 }
 
-// Returns the most lots that a bid can have, given that it can have its minimum. A load may have
-// trillions of crates, so this searches by halves.
-fn Ledger.most_lots(self, bid: SealedBid) -> Lots {
-  var low = bid.min_lots, high = bid.max_lots
+// Returns the most lots that a bid can have, given that it can have its minimum. If it asked for
+// more, this also returns what stops the next one. A load may have trillions of crates, so it
+// searches by halves.
+fn Ledger.most_lots(self, bid: SealedBid) -> (Lots, Obstacle?) {
+  var low = bid.min_lots, high = bid.max_lots, limit: Obstacle? = none
   while low < high {
     middle = high - (high - low) / 2
-    if @obstacle(bid, middle) is none { low = middle } else { high = middle - 1 }
+    if @obstacle(bid, middle) is some(obstacle) {
+      high = middle - 1
+      limit = obstacle
+    } else {
+      low = middle
+    }
   }
 
-  low
+  (low, limit)
 }
 
 // Returns the first thing that stops a bid from winning this many lots.

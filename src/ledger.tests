@@ -170,3 +170,18 @@ test "a price that's too large to multiply in 64 bits just loses" {
   ledger = allocate_crated([crates("temple", "rice", 10, at: Int.max_value(), min: 10)])
   expect ledger.obstacles() == [:short_of_points("temple")]
 }
+
+// The school has room for 6 crates, and 30 points. The temple leaves it `left` of them.
+test "a part bid is cut short by the first reason that stops one more crate" {
+  (left, price, won, obstacle) = each(
+    (6, 5, 6, Obstacle.load_taken),
+    (7, 5, 6, Obstacle.short_of_room("school")),
+    (6, 6, 5, Obstacle.short_of_points("school")),
+  )
+  ledger = allocate_crated([
+    crates("temple", "rice", 10 - left, at: 7),
+    crates("school", "rice", 10, at: price),
+  ])
+
+  expect ledger.cut_short == [ShortBid { request: "1", load: "rice", obstacle, asked: 10, won }]
+}

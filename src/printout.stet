@@ -1,9 +1,9 @@
 // Writes a settled day as plain-text tables.
 import unicode
 import ./bids { Pickup }
-import ./ledger { LostBid }
+import ./ledger { LostBid, ShortBid }
 import ./network { Name }
-import ./settlement { Settlement, Statement }
+import ./settlement { Leftover, Settlement, Statement }
 
 pub data RefusedRequest { request: Text, reason: Text }
 
@@ -11,7 +11,13 @@ pub fn printout(settled: Settlement, refused: [RefusedRequest]) -> Text {
   sections = [
     pickups_section(settled),
     section(["Unclaimed load"], settled.unclaimed_loads.map(unclaimed_row), text_columns: 1),
+    section(["Left over", "Kg", "Crates"], settled.leftovers.map(leftover_row), text_columns: 1),
     section(["Lost bid", "Load", "Why"], settled.lost_bids.map(lost_row), text_columns: 3),
+    section(
+      ["Cut short", "Load", "Why", "Asked", "Won"],
+      settled.cut_short.map(short_row),
+      text_columns: 3,
+    ),
     section(["Refused request", "Why"], refused.map(refused_row), text_columns: 2),
     section(
       ["Kitchen", "Opening", "Spent", "Bonus", "Returned", "Closing"],
@@ -63,7 +69,15 @@ fn pickup_row(pickup: Pickup, shows_crates: Bool) -> List<Text> {
 
 fn unclaimed_row(load: Name) -> List<Text> { [load] }
 
+fn leftover_row(leftover: Leftover) -> List<Text> {
+  [leftover.load] + numbers([leftover.kg, leftover.crates])
+}
+
 fn lost_row(lost: LostBid) -> List<Text> { [lost.request, lost.load, "{lost.obstacle}"] }
+
+fn short_row(short: ShortBid) -> List<Text> {
+  [short.request, short.load, "{short.obstacle}"] + numbers([short.asked, short.won])
+}
 
 fn refused_row(refused: RefusedRequest) -> List<Text> { [refused.request, refused.reason] }
 

@@ -1,7 +1,7 @@
 import ./auction { Auction }
 import ./bids { Refusal }
 import ./ledger { Obstacle }
-import ./samples { crated_day, joint, sample_day, sample_network, solo }
+import ./samples { crated_day, crates, joint, sample_day, sample_network, solo }
 
 test "a day is printed as tables" {
   var auction = Auction.open(sample_network(), sample_day())
@@ -54,6 +54,45 @@ test "the column of crates is there even if no load with crates was taken" {
   var auction = Auction.open(sample_network(), crated_day())
   auction.submit("a", [solo("school", "milk", 1)])
   expect printout(auction.settle(), []).starts_with("Pickup  Kitchen  Kg  Paid  Bonus  Crates\n")
+}
+
+test "what's left over is printed in the day's order, and what's cut short in turn" {
+  var auction = Auction.open(sample_network(), crated_day())
+  auction.submit("lunch", [crates("school", "rice", 8, at: 0)])
+  auction.submit("dinner", [crates("school", "stew", 3, at: 20), solo("school", "milk", 1)])
+  refused = [RefusedRequest { request: "treat", reason: "milk has no crates" }]
+
+  expect printout(auction.settle(), refused) == """
+    Pickup  Kitchen  Kg  Paid  Bonus  Crates
+    stew    school   20    20      0       1
+    rice    school   60     0      0       6
+
+    Unclaimed load
+    beans
+    milk
+
+    Left over  Kg  Crates
+    rice       40       4
+    stew       60       3
+
+    Lost bid  Load  Why
+    dinner    milk  another of its choices won
+
+    Cut short  Load  Why                              Asked  Won
+    dinner     stew  school has too few points left       3    1
+    lunch      rice  school has too little room left      8    6
+
+    Refused request  Why
+    treat            milk has no crates
+
+    Kitchen  Opening  Spent  Bonus  Returned  Closing
+    temple       100      0      0         6      106
+    shelter      100      0      0        12      112
+    school        30     20      0         2       12
+
+    The fund holds 0 points.
+
+    """
 }
 
 test "a name can't add a line to the printout" {

@@ -1,7 +1,8 @@
 // Ends the day: returns the spent points by meals served, and works out the new balances.
 import ./apportion { apportion }
 import ./bids { Pickup }
-import ./ledger { Account, Ledger, LostBid }
+import ./day { Kilograms }
+import ./ledger { Account, Ledger, LostBid, ShortBid }
 import ./network { Kitchen, Name, Network, Points }
 import ./rules
 
@@ -15,11 +16,17 @@ pub data Statement {
   closing: Points,
 }
 
+// What remains of a load that was partly taken.
+pub data Leftover { load: Name, kg: Kilograms, crates: Int }
+
 pub data Settlement {
-  // These two are in the order that the bids were decided.
+  // These three are in the order that the bids were decided.
   pickups: List<Pickup>,
   lost_bids: List<LostBid>,
+  cut_short: List<ShortBid> = [],
+  // These two are in the day's order. A load is unclaimed only if nobody took any of it.
   unclaimed_loads: List<Name>,
+  leftovers: List<Leftover> = [],
   // There's one for each kitchen, in the network's order.
   statements: List<Statement>,
   // The network with its new balances and this day's date, which the next day starts from.
@@ -62,8 +69,10 @@ pub fn close(ledger: Ledger) -> Settlement {
   Settlement {
     pickups: ledger.pickups,
     lost_bids: ledger.lost_bids,
+    cut_short: ledger.cut_short,
     unclaimed_loads: ledger.day.loads.keys()
       .filter(name => ledger.kg_left[name] == ledger.day.loads[name].kg),
+    leftovers: leftovers_in(ledger),
     statements,
     next: Network {
       ..ledger.network,
@@ -73,6 +82,19 @@ pub fn close(ledger: Ledger) -> Settlement {
     },
     has_crates: ledger.day.loads.any((_, load) => load.crate_kg is not none),
   }
+}
+
+fn leftovers_in(ledger: Ledger) -> List<Leftover> {
+  var leftovers = List<Leftover>()
+  for name, load in ledger.day.loads {
+    crate_kg = load.crate_kg else continue
+    kg = ledger.kg_left[name]
+    if 0 < kg < load.kg {
+      leftovers.push(Leftover { load: name, kg, crates: kg / crate_kg })
+    }
+  }
+
+  leftovers
 }
 
 fn statements_for(accounts: Map<Name, Account>, refunds: [Int]) -> List<Statement> {

@@ -12,9 +12,9 @@ stet test src/readme.tests
 # A caller can name everything that goes in or comes out, including each kind of failure.
 cat > src/caller.stet <<'END'
 import food/auction {
-  Auction, Bid, Capacity, Contents, Date, Day, DayError, Food, Kilograms, Kitchen, Load, LostBid,
-  Meals, Name, Network, NetworkError, Obstacle, Pickup, Points, Refusal, Report, Room, Settlement,
-  Share, Statement, Storage,
+  Auction, Bid, Capacity, Contents, Date, Day, DayError, Food, Kilograms, Kitchen, Leftover, Load,
+  LostBid, Meals, Name, Network, NetworkError, Obstacle, Part, Pickup, Points, Refusal, Report, Room,
+  Settlement, Share, ShortBid, Statement, Storage,
 }
 
 pub fn kitchen(points: Points, excluded: Food) -> Kitchen { Kitchen { points, excludes: [excluded] } }
@@ -24,6 +24,9 @@ pub fn share(name: Name, kg: Kilograms) -> Share { Share { kitchen: name, points
 pub fn dated(day: Day) -> Day { Day { ..day, date: Date.of(2027, 1, 11) } }
 pub fn obstacle(lost: LostBid) -> Obstacle { lost.obstacle }
 pub fn pickups(settled: Settlement) -> List<Pickup> { settled.pickups }
+pub fn part_of(bid: Bid) -> Part? { bid.part }
+pub fn cut_short(settled: Settlement) -> List<ShortBid> { settled.cut_short }
+pub fn leftovers(settled: Settlement) -> List<Leftover> { settled.leftovers }
 pub fn statements(settled: Settlement) -> List<Statement> { settled.statements }
 
 pub fn settle(network: Network, day: Day, bids: [Bid]) -> Settlement
