@@ -15,7 +15,48 @@ pub data Part { kitchen: Name, crates: Int, min_crates: Int = 1, points_per_crat
 // With several shares it's a joint bid, whose kitchens win or lose together. A part bid has none.
 pub data Bid { load: Name, shares: List<Share>, part: Part? = none }
 
-pub Bid is Json { skip part }
+// In JSON, a part bid's terms are beside its load, in place of shares.
+pub data WrittenBid {
+  load: Name,
+  shares: List<Share>? = none,
+  kitchen: Name? = none,
+  crates: Int? = none,
+  min_crates: Int? = none,
+  points_per_crate: Int? = none,
+}
+
+pub WrittenBid is Json { null_is_none = false }
+pub Bid is Json
+
+pub Bid is StandIn {
+  fn stand_in(self) -> WrittenBid {
+    part = @part else return WrittenBid { load: @load, shares: @shares }
+    Part { kitchen, crates, min_crates, points_per_crate } = part
+    shares = if @shares.is_empty() { none } else { some(@shares) }
+    WrittenBid { load: @load, shares, kitchen, crates, min_crates, points_per_crate }
+  }
+
+  rejection = "must have either shares, or else kitchen, crates and points_per_crate"
+
+  fn from_stand_in(take written: WrittenBid) -> Bid? {
+    WrittenBid { load, shares, kitchen, crates, min_crates, points_per_crate } = take written
+    if kitchen is none and crates is none and min_crates is none and points_per_crate is none {
+      return Bid { load, shares: try shares }
+    }
+
+    // `seal` refuses a part bid that has shares, but it couldn't tell these from none.
+    if shares is some([]) { return none }
+
+    part = Part {
+      kitchen: try kitchen,
+      crates: try crates,
+      min_crates: min_crates else 1,
+      points_per_crate: try points_per_crate,
+    }
+
+    Bid { load, shares: shares else [], part }
+  }
+}
 
 // What one kitchen collects, and the points that it pays. They're negative for a bonus.
 pub data Pickup {

@@ -94,3 +94,14 @@ test "a kitchen needn't be small to bid for part of a load" {
   network = Network { ..sample_network(), small_kitchen_meals: 0 }
   _ = crates("shelter", "rice", 1, at: 1).seal("a", network, crated_day())
 }
+
+test "any bid reads back from its JSON" (bid: Bid) {
+  expect json.decode_strict<Bid>(json.encode(bid)) == bid
+}
+
+test "a bid's JSON has only the fields of its kind" {
+  expect json.encode(solo("school", "rice", 7))
+    == `{"load":"rice","shares":[{"kitchen":"school","points":7}]}`
+  expect json.encode(crates("school", "rice", 4, at: 7))
+    == `{"load":"rice","kitchen":"school","crates":4,"min_crates":1,"points_per_crate":7}`
+}

@@ -1,7 +1,7 @@
 // Reads the day's file. A mistake in a request spoils only that request, and any other fails.
 import json { Json }
 import time { Date }
-import ./bids { Bid }
+import ./bids { Bid, Share }
 import ./day { Day, Load, Report }
 import ./network { Name }
 
@@ -13,11 +13,13 @@ pub data Request { name: Text, contents: Contents }
 pub type Contents = bids(List<Bid>) | unreadable(Text)
 
 const sections: List<Str> = ["date", "reports", "loads", "requests"]
+const part_terms: List<Str> = ["crates", "min_crates", "points_per_crate"]
+
+const two_levels = json.Options { max_depth: 2, keep_deeper_raw: true, allow_duplicates: true }
 
 pub fn parse(source: [u8]) -> DayFile {
   // This stops at the requests' names, and lets them repeat. What's below is then read strictly.
-  options = json.Options { max_depth: 2, keep_deeper_raw: true, allow_duplicates: true }
-  doc = json.parse_with(source, options)
+  doc = json.parse_with(source, two_levels)
   doc.deny_unknown_names(sections)
   for name in sections {
     if doc.root().entries().filter(entry => entry.name == name).size > 1 {
@@ -39,7 +41,25 @@ pub fn parse(source: [u8]) -> DayFile {
 }
 
 fn contents_of(request: json.Node) -> Contents {
-  :bids(request.decode_strict<List<Bid>>() catch e { return :unreadable(describe(e)) })
+  :bids(request.decode_strict<List<Bid>>() catch e {
+    return :unreadable(describe(mistake_in_whole_bids(request) else e))
+  })
+}
+
+data WholeBid is Json { load: Name, shares: List<Share> }
+
+// A request with no part bid is told its mistake in terms of shares alone, as in "shares: is
+// needed".
+fn mistake_in_whole_bids(request: json.Node) -> json.Error? {
+  if has_part_bid(request) { return none }
+  _ = request.decode_strict<List<WholeBid>>() catch e { return e }
+  none
+}
+
+fn has_part_bid(request: json.Node) -> Bool {
+  doc = json.parse_with(request.json(), two_levels) catch _ { return false }
+  items = doc.root().as_list() else return false
+  items.any(bid => part_terms.any(name => bid.get(name) is not none))
 }
 
 // The error's own text hides the name of the kitchen, load or request that it's in.

@@ -26,3 +26,52 @@ test "a date is read if it's there, and can't be null or given twice" {
   expect mistake_after(`"loads"`, `"date": "2027-01-11", "date": "2027-01-12", "loads"`)
     == "date: appears twice"
 }
+
+fn request_of(written: Str) -> Contents {
+  parse(`{"reports": {}, "loads": {}, "requests": {"r": ` + written + "}}").requests[0].contents
+}
+
+const part_bid = `{"load": "rice", "kitchen": "temple", "crates": 4, "points_per_crate": 12}`
+
+test "a part bid is read, with a minimum of 1 unless it gives one" {
+  with_minimum = part_bid.replace("4", `4, "min_crates": 2`)
+  whole = `{"load": "rice", "shares": [{"kitchen": "temple", "points": 5, "kg": null}]}`
+  expect request_of("[{part_bid}, {whole}, {with_minimum}]") == :bids([
+    Bid.by_crate("temple", "rice", 4, 12),
+    Bid.solo("temple", "rice", 5),
+    Bid.by_crate("temple", "rice", 4, 12, min_crates: 2),
+  ])
+}
+
+fn why_unreadable(written: Str) -> Text? {
+  if request_of(written) is :unreadable(reason) { reason } else { none }
+}
+
+// These have no part bid, and are worded as they were before there were any.
+test why_unreadable {
+  `[{"load": "rice"}]`                 => "requests.r[0].shares: is needed"
+  `[{"load": "rice", "shares": null}]` => "requests.r[0].shares: is null"
+  `[{"load": "rice", "kitchen": "a", "points": 3}]` => "requests.r[0].kitchen: isn't allowed here"
+  `[{"load": "rice", "shares": [], "kitchen": "a"}]` => "requests.r[0].kitchen: isn't allowed here"
+  `[{"load": "rice", "crate": 3}]`     => "requests.r[0].crate: isn't allowed here"
+  `[3]`                                => "requests.r[0]: must be an object"
+  `{"crates": 3}`                      => "requests.r: must be a list"
+}
+
+fn part_bid_mistake(original: Str, replacement: Str) -> Text? {
+  why_unreadable("[{part_bid.replace(original, replacement)}]")
+}
+
+const wrong_fields =
+  "requests.r[0]: must have either shares, or else kitchen, crates and points_per_crate"
+
+test part_bid_mistake {
+  `"kitchen": "temple",`, ""     => wrong_fields
+  `"crates": 4,`, ""             => wrong_fields
+  `, "points_per_crate": 12`, "" => wrong_fields
+  "4", `4, "shares": []`         => wrong_fields
+  "4", `4, "shares": null`       => "requests.r[0].shares: is null"
+  "4", `4, "min_crates": null`   => "requests.r[0].min_crates: is null"
+  "4", `4, "min_crate": 2`       => "requests.r[0].min_crate: isn't allowed here. Did you mean min_crates?"
+  "4", `4, "crates": 5`          => "requests.r[0].crates: appears twice"
+}
