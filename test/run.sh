@@ -7,6 +7,9 @@ sample="$(dirname "$0")/../sample"
 "$PROGRAM" "$sample/network.json" "$sample/day.json" > out
 diff "$sample/printout.txt" out
 
+"$PROGRAM" "$sample/network.json" "$sample/crates.json" > out
+diff "$sample/crates.txt" out
+
 "$PROGRAM" "$sample/network.json" "$sample/day.json" --next tuesday.json > out
 "$PROGRAM" tuesday.json "$sample/day.json" > out
 grep -q '^temple  *450 ' out
