@@ -1,14 +1,15 @@
 // Compares whole auctions with a slow model, which shares no code with the library. Where the
 // library sorts the bids once and keeps running totals, the model searches for the best bid that's
-// still possible, and counts everything again from the list of wins.
+// still possible, tries every number of crates, and counts everything again from the list of wins.
 import random { Rng }
 import time { Date }
 import ./auction { Auction }
-import ./bids { Bid, Pickup, Refusal, Share }
+import ./bids { Bid, Part, Pickup, Refusal, Share }
 import ./day { Day, Load, Report, Room, Storage }
 import ./foods { Food }
-import ./ledger { LostBid, Obstacle }
+import ./ledger { LostBid, Obstacle, ShortBid }
 import ./network { Kitchen, Name, Network }
+import ./settlement { Leftover }
 
 // The numbers are small, so that ties and exact fits are common.
 type Few = Int where 0 <= it <= 6
@@ -16,6 +17,7 @@ type Price = Int where -3 <= it <= 6
 type Index = Int where 0 <= it <= 3
 type Indexes = List<Index> where it.size <= 2
 type Weight = Int where 2 <= it <= 4
+type Crates = Int where 1 <= it <= 4
 type PartnerPoints = List<Few> where it.size <= 2
 
 const all_foods: List<Food> = ["rice", "meat", "meat/pork", "meat/beef"]
@@ -30,7 +32,17 @@ const ruled_out: List<List<Food>> = [
 
 data KitchenPlan { points: Few, excludes: Indexes }
 data ReportPlan { meals: Few, dry: Few, chilled: Few, frozen: Few }
-data LoadPlan { food: Index, other_foods: Indexes, storage: Storage, kg: Weight, max_bonus: Few? }
+
+data LoadPlan {
+  food: Index,
+  other_foods: Indexes,
+  storage: Storage,
+  kg: Weight,
+  max_bonus: Few?,
+  crate_kg: Crates?,
+}
+
+data PartPlan { crates: Crates, min_crates: Crates }
 
 type Mistake =
   | wrong_load
@@ -42,6 +54,8 @@ type Mistake =
   | no_shares
   | no_bids
   | sent_twice
+  | part_and_shares
+  | odd_part
 
 data BidPlan {
   load: Index,
@@ -49,6 +63,8 @@ data BidPlan {
   points: Price,
   partner_points: PartnerPoints,
   gives_kg: Bool,
+  // If the load has crates, this makes it a part bid, at `points` a crate.
+  part: PartPlan?,
   is_alternative: Bool,
   // The bid's request is first sent with this mistake in it, and then again without.
   mistake: Mistake?,
@@ -102,16 +118,24 @@ fn day_of(plan: DayPlan, date: Date?) -> Day {
       storage: load.storage,
       kg: load.kg,
       max_bonus: load.max_bonus else 15,  // No generated bid asks for more than 15.
+      crate_kg: load.crate_kg.map(kg => kg.gcd(load.kg)),
     }
   }
 
   day
 }
 
+fn crates_in(kg: Int, load: Load) -> Int? { load.crate_kg.map(crate_kg => kg / crate_kg) }
+
 // The partners are the next kitchens along, and take one kilogram each.
 fn bid_of(plan: BidPlan, day: Day) -> Bid {
   load = "l{plan.load}"
   kg = day.loads[load].kg
+  if plan.part is some(part) and crates_in(kg, day.loads[load]) is some(load_crates) {
+    crates = min(part.crates, load_crates)
+    return Bid.by_crate("k{plan.kitchen}", load, crates, plan.points, min(part.min_crates, crates))
+  }
+
   partners = plan.partner_points.first_items(kg - 1)
   if partners.is_empty() and not plan.gives_kg {
     return Bid.solo("k{plan.kitchen}", load, plan.points)
@@ -134,6 +158,11 @@ fn bid_of(plan: BidPlan, day: Day) -> Bid {
 
 fn with_mistake(take request: Request, at: Int, mistake: Mistake) -> Request {
   edit bid = request.choices[at]
+  if bid.part is some(part) {
+    bid = with_part_mistake(bid.load, part, mistake)
+    return request
+  }
+
   first = copy bid.shares[0]
   match mistake {
     :wrong_load => bid.load = "cake"
@@ -148,9 +177,24 @@ fn with_mistake(take request: Request, at: Int, mistake: Mistake) -> Request {
     :no_shares => bid.shares.clear()
     :no_bids => request.choices.clear()
     :sent_twice => {}
+    :part_and_shares => bid.part = Part { kitchen: first.kitchen, crates: 1, points_per_crate: 0 }
+    :odd_part => bid = Bid.by_crate(first.kitchen, bid.load, 3, first.points)
   }
 
   request
+}
+
+fn with_part_mistake(load: Name, part: Part, mistake: Mistake) -> Bid {
+  wrong = match mistake {
+    :wrong_load => return Bid { load: "cake", shares: [], part }
+    :wrong_kitchen => Part { ..part, kitchen: "cafe" }
+    :too_heavy => Part { ..part, crates: part.crates + 1 }
+    :too_light => Part { ..part, crates: part.min_crates - 1 }
+    :odd_part => Part { ..part, min_crates: 0 }
+    else => part
+  }
+
+  Bid { load, shares: [], part: wrong }
 }
 
 fn requests_of(plan: DayPlan, day: Day) -> List<Request> {
@@ -176,8 +220,14 @@ fn requests_of(plan: DayPlan, day: Day) -> List<Request> {
 // Returns every reason that there is to refuse a bid.
 fn bid_faults(bid: Bid, network: Network, day: Day) -> List<Refusal> {
   load = day.loads.get(bid.load) else return [:unknown_load(bid.load)]
+  if bid.part is some(part) { return part_faults(bid, part, load, network) }
+
   var faults = List<Refusal>()
   for share in bid.shares {
+    if load.crate_kg is some(crate_kg) and (share.kg else load.kg) % crate_kg != 0 {
+      faults.push(:broken_crate(bid.load))
+    }
+
     name = share.kitchen
     if bid.shares.count(other => other.kitchen == name) > 1 { faults.push(:repeated_kitchen(name)) }
     if not network.kitchens.has(name) {
@@ -193,6 +243,20 @@ fn bid_faults(bid: Bid, network: Network, day: Day) -> List<Refusal> {
   if kg != load.kg { faults.push(:not_whole_load(bid.load)) }
   if paid > 0 and asked > 0 { faults.push(:pays_and_asks(bid.load)) }
   if asked > load.max_bonus { faults.push(:bonus_not_offered(bid.load)) }
+  faults
+}
+
+fn part_faults(bid: Bid, part: Part, load: Load, network: Network) -> List<Refusal> {
+  var faults = List<Refusal>()
+  if not network.kitchens.has(part.kitchen) { faults.push(:unknown_kitchen(part.kitchen)) }
+  if bid.shares.size > 0 { faults.push(:part_with_shares) }
+
+  all = crates_in(load.kg, load) else return faults + [:no_crates(bid.load)]
+  if part.min_crates < 1 or part.crates < part.min_crates or part.crates > all {
+    faults.push(:crates_out_of_range(bid.load, all))
+  }
+
+  if -part.points_per_crate * all > load.max_bonus { faults.push(:bonus_not_offered(bid.load)) }
   faults
 }
 
@@ -222,7 +286,13 @@ fn fits(own: [Pickup], room: Room, day: Day) -> Bool {
   )
 }
 
+fn kg_left(load: Name, wins: [Pickup], day: Day) -> Int {
+  day.loads[load].kg - wins.filter(win => win.load == load).sum(win => win.kg)
+}
+
 fn is_possible(wins: [Pickup], network: Network, day: Day) -> Bool {
+  if wins.any(win => kg_left(win.load, wins, day) < 0) { return false }
+
   for name, kitchen in network.kitchens {
     own = wins.filter(win => win.kitchen == name)
     if own.any(win => is_excluded(day.loads[win.load], kitchen)) { return false }
@@ -233,8 +303,38 @@ fn is_possible(wins: [Pickup], network: Network, day: Day) -> Bool {
   network.fund + wins.sum(win => win.points) >= 0
 }
 
-// A bid in an accepted request. `position` counts the bids that were submitted before it.
-data Entry { position: Int, request: Name, load: Name, price: Int, pickups: List<Pickup> }
+// A bid in an accepted request. `position` counts the bids that were submitted before it, and
+// `outcomes` has each list of pickups that it would accept, from the smallest up.
+data Entry { position: Int, request: Name, load: Name, rank: Int, outcomes: List<List<Pickup>> }
+
+data Winner { entry: Entry, pickups: List<Pickup> }
+
+fn rank_of(bid: Bid, load: Load) -> Int {
+  part = bid.part else return bid.shares.sum(share => share.points)
+  part.points_per_crate * (crates_in(load.kg, load) else panic("it would have been refused"))
+}
+
+fn outcomes_of(bid: Bid, request: Name, load: Load) -> List<List<Pickup>> {
+  part = bid.part else return [
+    bid.shares.map(share => Pickup {
+      request,
+      load: bid.load,
+      kitchen: share.kitchen,
+      kg: share.kg else load.kg,
+      points: share.points,
+      crates: crates_in(share.kg else load.kg, load),
+    }),
+  ]
+
+  var outcomes = List<List<Pickup>>()
+  for crates in part.min_crates..=part.crates {
+    kg = crates * (load.crate_kg else panic("it would have been refused"))
+    points = crates * part.points_per_crate
+    outcomes.push([Pickup { request, load: bid.load, kitchen: part.kitchen, kg, points, crates }])
+  }
+
+  outcomes
+}
 
 fn entries_of(accepted: [Request], day: Day) -> List<Entry> {
   var entries = List<Entry>()
@@ -244,14 +344,8 @@ fn entries_of(accepted: [Request], day: Day) -> List<Entry> {
         position: entries.size,
         request: request.name,
         load: bid.load,
-        price: bid.shares.sum(share => share.points),
-        pickups: bid.shares.map(share => Pickup {
-          request: request.name,
-          load: bid.load,
-          kitchen: share.kitchen,
-          kg: share.kg else day.loads[bid.load].kg,
-          points: share.points,
-        }),
+        rank: rank_of(bid, day.loads[bid.load]),
+        outcomes: outcomes_of(bid, request.name, day.loads[bid.load]),
       })
     }
   }
@@ -259,33 +353,43 @@ fn entries_of(accepted: [Request], day: Day) -> List<Entry> {
   entries
 }
 
-fn pickups_of(winners: [Entry]) -> List<Pickup> { winners.flat_map(winner => winner.pickups) }
+fn pickups_of(winners: [Winner]) -> List<Pickup> { winners.flat_map(winner => winner.pickups) }
 
 fn outranks(a: Entry, b: Entry) -> Bool {
-  a.price > b.price or (a.price == b.price and a.position < b.position)
+  a.rank > b.rank or (a.rank == b.rank and a.position < b.position)
 }
 
-fn model_winners(entries: [Entry], network: Network, day: Day) -> List<Entry> {
-  var winners = List<Entry>()
+fn model_winners(entries: [Entry], network: Network, day: Day) -> List<Winner> {
+  var winners = List<Winner>()
   loop {
-    possible = entries.filter(entry => {
-      winners.all(winner => winner.request != entry.request and winner.load != entry.load)
-        and is_possible(pickups_of(winners) + entry.pickups, network, day)
+    wins = pickups_of(winners)
+    possible = entries.filter_map(entry => {
+      if wins.any(win => win.request == entry.request) { return none }
+      pickups = try entry.outcomes.last_where(outcome => is_possible(wins + outcome, network, day))
+      some(Winner { entry, pickups })
     })
 
-    best = possible.first_where(a => possible.all(b => not outranks(b, a))) else return winners
+    best = possible.first_where(a => possible.all(b => not outranks(b.entry, a.entry)))
+      else return winners
     winners.push(best)
   }
 }
 
-// Only the winners that outrank a bid can be blamed for its loss.
-fn model_obstacle(loser: Entry, winners: [Entry], network: Network, day: Day) -> Obstacle {
-  ahead = winners.filter(winner => outranks(winner, loser))
-  if ahead.any(winner => winner.request == loser.request) { return :other_choice_won }
-  if ahead.any(winner => winner.load == loser.load) { return :load_taken }
+// Only the winners that outrank a bid can be blamed for an outcome that it didn't get.
+fn model_obstacle(
+  loser: Entry,
+  outcome: [Pickup],
+  winners: [Winner],
+  network: Network,
+  day: Day,
+) -> Obstacle {
+  ahead = pickups_of(winners.filter(winner => outranks(winner.entry, loser)))
+  if ahead.any(win => win.request == loser.request) { return :other_choice_won }
 
-  wins = pickups_of(ahead) + loser.pickups
-  for share in loser.pickups {
+  wins = ahead + outcome
+  if kg_left(loser.load, wins, day) < 0 { return :load_taken }
+
+  for share in outcome {
     name = share.kitchen
     own = wins.filter(win => win.kitchen == name)
     if is_excluded(day.loads[loser.load], network.kitchens[name]) { return :excluded_food(name) }
@@ -301,16 +405,38 @@ fn model_obstacle(loser: Entry, winners: [Entry], network: Network, day: Day) ->
 
 fn model_lost_bids(
   entries: [Entry],
-  winners: [Entry],
+  winners: [Winner],
   network: Network,
   day: Day,
 ) -> List<LostBid> {
-  var losers = entries.filter(entry => not winners.has(entry))
+  var losers = entries.filter(entry => winners.all(winner => winner.entry != entry))
   losers.sort_with(outranks)
   losers.map(loser => LostBid {
     request: loser.request,
     load: loser.load,
-    obstacle: model_obstacle(loser, winners, network, day),
+    obstacle: model_obstacle(loser, loser.outcomes[0], winners, network, day),
+  })
+}
+
+fn model_cut_short(winners: [Winner], network: Network, day: Day) -> List<ShortBid> {
+  winners.filter_map(winner => {
+    Winner { entry, pickups } = winner
+    one_more = try entry.outcomes.first_where(outcome => outcome[0].kg > pickups[0].kg)
+    some(ShortBid {
+      request: entry.request,
+      load: entry.load,
+      obstacle: model_obstacle(entry, one_more, winners, network, day),
+      asked: entry.outcomes.last()?.first()?.crates else panic("only a part bid has a choice"),
+      won: pickups[0].crates else panic("only a part bid has a choice"),
+    })
+  })
+}
+
+fn model_leftovers(wins: [Pickup], day: Day) -> List<Leftover> {
+  day.loads.filter_map((name, load) => {
+    kg = kg_left(name, wins, day)
+    if kg == 0 or wins.all(win => win.load != name) { return none }
+    some(Leftover { load: name, kg, crates: crates_in(kg, load) else panic("it was split") })
   })
 }
 
@@ -345,7 +471,9 @@ fn refusal_of(edit auction: Auction, request: Request) -> Refusal? {
 data Seen {
   refusals: List<Refusal> = [],
   obstacles: List<Obstacle> = [],
-  wins: List<(Entry, Load, Network)> = [],
+  limits: List<Obstacle> = [],
+  leftovers: List<Leftover> = [],
+  wins: List<(Winner, Load, Network)> = [],
 }
 
 fn compare_with_model(run: RunPlan, edit seen: Seen) {
@@ -370,14 +498,18 @@ fn compare_with_model(run: RunPlan, edit seen: Seen) {
     wins = pickups_of(winners)
     expect settled.pickups == wins
     expect settled.lost_bids == model_lost_bids(entries, winners, network, day)
+    expect settled.cut_short == model_cut_short(winners, network, day)
+    expect settled.leftovers == model_leftovers(wins, day)
     expect settled.next == model_next(network, day, wins)
     expect settled.unclaimed_loads
       == day.loads.keys().filter(load => wins.all(win => win.load != load))
-    expect settled.lost_bids.size + Set.of(wins.map(win => win.load)).size
+    expect settled.lost_bids.size + Set.of(wins.map(win => win.request)).size
       == accepted.sum(request => request.choices.size)
 
     seen.obstacles += settled.lost_bids.map(lost => lost.obstacle)
-    seen.wins += winners.map(winner => (winner, day.loads[winner.load], network))
+    seen.limits += settled.cut_short.map(short => short.obstacle)
+    seen.leftovers += settled.leftovers
+    seen.wins += winners.map(winner => (winner, day.loads[winner.entry.load], network))
     network = settled.next
   }
 }
@@ -420,6 +552,14 @@ fn busy_load(edit rng: Rng) -> LoadPlan {
     storage: Storage.all[rng.below(3)],
     kg: 2 + rng.below(3),
     max_bonus: if rng.chance(0.5) { rng.below(7) } else { none },
+    crate_kg: if rng.chance(0.5) { 1 + rng.below(2) } else { none },
+  }
+}
+
+fn busy_part(edit rng: Rng) -> PartPlan {
+  PartPlan {
+    crates: 1 + rng.below(4),
+    min_crates: if rng.chance(0.6) { 1 } else { 2 + rng.below(3) },
   }
 }
 
@@ -437,6 +577,7 @@ fn busy_day(edit rng: Rng) -> DayPlan {
     points: rng.below(10) - 3,
     partner_points: List.filled_by(rng.below(3), _ => rng.below(3)),
     gives_kg: rng.chance(0.5),
+    part: if rng.chance(0.6) { busy_part(edit rng) } else { none },
     is_alternative: rng.chance(0.3),
     mistake: if rng.chance(0.2) { rng.choice(Mistake.all) } else { none },
   })
@@ -450,7 +591,7 @@ fn some_indexes(edit rng: Rng) -> Indexes {
 
 test "busy days agree with the model, and reach every kind of refusal, loss and win" {
   var rng = random.new(1), seen = Seen {}
-  for _ in 0..200 { compare_with_model(busy_run(edit rng), edit seen) }
+  for _ in 0..400 { compare_with_model(busy_run(edit rng), edit seen) }
 
   refusals: List<Refusal> = [
     :repeated_request,
@@ -462,6 +603,10 @@ test "busy days agree with the model, and reach every kind of refusal, loss and 
     :not_whole_load("l0"),
     :pays_and_asks("l0"),
     :bonus_not_offered("l0"),
+    :broken_crate("l0"),
+    :part_with_shares,
+    :no_crates("l0"),
+    :crates_out_of_range("l0", 2),
   ]
 
   obstacles: List<Obstacle> = [
@@ -473,10 +618,21 @@ test "busy days agree with the model, and reach every kind of refusal, loss and 
     :bonus_unfunded,
   ]
 
+  limits: List<Obstacle> = [
+    :load_taken,
+    :short_of_room("k0"),
+    :short_of_points("k0"),
+    :bonus_unfunded,
+  ]
+
   expect refusals.filter(refusal => not seen.refusals.has(refusal)) == []
   expect obstacles.filter(obstacle => not seen.obstacles.has(obstacle)) == []
+  expect limits.filter(limit => not seen.limits.has(limit)) == []
+  expect seen.leftovers.any(leftover => 1 < leftover.kg and leftover.crates < leftover.kg)
   expect Storage.all.all(storage => seen.wins.any(((_, load, _)) => load.storage == storage))
-  expect seen.wins.any(((winner, load, _)) => winner.price < 0 and winner.price == -load.max_bonus)
+  expect seen.wins.any(
+    ((winner, load, _)) => winner.entry.rank < 0 and winner.entry.rank == -load.max_bonus
+  )
   expect seen.wins.any(
     ((winner, _, network)) => winner.pickups.size == 3 and network.small_kitchen_meals is not none
   )
