@@ -114,15 +114,20 @@ pub fn Auction.settle(take self) -> Settlement {
   claim rules.everything_can_be_stored(result.pickups, day)
   claim every pickup in result.pickups { rules.is_welcome(pickup, network, day) }
   claim rules.each_request_wins_one_load_at_most(result.pickups)
-  claim rules.every_load_is_accounted_for(result.pickups, result.unclaimed_loads, day)
+  claim rules.every_load_is_accounted_for(
+    result.pickups, result.unclaimed_loads, result.leftovers, day,
+  )
+  claim rules.no_crate_is_broken(result.pickups, day)
   claim rules.no_bonus_exceeds_its_offer(result.pickups, day)
-  claim rules.only_small_kitchens_share(result.pickups, network, day)
+  claim rules.only_small_kitchens_win_jointly(result.pickups, network, day)
   claim rules.only_bids_win(result.pickups, old @bids)
   claim every bid in old @bids { rules.is_treated_fairly(bid, result.pickups, network, day) }
+  claim rules.no_lower_bid_cuts_one_short(result.pickups, old @bids, network, day)
   claim rules.each_bid_wins_or_is_told_why(
     ledger.in_turn(old @bids),
     result.pickups,
     result.lost_bids,
+    result.cut_short,
     network,
     day,
   )

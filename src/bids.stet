@@ -70,6 +70,9 @@ pub data Pickup {
 
 pub type Lots = Int where it >= 1
 
+// No load offers more of a bonus than an Int holds, but a kitchen can bid more than that.
+pub type Rank = i128 where it >= -Int.max_value()
+
 // A bid that has entered the auction, as a request for some number of equal lots. A part bid's lot
 // is one crate. Any other bid asks for a single lot, which is the whole load.
 pub data SealedBid {
@@ -80,7 +83,7 @@ pub data SealedBid {
   min_lots: Lots = 1,
   max_lots: Lots = 1,
   // What the whole load would cost at this bid's price.
-  rank: i128,
+  rank: Rank,
 }
 
 pub type Refusal =
@@ -147,18 +150,23 @@ internal fn Bid.seal(self, request: Name, network: Network, day: Day) -> SealedB
   }
 
   load = day.loads.get(@load) else fail Refusal.unknown_load(@load)
-  sealed = if @part is some(part) {
-    @seal_part(part, request, load, network)
-  } else {
-    @seal_shares(request, load, network, day)
-  }
-
-  if sealed.rank < -load.max_bonus { fail Refusal.bonus_not_offered(@load) }
-  sealed
+  part = @part else return @seal_shares(request, load, network, day)
+  @seal_part(part, request, load, network, day)
 }
 
-fn Bid.seal_part(self, part: Part, request: Name, load: Load, network: Network) -> SealedBid {
-  proved require rules.is_whole_crates(load.kg, load)
+fn Bid.seal_part(
+  self,
+  part: Part,
+  request: Name,
+  load: Load,
+  network: Network,
+  day: Day,
+) -> SealedBid {
+  proved require day.is_valid_for(network), day.loads.get(@load) == load, @part == part
+  claim succeeds == (@shares.is_empty() and rules.is_valid_part(part, load, network))
+  claim if succeeds {
+    result.is_well_formed(network, day) and result.is_sealed_from(self, request, day)
+  }
 
   Part { kitchen, crates, min_crates, points_per_crate } = part
   if not network.kitchens.has(kitchen) { fail Refusal.unknown_kitchen(kitchen) }
@@ -169,6 +177,9 @@ fn Bid.seal_part(self, part: Part, request: Name, load: Load, network: Network) 
   if not 1 <= min_crates <= crates <= load_crates {
     fail Refusal.crates_out_of_range(@load, load_crates)
   }
+
+  rank = i128(points_per_crate) * load_crates
+  if rank < -load.max_bonus { fail Refusal.bonus_not_offered(@load) }
 
   one_crate = Pickup {
     request,
@@ -185,12 +196,16 @@ fn Bid.seal_part(self, part: Part, request: Name, load: Load, network: Network) 
     pickups: [one_crate],
     min_lots: min_crates,
     max_lots: crates,
-    rank: i128(points_per_crate) * load_crates,
+    rank,
   }
 }
 
 fn Bid.seal_shares(self, request: Name, load: Load, network: Network, day: Day) -> SealedBid {
-  proved require day.is_valid_for(network), rules.is_whole_crates(load.kg, load)
+  proved require day.is_valid_for(network), day.loads.get(@load) == load, @part is none
+  claim succeeds == rules.are_valid_shares(@shares, load, network, day)
+  claim if succeeds {
+    result.is_well_formed(network, day) and result.is_sealed_from(self, request, day)
+  }
 
   var kitchens = Set<Name>()
   for at, share in @shares {
@@ -241,24 +256,34 @@ fn Bid.seal_shares(self, request: Name, load: Load, network: Network, day: Day) 
   }
 
   rank = pickups.sum(pickup => i128(pickup.points))
+  if rank < -load.max_bonus { fail Refusal.bonus_not_offered(@load) }
   SealedBid { request, load: @load, pickups, rank }
 }
 
 // The price of one lot. Kitchens can bid more than they hold, so this may not fit in an Int.
 pub fn SealedBid.price(self) -> i128 {
-  claim result == @pickups.sum(pickup => pickup.points)
+  claim result == rules.points_of(@pickups)
 
   @pickups.sum(pickup => i128(pickup.points))
 }
 
 pub fn SealedBid.lot_kg(self) -> i128 {
-  claim result == @pickups.sum(pickup => pickup.kg)
+  claim result == rules.kg_of(@pickups)
 
   @pickups.sum(pickup => i128(pickup.kg))
 }
 
 // Returns the pickups that this bid leads to if it wins this many lots.
-pub fn SealedBid.pickups_for(self, lots: Lots) -> List<Pickup> {
+internal fn SealedBid.pickups_for(self, lots: Lots) -> List<Pickup> {
+  proved require every one in @pickups {
+    one.kg * lots <= Int.max_value()
+      and Int.min_value() <= one.points * lots <= Int.max_value()
+      and 0 <= (one.crates else 0) * lots <= Int.max_value()
+  }
+
+  claim result.size == @pickups.size
+  claim every at, pickup in result { rules.is_multiple(pickup, @pickups[at], lots) }
+
   @pickups.map(one => Pickup {
     ..one,
     kg: one.kg * lots,
@@ -270,9 +295,9 @@ pub fn SealedBid.pickups_for(self, lots: Lots) -> List<Pickup> {
 // What `seal` guarantees, and the ledger relies on.
 pub spec fn SealedBid.is_well_formed(self, network: Network, day: Day) -> Bool {
   day.loads.get(@load) is some(load)
-    and @pickups.sum(pickup => pickup.kg) == load.kg
+    and (@is_for_all_of(load) or @is_for_crates_of(load))
+    and @rank >= -load.max_bonus
     and (@pickups.all(pickup => pickup.points >= 0) or @pickups.all(pickup => pickup.points <= 0))
-    and @pickups.sum(pickup => max(-pickup.points, 0)) <= load.max_bonus
     and @pickups.all_distinct(pickup => pickup.kitchen)
     and (@pickups.size == 1
       or every pickup in @pickups { rules.is_small_kitchen(pickup.kitchen, network, day) })
@@ -284,16 +309,48 @@ pub spec fn SealedBid.is_well_formed(self, network: Network, day: Day) -> Bool {
     }
 }
 
+pub spec fn SealedBid.is_for_all_of(self, load: Load) -> Bool {
+  @min_lots == 1
+    and @max_lots == 1
+    and rules.kg_of(@pickups) == load.kg
+    and @rank == rules.points_of(@pickups)
+}
+
+pub spec fn SealedBid.is_for_crates_of(self, load: Load) -> Bool {
+  @pickups is [one]
+    and one.crates == 1
+    and one.kg * rules.crates_of(load) == load.kg
+    and @min_lots <= @max_lots <= rules.crates_of(load)
+    and @rank == one.points * rules.crates_of(load)
+}
+
 // True if sealing kept the terms that the kitchens wrote.
 pub spec fn SealedBid.is_sealed_from(self, bid: Bid, request: Str, day: Day) -> Bool {
   @request == request
     and @load == bid.load
     and day.loads.get(@load) is some(load)
-    and @pickups.size == bid.shares.size
-    and every at, share in bid.shares {
-      pickup = @pickups[at]
-      pickup.kitchen == share.kitchen
-        and pickup.points == share.points
-        and pickup.kg == (share.kg else load.kg)
+    and if bid.part is some(part) {
+      @keeps_part(part, load)
+    } else {
+      @keeps_shares(bid.shares, load)
     }
+}
+
+pub spec fn SealedBid.keeps_part(self, part: Part, load: Load) -> Bool {
+  @pickups is [one]
+    and one.kitchen == part.kitchen
+    and one.points == part.points_per_crate
+    and one.crates == 1
+    and @min_lots == part.min_crates
+    and @max_lots == part.crates
+    and @rank == part.points_per_crate * rules.crates_of(load)
+}
+
+pub spec fn SealedBid.keeps_shares(self, shares: [Share], load: Load) -> Bool {
+  @is_for_all_of(load) and @pickups.size == shares.size and every at, share in shares {
+    pickup = @pickups[at]
+    pickup.kitchen == share.kitchen
+      and pickup.points == share.points
+      and pickup.kg == (share.kg else load.kg)
+  }
 }

@@ -1,5 +1,5 @@
 // Decides which bids win, and keeps count of the points and the storage that they use.
-part proofs/fairness
+part proofs/awards, proofs/fairness
 
 import ./bids { Lots, Pickup, SealedBid }
 import ./day { Capacity, Day, Load, Room }
@@ -72,6 +72,7 @@ pub type Ledger {
     @kg_left.get(name) is some(kg) and kg == load.kg - kg_collected(name, @pickups)
   }
   claim every pickup in @pickups { is_welcome(pickup, @network, @day) }
+  claim rules.no_crate_is_broken(@pickups, @day)
 
 // This holds between bids, but not while a joint bid's shares are being booked.
 pub spec fn Ledger.awards_each_once(self) -> Bool {
@@ -80,6 +81,10 @@ pub spec fn Ledger.awards_each_once(self) -> Bool {
     and (every request in @met_requests {
       any pickup in @pickups { pickup.request == request }
     })
+    and every name, load in @day.loads {
+      kg = kg_collected(name, @pickups)
+      load.crate_kg is not none or kg == 0 or kg == load.kg
+    }
 }
 
 // Goes through the bids from the highest rank to the lowest, and awards each one as much as nothing
@@ -90,12 +95,14 @@ pub fn allocate(network: Network, day: Day, bids: [SealedBid]) -> Ledger {
   claim identical(result.network, network) and identical(result.day, day)
   claim result.awards_each_once() and rules.only_bids_win(result.pickups, bids)
   claim rules.no_bonus_exceeds_its_offer(result.pickups, day)
-  claim rules.only_small_kitchens_share(result.pickups, network, day)
+  claim rules.only_small_kitchens_win_jointly(result.pickups, network, day)
   claim every bid in bids { rules.is_treated_fairly(bid, result.pickups, network, day) }
+  claim rules.no_lower_bid_cuts_one_short(result.pickups, bids, network, day)
   claim rules.each_bid_wins_or_is_told_why(
     in_turn(bids),
     result.pickups,
     result.lost_bids,
+    result.cut_short,
     network,
     day,
   )
@@ -103,38 +110,28 @@ pub fn allocate(network: Network, day: Day, bids: [SealedBid]) -> Ledger {
   ranked = in_turn(bids)
   var ledger = Ledger.new(network, day)
   for at, bid in ranked {
-    invariant ledger.awards_each_once() and rules.only_bids_win(ledger.pickups, bids)
+    invariant identical(ledger.network, network) and identical(ledger.day, day)
+    invariant ledger.awards_each_once()
 
-    // A load goes to one bid, so its bonus is the one that `seal` checked.
-    invariant rules.no_bonus_exceeds_its_offer(ledger.pickups, day)
-
-    // For the same reason, the kitchens that share a load were partners in a bid.
-    invariant rules.only_small_kitchens_share(ledger.pickups, network, day)
-    invariant rules.each_bid_wins_or_is_told_why(
-      ranked[..at],
-      ledger.pickups,
-      ledger.lost_bids,
-      network,
-      day,
-    )
-    invariant at >= ranked.size or all_went_for(rules.price_of(ranked[at]), ledger.pickups)
+    // Several bids may win part of a load, and `seal` checked each one's bonus as if for all of it.
+    invariant bonuses_follow_weight(ledger.pickups, day)
+    invariant rules.only_small_kitchens_win_jointly(ledger.pickups, network, day)
+    invariant ledger.accounts_for(ranked[..at])
+    invariant at >= ranked.size or all_went_for(ranked[at].rank, ledger.pickups, day)
     invariant every done in ranked[..at] {
       rules.is_treated_fairly(done, ledger.pickups, network, day)
     }
 
-    spec before = ledger.pickups
-    ledger.decide(bid)
-    prove rules.no_bonus_exceeds_its_offer(ledger.pickups, day) by {
-      if ledger.pickups != before { an_award_keeps_to_the_offers(bid, before, network, day) }
-    }
+    invariant rules.no_lower_bid_cuts_one_short(ledger.pickups, ranked[..at], network, day)
 
-    prove every done in ranked[..at] {
-      rules.is_treated_fairly(done, ledger.pickups, network, day)
-    } by {
-      if ledger.pickups != before { a_lower_award_keeps_it_fair(done, bid, before, network, day) }
-    }
+    spec before = ledger
+    ledger.decide(bid)
+    prove ranked[..at + 1] == ranked[..at] + [bid]
+    proof a_turn_is_accounted_for(ranked[..at], bid, before, ledger)
+    proof a_turn_keeps_the_rules(ranked[..at], bid, before.pickups, ledger.pickups, network, day)
   }
 
+  proof the_offers_hold(ledger.pickups, day)
   ledger
 }
 
@@ -148,7 +145,8 @@ pub fn in_turn(bids: [SealedBid]) -> List<SealedBid> {
 fn Ledger.new(network: Network, day: Day) -> Ledger {
   proved require day.is_valid_for(network)
   claim identical(result.network, network) and identical(result.day, day)
-  claim result.pickups.is_empty() and result.lost_bids.is_empty() and result.awards_each_once()
+  claim result.pickups.is_empty() and result.lost_bids.is_empty() and result.cut_short.is_empty()
+  claim result.awards_each_once()
 
   accounts = Map.of(
     network.kitchens.entry_list(),
@@ -162,21 +160,10 @@ fn Ledger.new(network: Network, day: Day) -> Ledger {
 }
 
 fn Ledger.decide(edit self, bid: SealedBid) {
-  proved require bid.is_well_formed(@network, @day),
-    @awards_each_once(),
-    all_went_for(rules.price_of(bid), @pickups)
-  claim identical(@network, old @network) and identical(@day, old @day)
-  claim if @lost_bids == old @lost_bids {
-    @pickups == old @pickups + bid.pickups and is_new_load(bid, old @pickups)
-  } else {
-    @pickups == old @pickups
-      and @lost_bids.last() is some(lost)
-      and @lost_bids == old @lost_bids + [lost]
-      and rules.explains(lost, bid, @pickups, @network, @day)
-  }
-
-  claim @awards_each_once() and all_went_for(rules.price_of(bid), @pickups)
-  claim rules.is_treated_fairly(bid, @pickups, @network, @day)
+  proved require bid.is_well_formed(@network, @day), @awards_each_once()
+  claim identical(@network, old @network) and identical(@day, old @day) and @awards_each_once()
+  claim is_turn(bid, old @pickups, @pickups, @network, @day)
+  claim is_reported(bid, old self, self)
 
   if @obstacle(bid, bid.min_lots) is some(obstacle) {
     @lost_bids.push(LostBid { request: bid.request, load: bid.load, obstacle })
@@ -201,8 +188,25 @@ fn Ledger.decide(edit self, bid: SealedBid) {
 // more, this also returns what stops the next one. A load may have trillions of crates, so it
 // searches by halves.
 fn Ledger.most_lots(self, bid: SealedBid) -> (Lots, Obstacle?) {
+  proved require bid.is_well_formed(@network, @day),
+    @awards_each_once(),
+    @can_award(bid, bid.min_lots)
+  claim bid.min_lots <= result.0 <= bid.max_lots and @can_award(bid, result.0)
+  claim (result.1 is none) == (result.0 == bid.max_lots)
+  claim if result.1 is some(obstacle) {
+    rules.stands_in_the_way(obstacle, bid, result.0 + 1, @pickups, @network, @day)
+  }
+
   var low = bid.min_lots, high = bid.max_lots, limit: Obstacle? = none
   while low < high {
+    invariant bid.min_lots <= low <= high <= bid.max_lots and @can_award(bid, low)
+    invariant (limit is none) == (high == bid.max_lots)
+    invariant if limit is some(obstacle) {
+      rules.stands_in_the_way(obstacle, bid, high + 1, @pickups, @network, @day)
+    }
+
+    decreases high - low
+
     middle = high - (high - low) / 2
     if @obstacle(bid, middle) is some(obstacle) {
       high = middle - 1
@@ -217,7 +221,12 @@ fn Ledger.most_lots(self, bid: SealedBid) -> (Lots, Obstacle?) {
 
 // Returns the first thing that stops a bid from winning this many lots.
 fn Ledger.obstacle(self, bid: SealedBid, lots: Lots) -> Obstacle? {
-  proved require bid.is_well_formed(@network, @day), @awards_each_once()
+  proved require bid.is_well_formed(@network, @day), @awards_each_once(), lots <= bid.max_lots
+  claim if result is some(obstacle) {
+    rules.stands_in_the_way(obstacle, bid, lots, @pickups, @network, @day)
+  }
+
+  claim if result is none { @can_award(bid, lots) }
 
   if @met_requests.has(bid.request) { return :other_choice_won }
   if bid.lot_kg() * lots > @kg_left[bid.load] { return :load_taken }
@@ -232,6 +241,7 @@ fn Ledger.obstacle(self, bid: SealedBid, lots: Lots) -> Obstacle? {
 
 fn Ledger.kitchen_obstacle(self, pickup: Pickup, lots: Lots) -> Obstacle? {
   proved require @network.kitchens.has(pickup.kitchen) and @day.loads.has(pickup.load)
+  claim (result is none) == @can_take(pickup, lots)
 
   name = pickup.kitchen
   account = @accounts[name]
@@ -244,26 +254,71 @@ fn Ledger.kitchen_obstacle(self, pickup: Pickup, lots: Lots) -> Obstacle? {
   none
 }
 
-spec fn Ledger.can_book(self, pickup: Pickup) -> Bool {
+spec fn Ledger.can_take(self, pickup: Pickup, lots: Int) -> Bool {
   is_welcome(pickup, @network, @day)
     and @accounts.get(pickup.kitchen) is some(account)
     and @day.loads.get(pickup.load) is some(load)
-    and pickup.kg <= account.room_left.for_storage(load.storage)
-    and pickup.points <= account.opening - account.spent
+    and pickup.kg * lots <= account.room_left.for_storage(load.storage)
+    and pickup.points * lots <= account.opening - account.spent
+}
+
+spec fn Ledger.can_award(self, bid: SealedBid, lots: Int) -> Bool {
+  not @met_requests.has(bid.request)
+    and rules.is_still_there(bid, lots, @pickups, @day)
+    and (every pickup in bid.pickups { @can_take(pickup, lots) })
+    and @pool + rules.points_of(bid.pickups) * lots >= 0
 }
 
 fn Ledger.award(edit self, bid: SealedBid, lots: Lots) {
   proved require bid.is_well_formed(@network, @day), @awards_each_once()
+  proved require bid.min_lots <= lots <= bid.max_lots, @can_award(bid, lots)
   claim identical(@network, old @network) and identical(@day, old @day)
-  claim @lost_bids == old @lost_bids and @awards_each_once()
+  claim @lost_bids == old @lost_bids and @cut_short == old @cut_short and @awards_each_once()
+  claim (old @pickups).is_prefix_of(@pickups)
+  claim if (old @pickups).is_prefix_of(@pickups) {
+    added = @pickups[(old @pickups).size..]
+    rules.is_award(added, bid) and rules.lots_in(added, bid) == lots
+  }
 
-  for pickup in bid.pickups_for(lots) { @book(pickup) }
-
+  won = bid.pickups_for(lots)
+  prove rules.is_award(won, bid) and rules.lots_in(won, bid) == lots
+  proof an_award_adds_up(won, bid, @network, @day)
+  @book_all(won, bid.load)
   @met_requests.add(bid.request)
 }
 
+fn Ledger.book_all(edit self, won: [Pickup], load: Name) {
+  proved require every pickup in won { pickup.load == load and @can_take(pickup, 1) }
+  proved require rules.no_crate_is_broken(won, @day), won.all_distinct(pickup => pickup.kitchen)
+  proved require @kg_left.get(load) is some(kg) and rules.kg_of(won) <= kg
+  proved require won.all(pickup => pickup.points >= 0) or won.all(pickup => pickup.points <= 0)
+  proved require @pool + rules.points_of(won) >= 0
+  claim identical(self, Ledger {
+    ..old self,
+    accounts: @accounts,
+    pool: @pool,
+    pickups: @pickups,
+    kg_left: @kg_left,
+  })
+
+  claim @pickups == old @pickups + won
+
+  for at, pickup in won {
+    invariant @pickups == old @pickups + won[..at]
+    invariant @pool == old @pool + rules.points_of(won[..at])
+    invariant @kg_left.get(load) is some(kg) and rules.kg_of(won[at..]) <= kg
+    invariant every later in won[at..] { @can_take(later, 1) }
+
+    @book(pickup)
+  }
+}
+
 fn Ledger.book(edit self, pickup: Pickup) {
-  proved require @can_book(pickup), @pool + pickup.points >= 0
+  proved require @can_take(pickup, 1),
+    @pool + pickup.points >= 0,
+    pickup.kg <= @kg_left[pickup.load]
+  proved require rules.counts_crates(pickup.crates, pickup.kg, @day.loads[pickup.load])
+  claim @kg_left.get(pickup.load) is some(kg) and kg == (old @kg_left)[pickup.load] - pickup.kg
   claim identical(self, Ledger {
     ..old self,
     accounts: @accounts,

@@ -2,12 +2,12 @@
 // its pickups, and none of them looks at the ledger's running totals.
 import time { Date }
 import ./apportion { is_fair_share, is_rounded_fairly }
-import ./bids { Bid, Pickup, SealedBid }
+import ./bids { Bid, Part, Pickup, SealedBid, Share }
 import ./day { Day, Load, Storage }
 import ./foods
-import ./ledger { LostBid, Obstacle }
+import ./ledger { LostBid, Obstacle, ShortBid }
 import ./network { Name, Network }
-import ./settlement { Settlement }
+import ./settlement { Leftover, Settlement }
 
 // True if every exclusion is of a listed food, and so is every listed food's group.
 pub spec fn lists_its_foods(network: Network) -> Bool {
@@ -69,15 +69,30 @@ pub spec fn counts_crates(crates: Int?, kg: Int, load: Load) -> Bool {
 
 // True if a bid may enter the auction. It needn't be one that its kitchens can pay for or store.
 pub spec fn is_valid_bid(bid: Bid, network: Network, day: Day) -> Bool {
-  day.loads.get(bid.load) is some(load)
-    and (every share in bid.shares { network.kitchens.has(share.kitchen) })
-    and bid.shares.all_distinct(share => share.kitchen)
-    and (bid.shares.size == 1
-      or every share in bid.shares { is_small_kitchen(share.kitchen, network, day) })
-    and bid.shares.sum(share => share.kg else load.kg) == load.kg
-    and (every share in bid.shares { is_whole_crates(share.kg else load.kg, load) })
-    and (bid.shares.all(share => share.points >= 0) or bid.shares.all(share => share.points <= 0))
-    and bid.shares.sum(share => share.points) >= -load.max_bonus
+  load = day.loads.get(bid.load) else return false
+  part = bid.part else return are_valid_shares(bid.shares, load, network, day)
+  bid.shares.is_empty() and is_valid_part(part, load, network)
+}
+
+pub spec fn are_valid_shares(shares: [Share], load: Load, network: Network, day: Day) -> Bool {
+  (every share in shares { network.kitchens.has(share.kitchen) })
+    and shares.all_distinct(share => share.kitchen)
+    and (shares.size == 1
+      or every share in shares { is_small_kitchen(share.kitchen, network, day) })
+    and shares.sum(share => share.kg else load.kg) == load.kg
+    and (every share in shares { is_whole_crates(share.kg else load.kg, load) })
+    and (shares.all(share => share.points >= 0) or shares.all(share => share.points <= 0))
+    and shares.sum(share => share.points) >= -load.max_bonus
+}
+
+pub spec fn crates_of(load: Load) -> Int {
+  if load.crate_kg is some(crate_kg) and crate_kg >= 1 { load.kg / crate_kg } else { 0 }
+}
+
+pub spec fn is_valid_part(part: Part, load: Load, network: Network) -> Bool {
+  network.kitchens.has(part.kitchen)
+    and 1 <= part.min_crates <= part.crates <= crates_of(load)
+    and part.points_per_crate * crates_of(load) >= -load.max_bonus
 }
 
 pub spec fn spent_by(kitchen: Str, pickups: [Pickup]) -> Int {
@@ -127,12 +142,39 @@ pub spec fn kg_collected(load: Str, pickups: [Pickup]) -> Int {
   pickups.sum(pickup => if pickup.load == load { pickup.kg } else { 0 })
 }
 
-// Each load is collected exactly once, to the kilogram, or else listed once as unclaimed.
-pub spec fn every_load_is_accounted_for(pickups: [Pickup], unclaimed: [Name], day: Day) -> Bool {
+pub spec fn no_crate_is_broken(pickups: [Pickup], day: Day) -> Bool {
+  every pickup in pickups {
+    day.loads.get(pickup.load) is some(load) and counts_crates(pickup.crates, pickup.kg, load)
+  }
+}
+
+// True if it's all that remains of a load that was partly taken, in whole crates.
+pub spec fn is_left_over(leftover: Leftover, pickups: [Pickup], day: Day) -> Bool {
+  day.loads.get(leftover.load) is some(load)
+    and leftover.kg < load.kg
+    and leftover.kg == load.kg - kg_collected(leftover.load, pickups)
+    and counts_crates(leftover.crates, leftover.kg, load)
+}
+
+// Each load is collected exactly once, to the kilogram, or else listed once, as unclaimed or with
+// what's left over.
+pub spec fn every_load_is_accounted_for(
+  pickups: [Pickup],
+  unclaimed: [Name],
+  leftovers: [Leftover],
+  day: Day,
+) -> Bool {
   unclaimed.all_distinct(name => name)
+    and leftovers.all_distinct(leftover => leftover.load)
     and (every name in unclaimed { day.loads.has(name) })
+    and (every leftover in leftovers { is_left_over(leftover, pickups, day) })
     and every name, load in day.loads {
-      kg_collected(name, pickups) == if unclaimed.has(name) { 0 } else { load.kg }
+      kg = kg_collected(name, pickups)
+      if unclaimed.has(name) {
+        kg == 0
+      } else {
+        kg == load.kg or leftovers.any(leftover => leftover.load == name)
+      }
     }
 }
 
@@ -145,68 +187,119 @@ pub spec fn no_bonus_exceeds_its_offer(pickups: [Pickup], day: Day) -> Bool {
   every name, load in day.loads { bonus_for(name, pickups) <= load.max_bonus }
 }
 
-pub spec fn only_small_kitchens_share(pickups: [Pickup], network: Network, day: Day) -> Bool {
+pub spec fn only_small_kitchens_win_jointly(pickups: [Pickup], network: Network, day: Day) -> Bool {
   every a in pickups {
     every b in pickups {
-      a.load != b.load or a.kitchen == b.kitchen or is_small_kitchen(a.kitchen, network, day)
+      a.request != b.request or a.kitchen == b.kitchen or is_small_kitchen(a.kitchen, network, day)
     }
   }
 }
 
-pub spec fn has_won(bid: SealedBid, pickups: [Pickup]) -> Bool {
-  every pickup in bid.pickups { pickups.has(pickup) }
+pub spec fn kg_of(pickups: [Pickup]) -> Int { pickups.sum(pickup => pickup.kg) }
+
+pub spec fn points_of(pickups: [Pickup]) -> Int { pickups.sum(pickup => pickup.points) }
+
+pub spec fn won_by(request: Str, pickups: [Pickup]) -> [Pickup] {
+  pickups.filter(pickup => pickup.request == request)
 }
 
-// Each pickup is a share of a bid, unchanged, and that bid's other shares are there too.
+// How many of a bid's lots these pickups hold. Only a part bid can have several, and its lot is a
+// crate.
+pub spec fn lots_in(won: [Pickup], bid: SealedBid) -> Int {
+  if bid.max_lots == 1 { 1 } else { won.first()?.crates else 0 }
+}
+
+pub spec fn is_multiple(pickup: Pickup, one: Pickup, lots: Int) -> Bool {
+  pickup.request == one.request
+    and pickup.load == one.load
+    and pickup.kitchen == one.kitchen
+    and pickup.kg == one.kg * lots
+    and pickup.points == one.points * lots
+    and if one.crates is some(each_lot) {
+      pickup.crates is some(crates) and crates == each_lot * lots
+    } else {
+      pickup.crates is none
+    }
+}
+
+// True if these are all of a bid's shares, at its own price, for a number of lots that it asked
+// for.
+pub spec fn is_award(won: [Pickup], bid: SealedBid) -> Bool {
+  lots = lots_in(won, bid)
+  bid.min_lots <= lots <= bid.max_lots
+    and won.size == bid.pickups.size
+    and every at, pickup in won { is_multiple(pickup, bid.pickups[at], lots) }
+}
+
+// All that a request wins is the award of a single bid.
 pub spec fn only_bids_win(pickups: [Pickup], bids: [SealedBid]) -> Bool {
   every pickup in pickups {
-    any bid in bids { bid.pickups.has(pickup) and has_won(bid, pickups) }
+    any bid in bids { is_award(won_by(pickup.request, pickups), bid) }
   }
 }
 
-pub spec fn price_of(bid: SealedBid) -> Int { bid.pickups.sum(pickup => pickup.points) }
-
-pub spec fn paid_for(load: Str, pickups: [Pickup]) -> Int {
-  pickups.sum(pickup => if pickup.load == load { pickup.points } else { 0 })
+// What the whole load would cost, at the price that was paid for this much of it.
+pub spec fn whole_price(won: [Pickup], day: Day) -> Int {
+  opaque
+  first = won.first() else return 0
+  load = day.loads.get(first.load) else return 0
+  if kg_of(won) > 0 { points_of(won) * load.kg / kg_of(won) } else { 0 }
 }
 
-// True if this bid, a rival for its load or another of its choices won, at this price or more.
-pub spec fn is_matched(bid: SealedBid, pickups: [Pickup]) -> Bool {
-  any won in pickups {
-    (won.load == bid.load or won.request == bid.request)
-      and paid_for(won.load, pickups) >= price_of(bid)
-  }
+pub spec fn won_for_at_least(rank: Int, pickups: [Pickup], day: Day) -> [Pickup] {
+  pickups.filter(won => whole_price(won_by(won.request, pickups), day) >= rank)
 }
 
-pub spec fn can_also_store(share: Pickup, pickups: [Pickup], day: Day) -> Bool {
+// True if these pickups leave enough of the load for this many lots.
+pub spec fn is_still_there(bid: SealedBid, lots: Int, pickups: [Pickup], day: Day) -> Bool {
+  day.loads.get(bid.load) is some(load)
+    and kg_collected(bid.load, pickups) + kg_of(bid.pickups) * lots <= load.kg
+}
+
+pub spec fn can_also_store(share: Pickup, lots: Int, pickups: [Pickup], day: Day) -> Bool {
   day.reports.get(share.kitchen) is some(report)
     and day.loads.get(share.load) is some(load)
-    and kg_stored_by(share.kitchen, load.storage, pickups, day) + share.kg
+    and kg_stored_by(share.kitchen, load.storage, pickups, day) + share.kg * lots
       <= report.room.for_storage(load.storage)
 }
 
-pub spec fn can_also_pay(share: Pickup, pickups: [Pickup], network: Network) -> Bool {
+pub spec fn can_also_pay(share: Pickup, lots: Int, pickups: [Pickup], network: Network) -> Bool {
   network.kitchens.get(share.kitchen) is some(kitchen)
-    and spent_by(share.kitchen, pickups) + share.points <= kitchen.points
+    and spent_by(share.kitchen, pickups) + share.points * lots <= kitchen.points
 }
 
-// True if a kitchen could take this share on top of the pickups that it already has.
-pub spec fn can_also_take(share: Pickup, pickups: [Pickup], network: Network, day: Day) -> Bool {
+// True if a kitchen could take this many lots' share on top of the pickups that it already has.
+pub spec fn can_also_take(
+  share: Pickup,
+  lots: Int,
+  pickups: [Pickup],
+  network: Network,
+  day: Day,
+) -> Bool {
   is_welcome(share, network, day)
-    and can_also_store(share, pickups, day)
-    and can_also_pay(share, pickups, network)
+    and can_also_store(share, lots, pickups, day)
+    and can_also_pay(share, lots, pickups, network)
 }
 
-// True if it asks for more of a bonus than these pickups leave, together with the fund.
-pub spec fn is_unfunded(bid: SealedBid, pickups: [Pickup], network: Network) -> Bool {
-  price_of(bid) < 0 and network.fund + pickups.sum(pickup => pickup.points) + price_of(bid) < 0
+// True if this many lots ask for more of a bonus than these pickups leave, together with the fund.
+pub spec fn is_unfunded(bid: SealedBid, lots: Int, pickups: [Pickup], network: Network) -> Bool {
+  price = points_of(bid.pickups)
+  price < 0 and network.fund + points_of(pickups) + price * lots < 0
 }
 
-pub spec fn won_for_at_least(price: Int, pickups: [Pickup]) -> [Pickup] {
-  pickups.filter(won => paid_for(won.load, pickups) >= price)
+pub spec fn is_blocked(
+  bid: SealedBid,
+  lots: Int,
+  pickups: [Pickup],
+  network: Network,
+  day: Day,
+) -> Bool {
+  not is_still_there(bid, lots, pickups, day)
+    or (any share in bid.pickups { not can_also_take(share, lots, pickups, network, day) })
+    or is_unfunded(bid, lots, pickups, network)
 }
 
-// A bid loses only to bids that are at least as high. What a lower bid takes is no excuse, whether
+// A bid loses only to bids that rank at least as high. What a lower bid takes is no excuse, whether
 // it's the load, the room or points of a kitchen in both, or the points that pay for bonuses.
 pub spec fn is_treated_fairly(
   bid: SealedBid,
@@ -214,33 +307,59 @@ pub spec fn is_treated_fairly(
   network: Network,
   day: Day,
 ) -> Bool {
-  ahead = won_for_at_least(price_of(bid), pickups)
-  is_matched(bid, pickups)
-    or (any share in bid.pickups { not can_also_take(share, ahead, network, day) })
-    or is_unfunded(bid, ahead, network)
+  ahead = won_for_at_least(bid.rank, pickups, day)
+  ahead.any(won => won.request == bid.request) or is_blocked(bid, bid.min_lots, ahead, network, day)
 }
 
-// True if this is a reason for the bid to lose, after these pickups have been awarded.
+// True if a bid won all that it asked for, or couldn't have one more crate alongside the winners
+// that rank at least as high, which include itself.
+pub spec fn has_its_due(
+  bid: SealedBid,
+  won: [Pickup],
+  pickups: [Pickup],
+  network: Network,
+  day: Day,
+) -> Bool {
+  is_award(won, bid)
+    and (lots_in(won, bid) == bid.max_lots
+      or is_blocked(bid, 1, won_for_at_least(bid.rank, pickups, day), network, day))
+}
+
+pub spec fn no_lower_bid_cuts_one_short(
+  pickups: [Pickup],
+  bids: [SealedBid],
+  network: Network,
+  day: Day,
+) -> Bool {
+  every pickup in pickups {
+    any bid in bids {
+      has_its_due(bid, won_by(pickup.request, pickups), pickups, network, day)
+    }
+  }
+}
+
+// True if this is a reason for the bid not to win this many lots, after these pickups were awarded.
 pub spec fn stands_in_the_way(
   obstacle: Obstacle,
   bid: SealedBid,
+  lots: Int,
   ahead: [Pickup],
   network: Network,
   day: Day,
 ) -> Bool {
   match obstacle {
     :other_choice_won => ahead.any(won => won.request == bid.request)
-    :load_taken => ahead.any(won => won.load == bid.load)
+    :load_taken => not is_still_there(bid, lots, ahead, day)
     :excluded_food(name) => any share in bid.pickups {
       share.kitchen == name and not is_welcome(share, network, day)
     }
     :short_of_room(name) => any share in bid.pickups {
-      share.kitchen == name and not can_also_store(share, ahead, day)
+      share.kitchen == name and not can_also_store(share, lots, ahead, day)
     }
     :short_of_points(name) => any share in bid.pickups {
-      share.kitchen == name and not can_also_pay(share, ahead, network)
+      share.kitchen == name and not can_also_pay(share, lots, ahead, network)
     }
-    :bonus_unfunded => is_unfunded(bid, ahead, network)
+    :bonus_unfunded => is_unfunded(bid, lots, ahead, network)
   }
 }
 
@@ -253,41 +372,75 @@ pub spec fn explains(
 ) -> Bool {
   lost.request == bid.request
     and lost.load == bid.load
-    and stands_in_the_way(lost.obstacle, bid, ahead, network, day)
+    and stands_in_the_way(lost.obstacle, bid, bid.min_lots, ahead, network, day)
 }
 
-// The same bids from the highest to the lowest, with equal ones in the order that they were sent.
+pub spec fn explains_shortfall(
+  short: ShortBid,
+  bid: SealedBid,
+  lots: Int,
+  ahead: [Pickup],
+  network: Network,
+  day: Day,
+) -> Bool {
+  short.request == bid.request
+    and short.load == bid.load
+    and short.asked == bid.max_lots
+    and short.won == lots
+    and stands_in_the_way(short.obstacle, bid, lots + 1, ahead, network, day)
+}
+
+// The same bids from the highest rank to the lowest, with equal ones in the order that they were
+// sent.
 pub spec fn is_in_turn(turns: [SealedBid], bids: [SealedBid]) -> Bool {
-  turns.sorted((a, b) => price_of(a) > price_of(b))
-    and keeps_ties(turns, bids, (a, b) => price_of(a) > price_of(b))
+  turns.sorted((a, b) => a.rank > b.rank) and keeps_ties(turns, bids, (a, b) => a.rank > b.rank)
 }
 
-// Each bid in its turn adds either its pickups, or one lost bid whose reason is true of the pickups
-// before it. The two lists hold nothing else.
+// Each bid in its turn adds either its award or one lost bid, and an award of fewer lots than it
+// asked for adds one bid that's cut short. Each reason is true of the pickups before it. The three
+// lists hold nothing else.
 pub spec fn each_bid_wins_or_is_told_why(
   turns: [SealedBid],
   pickups: [Pickup],
   lost_bids: [LostBid],
+  cut_short: [ShortBid],
   network: Network,
   day: Day,
 ) -> Bool {
-  bid = turns.last() else return pickups.is_empty() and lost_bids.is_empty()
+  bid = turns.last()
+    else return pickups.is_empty() and lost_bids.is_empty() and cut_short.is_empty()
   earlier = turns[..turns.size - 1]
-  start = pickups.size - bid.pickups.size
+  start = max(pickups.size - bid.pickups.size, 0)
+  ahead = pickups[..start]
+  won = pickups[start..]
+  lots = lots_in(won, bid)
 
-  wins = start >= 0
-    and pickups[start..] == bid.pickups
-    and each_bid_wins_or_is_told_why(earlier, pickups[..start], lost_bids, network, day)
+  wins_all = is_award(won, bid)
+    and lots == bid.max_lots
+    and each_bid_wins_or_is_told_why(earlier, ahead, lost_bids, cut_short, network, day)
+  wins_some = is_award(won, bid)
+    and lots < bid.max_lots
+    and cut_short.last() is some(short)
+    and explains_shortfall(short, bid, lots, ahead, network, day)
+    and each_bid_wins_or_is_told_why(
+      earlier,
+      ahead,
+      lost_bids,
+      cut_short[..cut_short.size - 1],
+      network,
+      day,
+    )
   loses = lost_bids.last() is some(lost)
     and explains(lost, bid, pickups, network, day)
     and each_bid_wins_or_is_told_why(
       earlier,
       pickups,
       lost_bids[..lost_bids.size - 1],
+      cut_short,
       network,
       day,
     )
-  wins or loses
+  wins_all or wins_some or loses
 }
 
 // Each kitchen's new balance is explained by its own pickups and its return, and by nothing else.

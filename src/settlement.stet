@@ -36,15 +36,14 @@ pub data Settlement {
 }
 
 pub fn close(ledger: Ledger) -> Settlement {
+  proved require ledger.awards_each_once()
   spec network = ledger.network
 
   claim result.pickups == ledger.pickups and result.lost_bids == ledger.lost_bids
-  claim result.unclaimed_loads.all_distinct(name => name)
-  claim every name in result.unclaimed_loads { ledger.day.loads.has(name) }
-  claim every name, _ in ledger.day.loads {
-    result.unclaimed_loads.has(name) == (rules.kg_collected(name, ledger.pickups) == 0)
-  }
-
+  claim result.cut_short == ledger.cut_short
+  claim rules.every_load_is_accounted_for(
+    ledger.pickups, result.unclaimed_loads, result.leftovers, ledger.day,
+  )
   claim result.next.total_points() == network.total_points()
   claim rules.statements_add_up(result, network)
   claim rules.returns_follow_meals(result, network, ledger.day)
@@ -85,16 +84,47 @@ pub fn close(ledger: Ledger) -> Settlement {
 }
 
 fn leftovers_in(ledger: Ledger) -> List<Leftover> {
+  claim result.all_distinct(leftover => leftover.load)
+  claim every leftover in result { rules.is_left_over(leftover, ledger.pickups, ledger.day) }
+  claim every name, load in ledger.day.loads {
+    if load.crate_kg is not none and 0 < rules.kg_collected(name, ledger.pickups) < load.kg {
+      result.any(leftover => leftover.load == name)
+    }
+  }
+
   var leftovers = List<Leftover>()
   for name, load in ledger.day.loads {
+    invariant leftovers.all_distinct(leftover => leftover.load)
+    invariant every leftover in leftovers {
+      not _rest.has(leftover.load) and rules.is_left_over(leftover, ledger.pickups, ledger.day)
+    }
+
+    invariant every done, taken in ledger.day.loads {
+      if not _rest.has(done)
+          and taken.crate_kg is not none
+          and 0 < rules.kg_collected(done, ledger.pickups) < taken.kg {
+        leftovers.any(leftover => leftover.load == done)
+      }
+    }
+
     crate_kg = load.crate_kg else continue
     kg = ledger.kg_left[name]
+    proof whole_crates_add_up(name, crate_kg, ledger.pickups)
     if 0 < kg < load.kg {
       leftovers.push(Leftover { load: name, kg, crates: kg / crate_kg })
     }
   }
 
   leftovers
+}
+
+proof fn whole_crates_add_up(load: Str, crate_kg: Int, pickups: [Pickup]) {
+  require every pickup in pickups {
+    pickup.load != load or pickup.kg == (pickup.crates else 0) * crate_kg
+  }
+
+  claim rules.kg_collected(load, pickups)
+    == pickups.sum(pickup => if pickup.load == load { pickup.crates else 0 } else { 0 }) * crate_kg
 }
 
 fn statements_for(accounts: Map<Name, Account>, refunds: [Int]) -> List<Statement> {
