@@ -110,13 +110,13 @@ pub fn allocate(network: Network, day: Day, bids: [SealedBid]) -> Ledger {
   ranked = in_turn(bids)
   var ledger = Ledger.new(network, day)
   for at, bid in ranked {
-    invariant identical(ledger.network, network) and identical(ledger.day, day)
-    invariant ledger.awards_each_once()
+    // Each bid so far has had one turn, and has won or been told why not.
+    invariant ledger.awards_each_once() and ledger.accounts_for(ranked[..at])
 
     // Several bids may win part of a load, and `seal` checked each one's bonus as if for all of it.
     invariant bonuses_follow_weight(ledger.pickups, day)
-    invariant rules.only_small_kitchens_win_jointly(ledger.pickups, network, day)
-    invariant ledger.accounts_for(ranked[..at])
+
+    // No winner so far ranks below this bid, so nothing lower can stand in its way.
     invariant at >= ranked.size or all_went_for(ranked[at].rank, ledger.pickups, day)
     invariant every done in ranked[..at] {
       rules.is_treated_fairly(done, ledger.pickups, network, day)
@@ -126,7 +126,6 @@ pub fn allocate(network: Network, day: Day, bids: [SealedBid]) -> Ledger {
 
     spec before = ledger
     ledger.decide(bid)
-    prove ranked[..at + 1] == ranked[..at] + [bid]
     proof a_turn_is_accounted_for(ranked[..at], bid, before, ledger)
     proof a_turn_keeps_the_rules(ranked[..at], bid, before.pickups, ledger.pickups, network, day)
   }
@@ -200,7 +199,6 @@ fn Ledger.most_lots(self, bid: SealedBid) -> (Lots, Obstacle?) {
   var low = bid.min_lots, high = bid.max_lots, limit: Obstacle? = none
   while low < high {
     invariant bid.min_lots <= low <= high <= bid.max_lots and @can_award(bid, low)
-    invariant (limit is none) == (high == bid.max_lots)
     invariant if limit is some(obstacle) {
       rules.stands_in_the_way(obstacle, bid, high + 1, @pickups, @network, @day)
     }

@@ -94,14 +94,8 @@ proof fn an_award_is_ahead_or_behind(
 
   an_award_is_its_requests_only_one(won, winner, pickups)
   all = pickups + won
-  prove every other in won { rules.won_by(other.request, all) == won }
   prove won.filter(other => rules.whole_price(rules.won_by(other.request, all), day) >= rank)
     == if rules.whole_price(won, day) >= rank { won } else { [] }
-  filter_same(
-    pickups,
-    other => rules.whole_price(rules.won_by(other.request, all), day) >= rank,
-    other => rules.whole_price(rules.won_by(other.request, pickups), day) >= rank,
-  )
 }
 
 // More pickups only take more of the load, the room and the points. But they could fund a bonus.
@@ -138,10 +132,11 @@ proof fn a_lower_award_unblocks_nothing(
   }
 
   an_award_adds_up(won, winner, network, day)
-  an_award_is_priced_by_its_rank(won, winner, network, day)
   an_award_is_ahead_or_behind(won, winner, earlier.rank, pickups, day)
-  prove rules.points_of(earlier.pickups) >= 0 or earlier.rank < 0
-  prove winner.rank >= 0 or rules.points_of(won) <= 0
+
+  // If the earlier bid asked for a bonus, so does the lower one, which can't then help to fund it.
+  an_award_is_priced_by_its_rank(won, winner, network, day)
+  prove rules.points_of(earlier.pickups) >= 0 or rules.points_of(won) <= 0
   if rules.is_blocked(earlier, lots, before, network, day) {
     a_bid_stays_blocked(earlier, lots, before, won, network, day)
   }
