@@ -7,6 +7,9 @@ kitchens=${KITCHENS:-5000}
 loads=${LOADS:-20000}
 requests=${REQUESTS:-100000}
 
+# Half of the loads have crates of this weight, and part bids. With 0, none of them does.
+crate_kg=${CRATE_KG:-10}
+
 awk -v kitchens="$kitchens" 'BEGIN {
   printf "{\"foods\": [\"rice\", \"meat\"], \"kitchens\": {"
   for (k = 0; k < kitchens; k++) {
@@ -15,16 +18,24 @@ awk -v kitchens="$kitchens" 'BEGIN {
   print "}}"
 }' > network.json
 
-awk -v kitchens="$kitchens" -v loads="$loads" -v requests="$requests" '
+awk -v kitchens="$kitchens" -v loads="$loads" -v requests="$requests" -v crate_kg="$crate_kg" '
 function below(n) { return int(rand() * n) }
 function share(kitchen, points, kg) {
   return sprintf("{\"kitchen\": \"k%d\", \"points\": %d, \"kg\": %d}", kitchen % kitchens, points, kg)
 }
-function bid(kitchen,   points, shares) {
+function has_crates(load) { return crate_kg && load % 2 }
+function part_bid(kitchen, load,   crates, terms) {
+  crates = 100 / crate_kg
+  terms = sprintf("\"crates\": %d, \"points_per_crate\": %d", 1 + below(crates), (below(440) - 40) / crates)
+  return sprintf("{\"load\": \"l%d\", \"kitchen\": \"k%d\", %s}", load, kitchen % kitchens, terms)
+}
+function bid(kitchen,   load, points, shares) {
+  load = below(loads)
+  if (has_crates(load) && below(4)) return part_bid(kitchen, load)
   points = below(400) - 40
   if (below(4)) shares = share(kitchen, points, 100)
   else shares = share(kitchen, points, 60) "," share(kitchen + 1, 0, 40)
-  return sprintf("{\"load\": \"l%d\", \"shares\": [%s]}", below(loads), shares)
+  return sprintf("{\"load\": \"l%d\", \"shares\": [%s]}", load, shares)
 }
 BEGIN {
   srand(1)
@@ -35,6 +46,7 @@ BEGIN {
   printf "}, \"loads\": {"
   for (l = 0; l < loads; l++) {
     printf "%s\"l%d\": {\"contains\": [\"%s\"], ", l ? "," : "", l, l % 3 ? "rice" : "meat"
+    if (has_crates(l)) printf "\"crate_kg\": %d, ", crate_kg
     print "\"storage\": \"dry\", \"kg\": 100, \"max_bonus\": 40}"
   }
   printf "}, \"requests\": {"
@@ -49,9 +61,14 @@ BEGIN {
 points=$(awk '/"(points|fund)":/ { sum += $2 } END { printf "%d", sum }' next.json)
 test "$points" = $((kitchens * 1000))
 
-# A pickup's row has five columns, and an unclaimed load's has one.
-kg=$(awk '/^l[0-9]/ { sum += NF == 5 ? $3 : 100 } END { printf "%d", sum }' out)
+# A pickup's row has five columns or six, a leftover's has three, and an unclaimed load's has one.
+kg=$(awk '/^l[0-9]/ { sum += NF >= 5 ? $3 : NF == 3 ? $2 : 100 } END { printf "%d", sum }' out)
 test "$kg" = $((loads * 100))
 
 awk '/^l[0-9]/ && $5 > 0 { paid = 1 } END { exit !paid }' out
 if grep '^Refused' out; then exit 1; fi
+
+if [ "$crate_kg" != 0 ]; then
+  grep -q '^Left over' out
+  grep -q '^Cut short' out
+fi
