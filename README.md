@@ -7,6 +7,8 @@ meals each kitchen served. A small command runs one day from two JSON files.
 - Bids are decided from the highest down, and a winner pays what it bid. A bid is passed over if a
   kitchen in it has excluded the food, or has too little room or too few points left.
 - A **joint bid** splits a load and its price among small kitchens, who win or lose together.
+- A **part bid** is one kitchen's bid for some of a load's crates. It wins as many as it can, and
+  pays for those alone.
 - An **either-or request** lists several bids, of which at most one wins.
 - A bid of negative points asks for a **bonus** for hauling a load, up to the load's `max_bonus`.
 
@@ -15,9 +17,9 @@ meals each kitchen served. A small command runs one day from two JSON files.
     stet build
     tmp/main sample/network.json sample/day.json --next tmp/tuesday.json
 
-This prints the pickups, the unclaimed loads, why each other bid lost, and every kitchen's points, as
-in [sample/printout.txt](sample/printout.txt). `--next` saves the network with its new balances, to
-use as the first file the next day. It never replaces a file.
+This prints the pickups, the food that's unclaimed or left over, why each other bid lost or was cut
+short, and every kitchen's points, as in [sample/printout.txt](sample/printout.txt). `--next` saves
+the network with its new balances, to use as the first file the next day. It never replaces a file.
 
 **The network** ([sample](sample/network.json)) lasts from day to day.
 
@@ -35,8 +37,8 @@ use as the first file the next day. It never replaces a file.
 |-|-|
 | `date` | Optional. A real calendar date, written as `2027-01-11` |
 | `reports` | Each kitchen's `meals` since the last auction, and its free `room` in kg: `dry`, `chilled` and `frozen` |
-| `loads` | What each load `contains`, the `storage` that it needs, its `kg`, and any `max_bonus` |
-| `requests` | A list of bids under each request's name. A bid has a `load` and `shares`, each with a `kitchen`, its `points` and, in a joint bid, its `kg` |
+| `loads` | What each load `contains`, the `storage` that it needs, its `kg`, and any `max_bonus` or `crate_kg` |
+| `requests` | A list of bids under each request's name. A bid has a `load` and `shares`, each with a `kitchen`, its `points` and, in a joint bid, its `kg`. A part bid is described [below](#crates-and-part-bids) |
 
 Date each day, so that it can't be charged twice. A network with `last_settled` takes only a day with
 a later date, and refuses one that has none. Days may be skipped. Going back to an older network file
@@ -46,6 +48,36 @@ It exits with 0 if the day was settled, even if some requests were refused, 1 fo
 file, 2 for a wrong option or a file that can't be read, and 3 if it couldn't save or print. With 1,
 it prints no pickups and saves nothing. It saves first, so if only the printing failed, run it on the
 same two files without `--next`.
+
+## Crates and part bids
+
+A load can be split if it gives `crate_kg`, the weight of one crate, which must be at least 1 and
+divide its `kg`. [sample/crates.json](sample/crates.json) is such a day, and
+[sample/crates.txt](sample/crates.txt) is its printout. Any kitchen, small or not, can then bid for
+some of the crates:
+
+    {"load": "rice", "kitchen": "temple", "crates": 4, "min_crates": 2, "points_per_crate": 12}
+
+The temple gets as many as it can, up to 4, given the crates that are left and its room and points.
+If it can't have 2, it gets none. `min_crates` is 1 if it's left out. A negative `points_per_crate`
+asks for a bonus, and that bonus times all the load's crates can't be more than `max_bonus`.
+
+**Rank.** All bids take their turns in one order. A part bid ranks by what the whole load would cost
+at its price, however few crates it asks for. The rice has 16 crates, so this bid ranks as
+12 × 16 = 192, and goes before a bid of 176 for all of the rice, though it pays at most 48. Of two
+bids that rank the same, the one submitted first goes first.
+
+**Falling back.** A whole or joint bid is all or nothing, so it loses once any crate has gone. To take
+what's left in that case, put a part bid that ranks no higher after it, in the same request:
+
+    "shelter-rice": [
+      {"load": "rice", "shares": [{"kitchen": "shelter", "points": 176}]},
+      {"load": "rice", "kitchen": "shelter", "crates": 16, "points_per_crate": 10}
+    ]
+
+The whole bid ranks as 176 and the part bid as 160. If the temple takes its 4 crates, the shelter wins
+the other 12 for 120. If the whole bid wins, the part bid loses, since only one bid of a request can
+win anything. A part bid that ranked higher would be tried first.
 
 ## The library
 
@@ -87,12 +119,15 @@ test "the README's example" {
 }
 ```
 
+`Bid.by_crate("temple", "rice", 4, 12, min_crates: 2)` is the part bid above. A settlement has each
+pickup's `crates`, the `leftovers` of partly taken loads, and the part bids that were `cut_short`.
+
 A `Network` that's built in code has a `fund_target` of 0 unless it's given one, whatever its `fund`.
 
 ## What's proved
 
 These hold for every auction. They're the claims in [src/auction.stet](src/auction.stet), in the terms
-of [src/rules.stet](src/rules.stet).
+of [src/rules.stet](src/rules.stet). "Higher" and "lower" mean a bid's rank.
 
 **Opening and bidding**
 
@@ -101,13 +136,17 @@ of [src/rules.stet](src/rules.stet).
   - Every food that's named is listed along with its group, and spelled one way.
   - No food without a group has the name of the last part of a listed food outside its own group.
   - If the network has `last_settled`, the day has a later date.
+  - Each `crate_kg` is at least 1, and divides its load's weight.
   - The points and the meals each total no more than an Int holds.
 - Settling a dated day records its date in the next network. No network that follows from it opens
   an auction for that date, an earlier one or an undated day.
 - A request is accepted exactly when its name is new, it has a bid, and all of its bids are valid. A
-  valid bid is for a load on offer, from kitchens in the network, with one share each. Its shares add
-  up to the load's weight, don't mix paying with asking, and ask for at most the load's `max_bonus`.
-  If there are several, they're all from small kitchens.
+  valid bid is for a load on offer, from kitchens in the network.
+  - A whole or joint bid has one share for each of its kitchens. The shares add up to the load's
+    weight, break no crate, don't mix paying with asking, and ask for at most the load's `max_bonus`.
+    If there are several, they're all from small kitchens.
+  - A part bid has no shares, is for a load with crates, and has 1 ≤ `min_crates` ≤ `crates` ≤ the
+    load's crates. Its bonus a crate, times all the load's crates, is at most `max_bonus`.
 - An accepted request is entered as it was written, after the earlier ones. A refused one changes
   nothing.
 
@@ -116,15 +155,22 @@ of [src/rules.stet](src/rules.stet).
 - No kitchen spends more than it held at the start of the day.
 - A kitchen never receives a load that's labeled with a food it has excluded, or more kilograms of any
   kind of storage than it reported room for.
-- An either-or request wins at most one of its loads.
-- Each load is either collected once, to the kilogram, or listed once as unclaimed.
-- A kitchen gets only what it bid for, at the price that it bid, and only along with its partners.
-- The bonuses paid for a load add up to at most its `max_bonus`, and only small kitchens share a load.
+- An either-or request wins at most one of its loads, and only by one of its bids.
+- Every kilogram is either collected once, or listed once as unclaimed or left over. A load is
+  unclaimed only if nobody took any of it. No pickup and no leftover breaks a crate.
+- A kitchen gets only what it bid for, at the price that it bid, and only along with its partners. A
+  part bid wins nothing, or between its minimum and the crates that it asked for.
+- The bonuses paid for a load add up to at most its `max_bonus`, and only small kitchens win a joint
+  bid.
 - Bids take their turns from the highest down, and equal ones in the order that they were submitted.
-  Each either wins or is listed once as lost, with a reason that was true at its turn.
-- A bid never loses because of a lower one, even the same kitchen's. It loses only if its load or its
-  request was won at the same price or more, or if it can't be honored alongside the bids that won at
-  the same price or more.
+  Each either wins or is listed once as lost, with a reason that was true at its turn. A part bid is
+  listed as cut short exactly when it wins some of its crates but not all, with a reason that stopped
+  one more.
+- A bid never loses because of a lower one, even the same kitchen's. It loses only if its request was
+  won at the same rank or higher, or if its minimum can't be honored alongside the bids that won at
+  the same rank or higher.
+- Nor does a part bid get fewer crates because of a lower one. It's cut short only if one more crate
+  can't be honored alongside those bids.
 
 **Points**
 
@@ -151,7 +197,7 @@ Opening, submitting and settling never panic, so no sum overflows and no lookup 
 
 ## What's checked at run time
 
-The limits on single values: no negative balance, meals, room or `max_bonus`, no weight under 1 kg,
+The limits on single values: no negative balance, meals, room or `max_bonus`, no `kg` under 1,
 no empty name, no load without a food, and no date that isn't on the calendar. The command refuses a
 request that breaks one, and stops if anything else in a file does. A program that builds such a value
 itself panics there, before it reaches the auction.
@@ -161,7 +207,8 @@ itself panics there, before it reaches the auction.
 - Which names count as two spellings of one food, such as `meat`, `Meat` and `meat/`, and how a
   name is split into parts to compare `Chicken` with `meat/chicken`.
 - The reason that's given for refusing a network, a day or a request.
-- Which reason a lost bid is given when several are true, and the words for each reason.
+- Which reason a bid that's lost or cut short is given when several are true, and the words for each.
+- That leftovers are listed in the day's order, and that a bid reads back from its JSON.
 - That a program can't read the sealed bids or settle a copy. [test/sealed.sh](test/sealed.sh) checks
   that the compiler refuses both.
 - That another project can add the library and use all of its types.
@@ -169,6 +216,8 @@ itself panics there, before it reaches the auction.
 - The command: reading the files, the printout, and saving, including crashes and two runs at once.
 
 Generated runs of days are also compared with an [independent model](src/model.tests), on refusals,
-pickups, lost bids and balances. One test checks that they reach every kind of refusal and loss.
+pickups, leftovers, bids that were lost or cut short, and balances. One test checks that they reach
+every kind of refusal and loss.
 
-A day of 100,000 kitchens, 400,000 loads and 2 million requests took 7 seconds and 2.5 GB.
+A day of 100,000 kitchens, 400,000 loads and 2 million requests took 16 seconds and 2.8 GB, with crates
+or without.
