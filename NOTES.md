@@ -1,23 +1,29 @@
 # Notes
 
 ## Open questions
-None.
+- Should a last resort be sent food that it has excluded or can't store? Its ticket says that what
+  nobody won goes to it, with no exception, but SPEC.md says that no kitchen ever receives such food.
+  SPEC.md is followed, as in rules 3, 4 and 12, so food can still stay behind on a day that names one.
 
 ## Rules that must always hold
 1. The total number of points never changes.
 2. No kitchen spends more than it holds.
-3. A kitchen never receives food that it has excluded.
-4. A kitchen never receives food that it can't store.
+3. A kitchen never receives food that it has excluded, even as the last resort.
+4. A kitchen never receives food that it can't store. What it wins and what it gets as the last resort
+   share one room.
 5. At most one bid of an either-or request wins anything, even if several are for one load.
-6. Every kilogram is picked up once, or listed as unclaimed or left over, and no crate is broken. A
-   kitchen only gets what it bid for, on the terms of its bid. So a part bid wins nothing, or between
-   its minimum and what it asked for, at its own price.
+6. Every kilogram is collected once, or listed as unclaimed or left over, and no crate is broken.
+   Except as the last resort, a kitchen only gets what it bid for, on the terms of its bid. So a part
+   bid wins nothing, or between its minimum and what it asked for, at its own price.
 7. Spent points come back in proportion to meals served, to within one point.
 8. A valid request is always accepted, and each of its bids either wins or is listed once as lost,
    with a true reason. A part bid that wins fewer crates than it asked for is listed as cut short.
 9. A bid never loses, or gets fewer crates, because of one that ranks lower, even the same kitchen's.
 10. No load earns more of a bonus than it offers, and only small kitchens join a joint bid.
 11. Once a dated day is settled, no network that follows from it settles that date or an earlier one.
+12. After every bid's turn, the day's last resort gets what nobody won, load by load in the day's
+    order, as far as rules 3, 4 and 6 allow. No other kitchen gets food that way.
+13. Naming a last resort changes no bid's result and no balance.
 
 ## Other rules
 - A bonus comes out of the day's spending and the network's fund. The fund counts toward the total,
@@ -65,6 +71,9 @@ None.
 - Points left over from rounding go to the kitchens that rounding cost most, and in a tie to the one
   that's listed first in the network.
 - If no meals were served at all, the spent points wait in the fund for a day when some are.
+- A last resort takes an earlier load first, even if later ones would have filled its room better.
+- A last resort may get a load that its own bid lost, even another choice of its either-or request, or
+  one that it asked a bonus for. The bid is still listed as lost. No `min_crates` applies.
 - Unclaimed loads and leftover crates aren't carried over. The network lists them again, perhaps with
   a bonus.
 - A date isn't compared with the clock. After a day that's dated too late by mistake, the days up to
