@@ -5,6 +5,7 @@ import time
 import ./bids { SealedBid }
 import ./day
 import ./foods
+import ./last_resort
 import ./ledger
 import ./network
 import ./rules
@@ -26,6 +27,7 @@ pub type Report = day.Report
 pub type Room = day.Room
 pub type Storage = day.Storage
 pub type Food = foods.Food
+pub type Handover = last_resort.Handover
 pub type LostBid = ledger.LostBid
 pub type Obstacle = ledger.Obstacle
 pub type ShortBid = ledger.ShortBid

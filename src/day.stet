@@ -30,7 +30,13 @@ pub data Room { dry: Capacity = 0, chilled: Capacity = 0, frozen: Capacity = 0 }
 // What a kitchen tells the network each day. `meals` is how many it has served since the last one.
 pub data Report { meals: Meals, room: Room = Room {} }
 
-pub data Day { reports: Map<Name, Report>, loads: Map<Name, Load>, date: Date? = none }
+pub data Day {
+  reports: Map<Name, Report>,
+  loads: Map<Name, Load>,
+  date: Date? = none,
+  // The kitchen that takes what nobody won, as far as its exclusions and its room allow.
+  last_resort: Name? = none,
+}
 
 pub Load is Json
 pub Report is Json
@@ -42,6 +48,7 @@ pub type DayError =
   | unexpected_report(Name)
   | too_many_meals
   | uneven_crates(Name)
+  | unknown_last_resort(Name)
 
 DayError is Shown {
   fn text(self) -> Text {
@@ -53,6 +60,7 @@ DayError is Shown {
       :unexpected_report(name) => "there's a report from \"{name}\", which isn't in the network"
       :too_many_meals => "the meals add up to more than 64 bits can hold"
       :uneven_crates(load) => "the crate_kg of \"{load}\" must be at least 1 and divide its kg"
+      :unknown_last_resort(name) => "the last_resort, \"{name}\", isn't in the network"
     }
   }
 }
@@ -76,10 +84,12 @@ pub fn Room.for_storage(self, storage: Storage) -> edit Capacity {
 pub spec fn Day.meals_of(self, kitchen: Name) -> Int { @reports.get(kitchen)?.meals else 0 }
 
 // What the two `validate` methods guarantee: the reports are from exactly the network's kitchens,
-// the totals fit in an Int, and a load with crates is a whole number of them.
+// any last resort is one of them, the totals fit in an Int, and a load with crates is a whole
+// number of them.
 pub spec fn Day.is_valid_for(self, network: Network) -> Bool {
   (every name, _ in network.kitchens { @reports.has(name) })
     and (every name, _ in @reports { network.kitchens.has(name) })
+    and (if @last_resort is some(name) { network.kitchens.has(name) } else { true })
     and network.kitchens.keys().sum(name => @meals_of(name)) <= Int.max_value()
     and network.total_points() <= Int.max_value()
     and every _, load in @loads { rules.is_whole_crates(load.kg, load) }
@@ -105,6 +115,10 @@ internal fn Day.validate(self, network: Network) {
 
   for name, _ in @reports {
     if not network.kitchens.has(name) { fail DayError.unexpected_report(name) }
+  }
+
+  if @last_resort is some(name) and not network.kitchens.has(name) {
+    fail DayError.unknown_last_resort(name)
   }
 
   meals = network.kitchens.keys().sum(name => i128(@reports[name].meals))

@@ -2,6 +2,7 @@
 import ./apportion { apportion }
 import ./bids { Pickup }
 import ./day { Kilograms }
+import ./last_resort { Handover, Unwon, hand_over }
 import ./ledger { Account, Ledger, LostBid, ShortBid }
 import ./network { Kitchen, Name, Network, Points }
 import ./rules
@@ -24,7 +25,9 @@ pub data Settlement {
   pickups: List<Pickup>,
   lost_bids: List<LostBid>,
   cut_short: List<ShortBid> = [],
-  // These two are in the day's order. A load is unclaimed only if nobody took any of it.
+  // These three are in the day's order. A load is unclaimed only if nobody took any of it, whether
+  // by a bid or as the last resort.
+  handovers: List<Handover> = [],
   unclaimed_loads: List<Name>,
   leftovers: List<Leftover> = [],
   // There's one for each kitchen, in the network's order.
@@ -65,13 +68,15 @@ pub fn close(ledger: Ledger) -> Settlement {
   prove statements.map(statement => statement.returned) == refunds
   prove statements.map(statement => ledger.day.meals_of(statement.kitchen)) == meals
 
+  unwon = hand_over(ledger)
   Settlement {
     pickups: ledger.pickups,
     lost_bids: ledger.lost_bids,
     cut_short: ledger.cut_short,
+    handovers: unwon.handovers,
     unclaimed_loads: ledger.day.loads.keys()
-      .filter(name => ledger.kg_left[name] == ledger.day.loads[name].kg),
-    leftovers: leftovers_in(ledger),
+      .filter(name => unwon.kg_left[name] == ledger.day.loads[name].kg),
+    leftovers: leftovers_in(ledger, unwon),
     statements,
     next: Network {
       ..ledger.network,
@@ -83,7 +88,7 @@ pub fn close(ledger: Ledger) -> Settlement {
   }
 }
 
-fn leftovers_in(ledger: Ledger) -> List<Leftover> {
+fn leftovers_in(ledger: Ledger, unwon: Unwon) -> List<Leftover> {
   claim result.all_distinct(leftover => leftover.load)
   claim every leftover in result { rules.is_left_over(leftover, ledger.pickups, ledger.day) }
   claim every name, load in ledger.day.loads {
@@ -108,7 +113,7 @@ fn leftovers_in(ledger: Ledger) -> List<Leftover> {
     }
 
     crate_kg = load.crate_kg else continue
-    kg = ledger.kg_left[name]
+    kg = unwon.kg_left[name]
     proof whole_crates_add_up(name, crate_kg, ledger.pickups)
     if 0 < kg < load.kg {
       leftovers.push(Leftover { load: name, kg, crates: kg / crate_kg })

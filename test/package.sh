@@ -12,9 +12,9 @@ stet test src/readme.tests
 # A caller can name everything that goes in or comes out, including each kind of failure.
 cat > src/caller.stet <<'END'
 import food/auction {
-  Auction, Bid, Capacity, Contents, Date, Day, DayError, Food, Kilograms, Kitchen, Leftover, Load,
-  LostBid, Meals, Name, Network, NetworkError, Obstacle, Part, Pickup, Points, Refusal, Report, Room,
-  Settlement, Share, ShortBid, Statement, Storage,
+  Auction, Bid, Capacity, Contents, Date, Day, DayError, Food, Handover, Kilograms, Kitchen,
+  Leftover, Load, LostBid, Meals, Name, Network, NetworkError, Obstacle, Part, Pickup, Points,
+  Refusal, Report, Room, Settlement, Share, ShortBid, Statement, Storage,
 }
 
 pub fn kitchen(points: Points, excluded: Food) -> Kitchen { Kitchen { points, excludes: [excluded] } }
@@ -26,6 +26,7 @@ pub fn obstacle(lost: LostBid) -> Obstacle { lost.obstacle }
 pub fn pickups(settled: Settlement) -> List<Pickup> { settled.pickups }
 pub fn part_of(bid: Bid) -> Part? { bid.part }
 pub fn cut_short(settled: Settlement) -> List<ShortBid> { settled.cut_short }
+pub fn handovers(settled: Settlement) -> List<Handover> { settled.handovers }
 pub fn leftovers(settled: Settlement) -> List<Leftover> { settled.leftovers }
 pub fn statements(settled: Settlement) -> List<Statement> { settled.statements }
 
