@@ -12,7 +12,7 @@ pub data Request { name: Text, contents: Contents }
 
 pub type Contents = bids(List<Bid>) | unreadable(Text)
 
-const sections: List<Str> = ["date", "reports", "loads", "requests"]
+const sections: List<Str> = ["date", "last_resort", "reports", "loads", "requests"]
 const part_terms: List<Str> = ["crates", "min_crates", "points_per_crate"]
 
 const two_levels = json.Options { max_depth: 2, keep_deeper_raw: true, allow_duplicates: true }
@@ -31,6 +31,11 @@ pub fn parse(source: [u8]) -> DayFile {
     reports: doc.at("reports").decode_strict<Map<Name, Report>>(),
     loads: doc.at("loads").decode_strict<Map<Name, Load>>(),
     date: if doc.root().get("date") is some(date) { date.decode_strict<Date>() } else { none },
+    last_resort: if doc.root().get("last_resort") is some(name) {
+      name.decode_strict<Name?>()
+    } else {
+      none
+    },
   }
 
   requests = doc.at("requests")

@@ -27,6 +27,27 @@ test "a date is read if it's there, and can't be null or given twice" {
     == "date: appears twice"
 }
 
+fn last_resort_of(written: Str) -> Name? {
+  parse(day_json.replace(`"loads"`, "\"last_resort\": {written}, \"loads\"")).day.last_resort
+}
+
+test "a last resort is read if it's there and isn't null" {
+  expect parse(day_json).day.last_resort is none
+  expect last_resort_of("null") is none
+  expect last_resort_of(`"shelter"`) == "shelter"
+}
+
+fn last_resort_mistake(written: Str) -> Text? {
+  _ = last_resort_of(written) catch e { return describe(e) }
+  none
+}
+
+test last_resort_mistake {
+  `""`                             => "last_resort: can't be empty"
+  `["shelter"]`                    => "last_resort: must be a string"
+  `null, "last_resort": "shelter"` => "last_resort: appears twice"
+}
+
 fn request_of(written: Str) -> Contents {
   parse(`{"reports": {}, "loads": {}, "requests": {"r": ` + written + "}}").requests[0].contents
 }

@@ -1,6 +1,7 @@
 // Writes a settled day as plain-text tables.
 import unicode
 import ./bids { Pickup }
+import ./last_resort { Handover }
 import ./ledger { LostBid, ShortBid }
 import ./network { Name }
 import ./settlement { Leftover, Settlement, Statement }
@@ -10,6 +11,7 @@ pub data RefusedRequest { request: Text, reason: Text }
 pub fn printout(settled: Settlement, refused: [RefusedRequest]) -> Text {
   sections = [
     pickups_section(settled),
+    handovers_section(settled),
     section(["Unclaimed load"], settled.unclaimed_loads.map(unclaimed_row), text_columns: 1),
     section(["Left over", "Kg", "Crates"], settled.leftovers.map(leftover_row), text_columns: 1),
     section(["Lost bid", "Load", "Why"], settled.lost_bids.map(lost_row), text_columns: 3),
@@ -60,11 +62,26 @@ fn pickup_row(pickup: Pickup, shows_crates: Bool) -> List<Text> {
   }
 
   var row: List<Text> = [pickup.load, pickup.kitchen, "{pickup.kg}"] + points
-  if shows_crates {
-    row.push(if pickup.crates is some(crates) { "{crates}" } else { "-" })
-  }
-
+  if shows_crates { row.push(crates_cell(pickup.crates)) }
   row
+}
+
+fn handovers_section(settled: Settlement) -> Text {
+  var headings: List<Text> = ["Last resort", "Kitchen", "Kg"]
+  if settled.has_crates { headings.push("Crates") }
+
+  rows = settled.handovers.map(handover => handover_row(handover, settled.has_crates))
+  section(headings, rows, text_columns: 2)
+}
+
+fn handover_row(handover: Handover, shows_crates: Bool) -> List<Text> {
+  var row: List<Text> = [handover.load, handover.kitchen, "{handover.kg}"]
+  if shows_crates { row.push(crates_cell(handover.crates)) }
+  row
+}
+
+fn crates_cell(crates: Int?) -> Text {
+  if crates is some(count) { "{count}" } else { "-" }
 }
 
 fn unclaimed_row(load: Name) -> List<Text> { [load] }

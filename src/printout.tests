@@ -95,6 +95,29 @@ test "what's left over is printed in the day's order, and what's cut short in tu
     """
 }
 
+test "what the last resort gets is printed between the pickups and what stays behind" {
+  var day = crated_day()
+  day.last_resort = "school"
+  var auction = Auction.open(sample_network(), day)
+  auction.submit("a", [solo("shelter", "stew", 0)])
+
+  expect printout(auction.settle(), []).starts_with("""
+    Pickup  Kitchen  Kg  Paid  Bonus  Crates
+    stew    shelter  80     0      0       4
+
+    Last resort  Kitchen  Kg  Crates
+    rice         school   60       6
+    milk         school   50       -
+
+    Unclaimed load
+    beans
+
+    Left over  Kg  Crates
+    rice       40       4
+
+    """)
+}
+
 test "a name can't add a line to the printout" {
   settled = Auction.open(sample_network(), sample_day()).settle()
   text = printout(settled, [RefusedRequest { request: "a\nb", reason: "c\nd" }])
