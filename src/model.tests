@@ -7,9 +7,10 @@ import ./auction { Auction }
 import ./bids { Bid, Part, Pickup, Refusal, Share }
 import ./day { Day, Load, Report, Room, Storage }
 import ./foods { Food }
+import ./last_resort { Handover }
 import ./ledger { LostBid, Obstacle, ShortBid }
 import ./network { Kitchen, Name, Network }
-import ./settlement { Leftover }
+import ./settlement { Leftover, Settlement }
 
 // The numbers are small, so that ties and exact fits are common.
 type Few = Int where 0 <= it <= 6
@@ -70,7 +71,12 @@ data BidPlan {
   mistake: Mistake?,
 }
 
-data DayPlan { reports: [ReportPlan; 4], loads: [LoadPlan; 4], bids: List<BidPlan> }
+data DayPlan {
+  reports: [ReportPlan; 4],
+  loads: [LoadPlan; 4],
+  bids: List<BidPlan>,
+  last_resort: Index?,
+}
 
 data RunPlan {
   kitchens: [KitchenPlan; 4],
@@ -105,6 +111,7 @@ fn network_of(run: RunPlan) -> Network {
 
 fn day_of(plan: DayPlan, date: Date?) -> Day {
   var day = Day { reports: Map(), loads: Map(), date }
+  if plan.last_resort is some(at) { day.last_resort = "k{at}" }
   for at, report in plan.reports {
     day.reports["k{at}"] = Report {
       meals: report.meals,
@@ -432,6 +439,31 @@ fn model_cut_short(winners: [Winner], network: Network, day: Day) -> List<ShortB
   })
 }
 
+// The last resort is offered each load a kilogram at a time, and keeps the most that's possible.
+// It's written as pickups that cost nothing, to be counted along with the wins.
+fn model_gifts(wins: [Pickup], network: Network, day: Day) -> List<Pickup> {
+  kitchen = day.last_resort else return []
+  var gifts = List<Pickup>()
+  for name, load in day.loads {
+    for kg in reverse 1..=load.kg {
+      if kg % (load.crate_kg else load.kg) != 0 { continue }
+
+      crates = crates_in(kg, load)
+      gift = Pickup { request: "no bid", load: name, kitchen, kg, points: 0, crates }
+      if is_possible(wins + gifts + [gift], network, day) {
+        gifts.push(gift)
+        break
+      }
+    }
+  }
+
+  gifts
+}
+
+fn handover_of(gift: Pickup) -> Handover {
+  Handover { load: gift.load, kitchen: gift.kitchen, kg: gift.kg, crates: gift.crates }
+}
+
 fn model_leftovers(wins: [Pickup], day: Day) -> List<Leftover> {
   day.loads.filter_map((name, load) => {
     kg = kg_left(name, wins, day)
@@ -467,6 +499,24 @@ fn refusal_of(edit auction: Auction, request: Request) -> Refusal? {
   none
 }
 
+// Settles the same day again with no last resort. Only the food that nobody won may differ.
+fn expect_same_without_last_resort(
+  settled: Settlement,
+  accepted: [Request],
+  network: Network,
+  day: Day,
+) {
+  var auction = Auction.open(network, Day { ..day, last_resort: none })
+  for request in accepted { auction.submit(request.name, request.choices) }
+  plain = auction.settle()
+  expect plain == Settlement {
+    ..settled,
+    handovers: [],
+    unclaimed_loads: day.loads.keys().filter(load => plain.pickups.all(win => win.load != load)),
+    leftovers: model_leftovers(plain.pickups, day),
+  }
+}
+
 // What happened in some runs, to show that they tried something.
 data Seen {
   refusals: List<Refusal> = [],
@@ -474,6 +524,23 @@ data Seen {
   limits: List<Obstacle> = [],
   leftovers: List<Leftover> = [],
   wins: List<(Winner, Load, Network)> = [],
+  offers: List<Offer> = [],
+}
+
+// What became of some food that nobody won, on a day with a last resort.
+type Offer = all_taken | rest_taken | some_taken | excluded | no_room
+
+fn offers_in(wins: [Pickup], gifts: [Pickup], network: Network, day: Day) -> List<Offer> {
+  kitchen = day.last_resort else return []
+  day.loads.filter_map((name, load) => {
+    offered = kg_left(name, wins, day)
+    if offered == 0 { return none }
+    if is_excluded(load, network.kitchens[kitchen]) { return some(Offer.excluded) }
+
+    gift = gifts.first_where(gift => gift.load == name) else return some(Offer.no_room)
+    if gift.kg < offered { return some(Offer.some_taken) }
+    some(if offered < load.kg { Offer.rest_taken } else { Offer.all_taken })
+  })
 }
 
 fn compare_with_model(run: RunPlan, edit seen: Seen) {
@@ -496,16 +563,21 @@ fn compare_with_model(run: RunPlan, edit seen: Seen) {
     entries = entries_of(accepted, day)
     winners = model_winners(entries, network, day)
     wins = pickups_of(winners)
+    gifts = model_gifts(wins, network, day)
+    collected = wins + gifts
     expect settled.pickups == wins
+    expect settled.handovers == gifts.map(handover_of)
     expect settled.lost_bids == model_lost_bids(entries, winners, network, day)
     expect settled.cut_short == model_cut_short(winners, network, day)
-    expect settled.leftovers == model_leftovers(wins, day)
+    expect settled.leftovers == model_leftovers(collected, day)
     expect settled.next == model_next(network, day, wins)
     expect settled.unclaimed_loads
-      == day.loads.keys().filter(load => wins.all(win => win.load != load))
+      == day.loads.keys().filter(load => collected.all(pickup => pickup.load != load))
     expect settled.lost_bids.size + Set.of(wins.map(win => win.request)).size
       == accepted.sum(request => request.choices.size)
+    expect_same_without_last_resort(settled, accepted, network, day)
 
+    seen.offers += offers_in(wins, gifts, network, day)
     seen.obstacles += settled.lost_bids.map(lost => lost.obstacle)
     seen.limits += settled.cut_short.map(short => short.obstacle)
     seen.leftovers += settled.leftovers
@@ -582,7 +654,7 @@ fn busy_day(edit rng: Rng) -> DayPlan {
     mistake: if rng.chance(0.2) { rng.choice(Mistake.all) } else { none },
   })
 
-  DayPlan { reports, loads, bids }
+  DayPlan { reports, loads, bids, last_resort: if rng.chance(0.5) { rng.below(4) } else { none } }
 }
 
 fn some_indexes(edit rng: Rng) -> Indexes {
@@ -628,6 +700,7 @@ test "busy days agree with the model, and reach every kind of refusal, loss and 
   expect refusals.filter(refusal => not seen.refusals.has(refusal)) == []
   expect obstacles.filter(obstacle => not seen.obstacles.has(obstacle)) == []
   expect limits.filter(limit => not seen.limits.has(limit)) == []
+  expect Offer.all.filter(offer => not seen.offers.has(offer)) == []
   expect seen.leftovers.any(leftover => 1 < leftover.kg and leftover.crates < leftover.kg)
   expect Storage.all.all(storage => seen.wins.any(((_, load, _)) => load.storage == storage))
   expect seen.wins.any(
