@@ -1,6 +1,7 @@
 #!/bin/sh
 # Settles a day far larger than any real network's, with every kind of request, and checks from the
-# printout and the saved file that no point and no kilogram went missing.
+# printout and the saved file that no point and no kilogram went missing. Then it settles the same
+# day with a pantry, which makes no bids, as its last resort.
 set -eu
 
 kitchens=${KITCHENS:-5000}
@@ -15,7 +16,7 @@ awk -v kitchens="$kitchens" 'BEGIN {
   for (k = 0; k < kitchens; k++) {
     printf "%s\"k%d\": {\"points\": 1000, \"excludes\": [%s]}\n", k ? "," : "", k, k % 5 ? "" : "\"meat\""
   }
-  print "}}"
+  print ", \"pantry\": {\"points\": 0, \"excludes\": [\"meat\"]}}}"
 }' > network.json
 
 awk -v kitchens="$kitchens" -v loads="$loads" -v requests="$requests" -v crate_kg="$crate_kg" '
@@ -43,6 +44,7 @@ BEGIN {
   for (k = 0; k < kitchens; k++) {
     printf "%s\"k%d\": {\"meals\": %d, \"room\": {\"dry\": 500}}\n", k ? "," : "", k, below(900)
   }
+  printf ", \"pantry\": {\"meals\": 0, \"room\": {\"dry\": %d}}", loads
   printf "}, \"loads\": {"
   for (l = 0; l < loads; l++) {
     printf "%s\"l%d\": {\"contains\": [\"%s\"], ", l ? "," : "", l, l % 3 ? "rice" : "meat"
@@ -61,9 +63,13 @@ BEGIN {
 points=$(awk '/"(points|fund)":/ { sum += $2 } END { printf "%d", sum }' next.json)
 test "$points" = $((kitchens * 1000))
 
-# A pickup's row has five columns or six, a leftover's has three, and an unclaimed load's has one.
-kg=$(awk '/^l[0-9]/ { sum += NF >= 5 ? $3 : NF == 3 ? $2 : 100 } END { printf "%d", sum }' out)
-test "$kg" = $((loads * 100))
+# A row that names a kitchen has its kilograms next. A leftover's has no kitchen, and an unclaimed
+# load's has only the load.
+kg_in() {
+  awk '/^l[0-9]/ { sum += $2 ~ /^[kp]/ ? $3 : NF == 3 ? $2 : 100 } END { printf "%d", sum }' "$1"
+}
+
+test "$(kg_in out)" = $((loads * 100))
 
 awk '/^l[0-9]/ && $5 > 0 { paid = 1 } END { exit !paid }' out
 if grep '^Refused' out; then exit 1; fi
@@ -72,3 +78,19 @@ if [ "$crate_kg" != 0 ]; then
   grep -q '^Left over' out
   grep -q '^Cut short' out
 fi
+
+sed '1s/^{/{"last_resort": "pantry", /' day.json > named.json
+"$PROGRAM" network.json named.json --next named-next.json > named
+
+cmp next.json named-next.json
+test "$(kg_in named)" = $((loads * 100))
+
+# The pantry gets some food, none of it meat, and no more than its room. Every third load is meat.
+awk -v room="$loads" '
+  $2 == "pantry" { kg += $3; if (substr($1, 2) % 3 == 0) meat = 1 }
+  END { exit meat || kg == 0 || kg > room }
+' named
+
+# No table changes but those of the food that nobody won.
+results_in() { awk -v RS= '!/^(Last resort|Unclaimed load|Left over)/' "$1" | cksum; }
+test "$(results_in out)" = "$(results_in named)"
