@@ -113,11 +113,11 @@ pub fn Auction.settle(take self) -> Settlement {
   claim never panics
   claim result.next.total_points() == network.total_points()
   claim rules.nobody_overspends(result.pickups, network)
-  claim rules.everything_can_be_stored(result.pickups, day)
+  claim rules.everything_can_be_stored(result.pickups, result.handovers, day)
   claim every pickup in result.pickups { rules.is_welcome(pickup, network, day) }
   claim rules.each_request_wins_one_load_at_most(result.pickups)
   claim rules.every_load_is_accounted_for(
-    result.pickups, result.unclaimed_loads, result.leftovers, day,
+    result.pickups, result.handovers, result.unclaimed_loads, result.leftovers, day,
   )
   claim rules.no_crate_is_broken(result.pickups, day)
   claim rules.no_bonus_exceeds_its_offer(result.pickups, day)
@@ -130,6 +130,14 @@ pub fn Auction.settle(take self) -> Settlement {
     result.pickups,
     result.lost_bids,
     result.cut_short,
+    network,
+    day,
+  )
+  claim rules.handovers_are_allowed(result.handovers, network, day)
+  claim rules.each_load_is_offered_in_turn(
+    day.loads.keys(),
+    result.pickups,
+    result.handovers,
     network,
     day,
   )

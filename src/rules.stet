@@ -1,10 +1,11 @@
 // The rules in NOTES.md, as the claims state them. They're worded in terms of the day's inputs and
-// its pickups, and none of them looks at the ledger's running totals.
+// what's collected, and none of them looks at the ledger's running totals.
 import time { Date }
 import ./apportion { is_fair_share, is_rounded_fairly }
 import ./bids { Bid, Part, Pickup, SealedBid, Share }
 import ./day { Day, Load, Storage }
 import ./foods
+import ./last_resort { Handover }
 import ./ledger { LostBid, Obstacle, ShortBid }
 import ./network { Name, Network }
 import ./settlement { Leftover, Settlement }
@@ -115,21 +116,46 @@ pub spec fn nobody_overspends(pickups: [Pickup], network: Network) -> Bool {
   every name, kitchen in network.kitchens { spent_by(name, pickups) <= kitchen.points }
 }
 
-pub spec fn everything_can_be_stored(pickups: [Pickup], day: Day) -> Bool {
-  every name, report in day.reports {
-    kg_stored_by(name, :dry, pickups, day) <= report.room.dry
-      and kg_stored_by(name, :chilled, pickups, day) <= report.room.chilled
-      and kg_stored_by(name, :frozen, pickups, day) <= report.room.frozen
+pub spec fn kg_handed_to(kitchen: Str, storage: Storage, handovers: [Handover], day: Day) -> Int {
+  handovers.sum(handover => {
+    needs_it = day.loads.get(handover.load) is some(load) and load.storage == storage
+    if handover.kitchen == kitchen and needs_it { handover.kg } else { 0 }
+  })
+}
+
+// The room that a kitchen reported, less all that it collects.
+pub spec fn spare_room(
+  kitchen: Name,
+  storage: Storage,
+  pickups: [Pickup],
+  handovers: [Handover],
+  day: Day,
+) -> Int {
+  report = day.reports.get(kitchen) else return 0
+  report.room.for_storage(storage)
+    - kg_stored_by(kitchen, storage, pickups, day)
+    - kg_handed_to(kitchen, storage, handovers, day)
+}
+
+pub spec fn everything_can_be_stored(pickups: [Pickup], handovers: [Handover], day: Day) -> Bool {
+  every name, _ in day.reports {
+    spare_room(name, :dry, pickups, handovers, day) >= 0
+      and spare_room(name, :chilled, pickups, handovers, day) >= 0
+      and spare_room(name, :frozen, pickups, handovers, day) >= 0
   }
 }
 
 // True if the load and the kitchen exist, and the kitchen has excluded nothing in the load.
-pub spec fn is_welcome(pickup: Pickup, network: Network, day: Day) -> Bool {
-  network.kitchens.get(pickup.kitchen) is some(kitchen)
-    and day.loads.get(pickup.load) is some(load)
+pub spec fn accepts(kitchen_name: Name, load_name: Name, network: Network, day: Day) -> Bool {
+  network.kitchens.get(kitchen_name) is some(kitchen)
+    and day.loads.get(load_name) is some(load)
     and every food in load.contains {
       every excluded in kitchen.excludes { not foods.overlaps(food, excluded) }
     }
+}
+
+pub spec fn is_welcome(pickup: Pickup, network: Network, day: Day) -> Bool {
+  accepts(pickup.kitchen, pickup.load, network, day)
 }
 
 pub spec fn each_request_wins_one_load_at_most(pickups: [Pickup]) -> Bool {
@@ -148,11 +174,75 @@ pub spec fn no_crate_is_broken(pickups: [Pickup], day: Day) -> Bool {
   }
 }
 
+// Only the kitchen that the day names gets food with no bid. It gets none that it has excluded, and
+// no part of a crate.
+pub spec fn handovers_are_allowed(handovers: [Handover], network: Network, day: Day) -> Bool {
+  every handover in handovers {
+    day.last_resort == handover.kitchen
+      and accepts(handover.kitchen, handover.load, network, day)
+      and day.loads.get(handover.load) is some(load)
+      and counts_crates(handover.crates, handover.kg, load)
+  }
+}
+
+pub spec fn kg_handed_over(load: Str, handovers: [Handover]) -> Int {
+  handovers.sum(handover => if handover.load == load { handover.kg } else { 0 })
+}
+
+pub spec fn kg_taken(load: Str, pickups: [Pickup], handovers: [Handover]) -> Int {
+  kg_collected(load, pickups) + kg_handed_over(load, handovers)
+}
+
+// True if the last resort could have one more crate of a load, or all of one that has no crates.
+pub spec fn could_hand_over_more(
+  name: Name,
+  pickups: [Pickup],
+  handovers: [Handover],
+  network: Network,
+  day: Day,
+) -> Bool {
+  kitchen = day.last_resort else return false
+  load = day.loads.get(name) else return false
+  kg = load.crate_kg else load.kg
+  accepts(kitchen, name, network, day)
+    and kg_taken(name, pickups, handovers) + kg <= load.kg
+    and kg <= spare_room(kitchen, load.storage, pickups, handovers, day)
+}
+
+// Each load in its turn adds one handover or none, and leaves nothing that the last resort could
+// take at that point. The list holds nothing else.
+pub spec fn each_load_is_offered_in_turn(
+  loads: [Name],
+  pickups: [Pickup],
+  handovers: [Handover],
+  network: Network,
+  day: Day,
+) -> Bool {
+  load = loads.last() else return handovers.is_empty()
+  earlier = loads[..loads.size - 1]
+  is_taken = handovers.last() is some(handover)
+    and handover.load == load
+    and each_load_is_offered_in_turn(
+      earlier,
+      pickups,
+      handovers[..handovers.size - 1],
+      network,
+      day,
+    )
+  is_passed_over = each_load_is_offered_in_turn(earlier, pickups, handovers, network, day)
+  (is_taken or is_passed_over) and not could_hand_over_more(load, pickups, handovers, network, day)
+}
+
 // True if it's all that remains of a load that was partly taken, in whole crates.
-pub spec fn is_left_over(leftover: Leftover, pickups: [Pickup], day: Day) -> Bool {
+pub spec fn is_left_over(
+  leftover: Leftover,
+  pickups: [Pickup],
+  handovers: [Handover],
+  day: Day,
+) -> Bool {
   day.loads.get(leftover.load) is some(load)
     and leftover.kg < load.kg
-    and leftover.kg == load.kg - kg_collected(leftover.load, pickups)
+    and leftover.kg == load.kg - kg_taken(leftover.load, pickups, handovers)
     and counts_crates(leftover.crates, leftover.kg, load)
 }
 
@@ -160,6 +250,7 @@ pub spec fn is_left_over(leftover: Leftover, pickups: [Pickup], day: Day) -> Boo
 // what's left over.
 pub spec fn every_load_is_accounted_for(
   pickups: [Pickup],
+  handovers: [Handover],
   unclaimed: [Name],
   leftovers: [Leftover],
   day: Day,
@@ -167,9 +258,9 @@ pub spec fn every_load_is_accounted_for(
   unclaimed.all_distinct(name => name)
     and leftovers.all_distinct(leftover => leftover.load)
     and (every name in unclaimed { day.loads.has(name) })
-    and (every leftover in leftovers { is_left_over(leftover, pickups, day) })
+    and (every leftover in leftovers { is_left_over(leftover, pickups, handovers, day) })
     and every name, load in day.loads {
-      kg = kg_collected(name, pickups)
+      kg = kg_taken(name, pickups, handovers)
       if unclaimed.has(name) {
         kg == 0
       } else {

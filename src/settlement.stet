@@ -45,7 +45,16 @@ pub fn close(ledger: Ledger) -> Settlement {
   claim result.pickups == ledger.pickups and result.lost_bids == ledger.lost_bids
   claim result.cut_short == ledger.cut_short
   claim rules.every_load_is_accounted_for(
-    ledger.pickups, result.unclaimed_loads, result.leftovers, ledger.day,
+    ledger.pickups, result.handovers, result.unclaimed_loads, result.leftovers, ledger.day,
+  )
+  claim rules.everything_can_be_stored(ledger.pickups, result.handovers, ledger.day)
+  claim rules.handovers_are_allowed(result.handovers, network, ledger.day)
+  claim rules.each_load_is_offered_in_turn(
+    ledger.day.loads.keys(),
+    ledger.pickups,
+    result.handovers,
+    network,
+    ledger.day,
   )
   claim result.next.total_points() == network.total_points()
   claim rules.statements_add_up(result, network)
@@ -89,10 +98,15 @@ pub fn close(ledger: Ledger) -> Settlement {
 }
 
 fn leftovers_in(ledger: Ledger, unwon: Unwon) -> List<Leftover> {
+  proved require unwon.adds_up(ledger)
   claim result.all_distinct(leftover => leftover.load)
-  claim every leftover in result { rules.is_left_over(leftover, ledger.pickups, ledger.day) }
+  claim every leftover in result {
+    rules.is_left_over(leftover, ledger.pickups, unwon.handovers, ledger.day)
+  }
+
   claim every name, load in ledger.day.loads {
-    if load.crate_kg is not none and 0 < rules.kg_collected(name, ledger.pickups) < load.kg {
+    if load.crate_kg is not none
+        and 0 < rules.kg_taken(name, ledger.pickups, unwon.handovers) < load.kg {
       result.any(leftover => leftover.load == name)
     }
   }
@@ -101,35 +115,26 @@ fn leftovers_in(ledger: Ledger, unwon: Unwon) -> List<Leftover> {
   for name, load in ledger.day.loads {
     invariant leftovers.all_distinct(leftover => leftover.load)
     invariant every leftover in leftovers {
-      not _rest.has(leftover.load) and rules.is_left_over(leftover, ledger.pickups, ledger.day)
+      not _rest.has(leftover.load)
+        and rules.is_left_over(leftover, ledger.pickups, unwon.handovers, ledger.day)
     }
 
     invariant every done, taken in ledger.day.loads {
       if not _rest.has(done)
           and taken.crate_kg is not none
-          and 0 < rules.kg_collected(done, ledger.pickups) < taken.kg {
+          and 0 < rules.kg_taken(done, ledger.pickups, unwon.handovers) < taken.kg {
         leftovers.any(leftover => leftover.load == done)
       }
     }
 
     crate_kg = load.crate_kg else continue
     kg = unwon.kg_left[name]
-    proof whole_crates_add_up(name, crate_kg, ledger.pickups)
     if 0 < kg < load.kg {
       leftovers.push(Leftover { load: name, kg, crates: kg / crate_kg })
     }
   }
 
   leftovers
-}
-
-proof fn whole_crates_add_up(load: Str, crate_kg: Int, pickups: [Pickup]) {
-  require every pickup in pickups {
-    pickup.load != load or pickup.kg == (pickup.crates else 0) * crate_kg
-  }
-
-  claim rules.kg_collected(load, pickups)
-    == pickups.sum(pickup => if pickup.load == load { pickup.crates else 0 } else { 0 }) * crate_kg
 }
 
 fn statements_for(accounts: Map<Name, Account>, refunds: [Int]) -> List<Statement> {
