@@ -41,6 +41,7 @@ pub fn hand_over(ledger: Ledger) -> Unwon {
   claim result.adds_up(ledger)
   claim rules.handovers_are_allowed(result.handovers, network, day)
   claim rules.everything_can_be_stored(pickups, result.handovers, day)
+  claim rules.nothing_usable_stays_behind(pickups, result.handovers, network, day)
   claim rules.each_load_is_offered_in_turn(
     day.loads.keys(),
     pickups,
@@ -60,6 +61,10 @@ pub fn hand_over(ledger: Ledger) -> Unwon {
     invariant room.dry == rules.spare_room(kitchen, :dry, pickups, unwon.handovers, day)
     invariant room.chilled == rules.spare_room(kitchen, :chilled, pickups, unwon.handovers, day)
     invariant room.frozen == rules.spare_room(kitchen, :frozen, pickups, unwon.handovers, day)
+    invariant every done in names[..at] {
+      not rules.could_hand_over_more(done, pickups, unwon.handovers, network, day)
+    }
+
     invariant rules.each_load_is_offered_in_turn(
       names[..at],
       pickups,

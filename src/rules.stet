@@ -209,6 +209,18 @@ pub spec fn could_hand_over_more(
     and kg <= spare_room(kitchen, load.storage, pickups, handovers, day)
 }
 
+// However the food was handed over, none that the last resort could still use goes to waste.
+pub spec fn nothing_usable_stays_behind(
+  pickups: [Pickup],
+  handovers: [Handover],
+  network: Network,
+  day: Day,
+) -> Bool {
+  every name, _ in day.loads {
+    not could_hand_over_more(name, pickups, handovers, network, day)
+  }
+}
+
 // Each load in its turn adds one handover or none, and leaves nothing that the last resort could
 // take at that point. The list holds nothing else.
 pub spec fn each_load_is_offered_in_turn(

@@ -49,6 +49,7 @@ pub fn close(ledger: Ledger) -> Settlement {
   )
   claim rules.everything_can_be_stored(ledger.pickups, result.handovers, ledger.day)
   claim rules.handovers_are_allowed(result.handovers, network, ledger.day)
+  claim rules.nothing_usable_stays_behind(ledger.pickups, result.handovers, network, ledger.day)
   claim rules.each_load_is_offered_in_turn(
     ledger.day.loads.keys(),
     ledger.pickups,
