@@ -1,7 +1,7 @@
 // Hands what nobody won to the day's kitchen of last resort. It only reads the ledger, so it can't
 // change a bid's result or a balance.
 import ./bids { Pickup }
-import ./day { Capacity, Kilograms, Load, Room, Storage }
+import ./day { Capacity, Kilograms, Load }
 import ./ledger { Ledger }
 import ./network { Name }
 import ./rules

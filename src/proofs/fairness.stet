@@ -131,7 +131,6 @@ proof fn a_lower_award_unblocks_nothing(
     rules.is_blocked(earlier, lots, after, network, day)
   }
 
-  an_award_adds_up(won, winner, network, day)
   an_award_is_ahead_or_behind(won, winner, earlier.rank, pickups, day)
 
   // If the earlier bid asked for a bonus, so does the lower one, which can't then help to fund it.
