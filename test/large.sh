@@ -92,5 +92,5 @@ awk -v room="$loads" '
 ' named
 
 # No table changes but those of the food that nobody won.
-results_in() { awk -v RS= '!/^(Last resort|Unclaimed load|Left over)/' "$1" | cksum; }
+results_in() { sed -E '/^(Last resort|Unclaimed load|Left over)/,/^$/d' "$1" | cksum; }
 test "$(results_in out)" = "$(results_in named)"
