@@ -132,7 +132,13 @@ pub spec fn spare_room(
   day: Day,
 ) -> Int {
   report = day.reports.get(kitchen) else return 0
-  report.room.for_storage(storage)
+  reported = match storage {
+    :dry => report.room.dry
+    :chilled => report.room.chilled
+    :frozen => report.room.frozen
+  }
+
+  reported
     - kg_stored_by(kitchen, storage, pickups, day)
     - kg_handed_to(kitchen, storage, handovers, day)
 }
