@@ -11,15 +11,17 @@ meals each kitchen served. A small command runs one day from two JSON files.
   pays for those alone.
 - An **either-or request** lists several bids, of which at most one wins.
 - A bid of negative points asks for a **bonus** for hauling a load, up to the load's `max_bonus`.
+- A day may name a kitchen of **last resort**, which takes what nobody won, if it can.
 
 ## The command
 
     stet build
     tmp/main sample/network.json sample/day.json --next tmp/tuesday.json
 
-This prints the pickups, the food that's unclaimed or left over, why each other bid lost or was cut
-short, and every kitchen's points, as in [sample/printout.txt](sample/printout.txt). `--next` saves
-the network with its new balances, to use as the first file the next day. It never replaces a file.
+This prints the pickups, what any last resort gets, the food that's unclaimed or left over, why each
+other bid lost or was cut short, and every kitchen's points, as in
+[sample/printout.txt](sample/printout.txt). `--next` saves the network with its new balances, to use
+as the first file the next day. It never replaces a file.
 
 **The network** ([sample](sample/network.json)) lasts from day to day.
 
@@ -36,6 +38,7 @@ the network with its new balances, to use as the first file the next day. It nev
 | Field | Meaning |
 |-|-|
 | `date` | Optional. A real calendar date, written as `2027-01-11` |
+| `last_resort` | Optional. The name of the kitchen that [takes what nobody won](#a-kitchen-of-last-resort) |
 | `reports` | Each kitchen's `meals` since the last auction, and its free `room` in kg: `dry`, `chilled` and `frozen` |
 | `loads` | What each load `contains`, the `storage` that it needs, its `kg`, and any `max_bonus` or `crate_kg` |
 | `requests` | A list of bids under each request's name. A bid has a `load` and `shares`, each with a `kitchen`, its `points` and, in a joint bid, its `kg`. A part bid is described [below](#crates-and-part-bids) |
@@ -78,6 +81,28 @@ what's left in that case, put a part bid that ranks no higher after it, in the s
 The whole bid ranks as 176 and the part bid as 160. If the temple takes its 4 crates, the shelter wins
 the other 12 for 120. If the whole bid wins, the part bid loses, since only one bid of a request can
 win anything. A part bid that ranked higher would be tried first.
+
+## A kitchen of last resort
+
+To have one kitchen take what nobody won, name it in the day's file, beside `reports`:
+
+    "last_resort": "shelter"
+
+Once every bid has had its turn, even those for a bonus, it gets the unclaimed loads and the leftover
+crates, load by load in the day's order. It needs no bid, pays nothing and earns no bonus. It may still
+bid like any other kitchen. What it gets has a table of its own, after the pickups. This is
+[sample/crates.json](sample/crates.json) with that line, and with `"chilled": 50` in the shelter's room:
+
+    Last resort  Kitchen  Kg  Crates
+    yogurt       shelter  50       5
+
+**Food can still stay behind.** Like any kitchen, it never gets food that it has excluded or can't
+store, so it should report all the room that it has. What its own bids won takes up room first. It gets
+as many whole crates of a load as still fit, and a load without crates only if all of it fits. The rest
+is listed as unclaimed or left over.
+
+The name lasts for that day alone, and isn't saved. One that isn't in the network is a mistake in the
+file, and null is the same as none.
 
 ## The library
 
@@ -122,6 +147,9 @@ test "the README's example" {
 `Bid.by_crate("temple", "rice", 4, 12, min_crates: 2)` is the part bid above. A settlement has each
 pickup's `crates`, the `leftovers` of partly taken loads, and the part bids that were `cut_short`.
 
+`Day { ..day, last_resort: "shelter" }` names a last resort. The settlement's `handovers` give the
+`load`, `kitchen`, `kg` and `crates` of what it gets, which isn't among the `pickups`.
+
 A `Network` that's built in code has a `fund_target` of 0 unless it's given one, whatever its `fund`.
 
 ## What's proved
@@ -133,6 +161,7 @@ of [src/rules.stet](src/rules.stet). "Higher" and "lower" mean a bid's rank.
 
 - An auction opens, with no bids, exactly when all of these hold:
   - The reports are from the network's kitchens, and all of them.
+  - Any last resort is one of those kitchens.
   - Every food that's named is listed along with its group, and spelled one way.
   - No food without a group has the name of the last part of a listed food outside its own group.
   - If the network has `last_settled`, the day has a later date.
@@ -154,12 +183,14 @@ of [src/rules.stet](src/rules.stet). "Higher" and "lower" mean a bid's rank.
 
 - No kitchen spends more than it held at the start of the day.
 - A kitchen never receives a load that's labeled with a food it has excluded, or more kilograms of any
-  kind of storage than it reported room for.
+  kind of storage than it reported room for. That counts what it wins and what it gets as the last
+  resort together.
 - An either-or request wins at most one of its loads, and only by one of its bids.
-- Every kilogram is either collected once, or listed once as unclaimed or left over. A load is
-  unclaimed only if nobody took any of it. No pickup and no leftover breaks a crate.
-- A kitchen gets only what it bid for, at the price that it bid, and only along with its partners. A
-  part bid wins nothing, or between its minimum and the crates that it asked for.
+- Every kilogram is either collected once, by a winner or the last resort, or listed once as unclaimed
+  or left over. A load is unclaimed only if nobody took any of it. No crate is broken.
+- Except as the last resort, a kitchen gets only what it bid for, at the price that it bid, and only
+  along with its partners. A part bid wins nothing, or between its minimum and the crates that it
+  asked for.
 - The bonuses paid for a load add up to at most its `max_bonus`, and only small kitchens win a joint
   bid.
 - Bids take their turns from the highest down, and equal ones in the order that they were submitted.
@@ -171,6 +202,10 @@ of [src/rules.stet](src/rules.stet). "Higher" and "lower" mean a bid's rank.
   the same rank or higher.
 - Nor does a part bid get fewer crates because of a lower one. It's cut short only if one more crate
   can't be honored alongside those bids.
+- Only the day's last resort gets food with no bid, so nobody does on a day that names none. It gets
+  each load at most once, in the day's order, and as much of it as it can take at that point. No crate,
+  and no load without crates, stays behind if it hasn't excluded it and still has room for it.
+- No bid loses or is cut short because of what the last resort is handed.
 
 **Points**
 
@@ -178,8 +213,8 @@ of [src/rules.stet](src/rules.stet). "Higher" and "lower" mean a bid's rank.
 - If any meals were served, all the points above the fund's target are returned, and each kitchen's
   part is less than one point from its exact share by meals. The points left over from rounding go to
   the kitchens that it cost most, and in a tie to the one that's listed first.
-- A kitchen's balance changes only by what it spent, its bonuses and its return. Its exclusions carry
-  over to the next day.
+- A kitchen's balance changes only by what it spent, its bonuses and its return, so what it gets as
+  the last resort costs and earns nothing. Its exclusions carry over to the next day.
 
 Opening, submitting and settling never panic, so no sum overflows and no lookup misses.
 
@@ -190,7 +225,8 @@ Opening, submitting and settling never panic, so no sum overflows and no lookup 
 - They take labels and reports as true, since the program can't know what a food really is. Excluding
   `meat` doesn't stop a load of pork that's labeled `rice` or `soup/pork`, nor one labeled `pork` in a
   network that doesn't list it as `meat/pork`.
-- They take each request as agreed to by the kitchens in it. It's up to the caller to check that.
+- They take each request as agreed to by the kitchens in it, and a last resort as having agreed to be
+  named. It's up to the caller to check that.
 - It's up to the caller to start the next day from `next` as it was returned, and to use that only
   once. They take a date as true, so the same loads and bids under a later date are a new day.
 - They assume that Stet's own library works as documented, and that memory doesn't run out.
@@ -208,6 +244,8 @@ itself panics there, before it reaches the auction.
   name is split into parts to compare `Chicken` with `meat/chicken`.
 - The reason that's given for refusing a network, a day or a request.
 - Which reason a bid that's lost or cut short is given when several are true, and the words for each.
+- That a day has the very same results of bids and balances with a last resort as without one. The
+  rules above are proved of both days, but the two are only compared in tests.
 - That leftovers are listed in the day's order, and that a bid reads back from its JSON.
 - That a program can't read the sealed bids or settle a copy. [test/sealed.sh](test/sealed.sh) checks
   that the compiler refuses both.
@@ -216,8 +254,8 @@ itself panics there, before it reaches the auction.
 - The command: reading the files, the printout, and saving, including crashes and two runs at once.
 
 Generated runs of days are also compared with an [independent model](src/model.tests), on refusals,
-pickups, leftovers, bids that were lost or cut short, and balances. One test checks that they reach
-every kind of refusal and loss.
+pickups, what the last resort gets, leftovers, bids that were lost or cut short, and balances. One test
+checks that they reach every kind of refusal and loss.
 
 A day of 100,000 kitchens, 400,000 loads and 2 million requests took 16 seconds and 2.8 GB, with crates
-or without.
+or without. Naming a last resort made no difference that could be measured.
