@@ -162,11 +162,13 @@ of [src/rules.stet](src/rules.stet). "Higher" and "lower" mean a bid's rank.
 - An auction opens, with no bids, exactly when all of these hold:
   - The reports are from the network's kitchens, and all of them.
   - Any last resort is one of those kitchens.
-  - Every food that's named is listed along with its group, and spelled one way.
-  - No food without a group has the name of the last part of a listed food outside its own group.
+  - Every food that's named is listed, and so is its group.
+  - No food is listed under two spellings. Spotting them is only tested, and
+    [misses some](#where-the-proofs-stop).
+  - No food is listed both on its own and in another group, as `chicken` and `meat/chicken` would be.
   - If the network has `last_settled`, the day has a later date.
   - Each `crate_kg` is at least 1, and divides its load's weight.
-  - The points and the meals each total no more than an Int holds.
+  - The points and the meals each add up to less than 2^63.
 - Settling a dated day records its date in the next network. No network that follows from it opens
   an auction for that date, an earlier one or an undated day.
 - A request is accepted exactly when its name is new, it has a bid, and all of its bids are valid. A
@@ -182,10 +184,11 @@ of [src/rules.stet](src/rules.stet). "Higher" and "lower" mean a bid's rank.
 **Who gets what**
 
 - No kitchen spends more than it held at the start of the day.
-- A kitchen never receives a load that's labeled with a food it has excluded, or more kilograms of any
-  kind of storage than it reported room for. That counts what it wins and what it gets as the last
-  resort together.
-- An either-or request wins at most one of its loads, and only by one of its bids.
+- A kitchen never receives a load that's labeled with a food it has excluded, even as the last resort.
+- A kitchen never receives more dry, chilled or frozen food than it reported room for. That counts
+  what it wins and what it gets as the last resort together.
+- At most one bid of an either-or request wins. The last resort may still be handed its other choices,
+  if nobody won them.
 - Every kilogram is either collected once, by a winner or the last resort, or listed once as unclaimed
   or left over. A load is unclaimed only if nobody took any of it. No crate is broken.
 - Except as the last resort, a kitchen gets only what it bid for, at the price that it bid, and only
@@ -197,22 +200,22 @@ of [src/rules.stet](src/rules.stet). "Higher" and "lower" mean a bid's rank.
   Each either wins or is listed once as lost, with a reason that was true at its turn. A part bid is
   listed as cut short exactly when it wins some of its crates but not all, with a reason that stopped
   one more.
-- A bid never loses because of a lower one, even the same kitchen's. It loses only if its request was
-  won at the same rank or higher, or if its minimum can't be honored alongside the bids that won at
-  the same rank or higher.
-- Nor does a part bid get fewer crates because of a lower one. It's cut short only if one more crate
-  can't be honored alongside those bids.
-- Only the day's last resort gets food with no bid, so nobody does on a day that names none. It gets
-  each load at most once, in the day's order, and as much of it as it can take at that point. No crate,
-  and no load without crates, stays behind if it hasn't excluded it and still has room for it.
-- No bid loses or is cut short because of what the last resort is handed.
+- A bid never loses, or gets fewer crates, because of a lower one, even the same kitchen's. Only
+  three things can stop it: an exclusion, a win by another choice that ranks at least as high, or too
+  little food, room or points once the winners that rank at least as high have had theirs.
+- Only the day's last resort gets food with no bid, so nobody does on a day that names none. It takes
+  the loads in the day's order, and as much of each as it can. It leaves food behind only if it has
+  excluded it, or has no room left for one crate of it (or for all of a load without crates).
+- No bid loses or is cut short because of what the last resort is handed. But its own bids count like
+  anyone's. By winning one crate it can make a whole bid lose, and then be handed the rest for nothing.
 
 **Points**
 
 - The total number of points, in the kitchens and the fund together, never changes.
-- If any meals were served, all the points above the fund's target are returned, and each kitchen's
-  part is less than one point from its exact share by meals. The points left over from rounding go to
-  the kitchens that it cost most, and in a tie to the one that's listed first.
+- The day's spending goes into the fund, and its bonuses come out. If any meals were served, all that
+  the fund then holds above its target is returned to the kitchens. Each one's part is less than one
+  point from its exact share by meals. The points left over from rounding go to the kitchens that
+  rounding cost most, and in a tie to the one that's listed first.
 - A kitchen's balance changes only by what it spent, its bonuses and its return, so what it gets as
   the last resort costs and earns nothing. Its exclusions carry over to the next day.
 
@@ -230,6 +233,9 @@ Opening, submitting and settling never panic, so no sum overflows and no lookup 
 - It's up to the caller to start the next day from `next` as it was returned, and to use that only
   once. They take a date as true, so the same loads and bids under a later date are a new day.
 - They assume that Stet's own library works as documented, and that memory doesn't run out.
+- An exclusion covers one spelling, so it relies on a second spelling being spotted and refused. That
+  misses Turkish capitals (`içki` and `İçki`), invisible characters, and a different space between
+  two words. If a network lists both names, a kitchen that excludes one can receive the other.
 
 ## What's checked at run time
 
@@ -247,10 +253,10 @@ itself panics there, before it reaches the auction.
 - That a day has the very same results of bids and balances with a last resort as without one. The
   rules above are proved of both days, but the two are only compared in tests.
 - That leftovers are listed in the day's order, and that a bid reads back from its JSON.
-- That a program can't read the sealed bids or settle a copy. [test/sealed.sh](test/sealed.sh) checks
-  that the compiler refuses both.
+- That a program can't read the sealed bids, except by the debug print `trace`, or settle a copy.
+  [test/sealed.sh](test/sealed.sh) checks that the compiler refuses both.
 - That another project can add the library and use all of its types.
-- That a network file with a fund and no `fund_target` is refused.
+- That the command refuses a network file with a fund and no `fund_target`.
 - The command: reading the files, the printout, and saving, including crashes and two runs at once.
 
 Generated runs of days are also compared with an [independent model](src/model.tests), on refusals,
