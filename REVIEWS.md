@@ -1,5 +1,76 @@
 # Reviews
 
+## 2027-01-09, second review, at cbe8677
+
+No new kind of bug was found. The [first review's bug](#bug-a-food-thats-listed-twice-with-a-turkish-capital-gets-past-an-exclusion)
+is still there, and it happens in Greek too.
+
+### Bug: a food that's listed twice, once in Greek capitals, gets past an exclusion
+
+Greek drops the accent from a word in capitals, so *χοιρινό* (pork) is written *ΧΟΙΡΙΝΟ*. The network:
+
+    {"foods": ["χοιρινό", "ΧΟΙΡΙΝΟ"], "kitchens": {"mosque": {"points": 10, "excludes": ["χοιρινό"]}}}
+
+The day:
+
+    {"reports": {"mosque": {"meals": 1, "room": {"dry": 10}}}, "last_resort": "mosque",
+     "loads": {"pork": {"contains": ["ΧΟΙΡΙΝΟ"], "storage": "dry", "kg": 10}}, "requests": {}}
+
+- **The right answer** is to exit with 1 and name both spellings, since NOTES.md says that names that
+  differ only in capitals stop the day. Accents have to count elsewhere, as in `pâte` and `pâté`.
+- **The program** exits with 0, and sends the pork to the mosque with no warning. `κρέας` and `ΚΡΕΑΣ`
+  do the same. README.md doesn't list this among the spellings that are missed.
+
+### For the owner to decide
+
+Each was seen, and is within the rules as they're written. They use the sample files unless they say
+otherwise. Items 4 to 7 are gaps that README.md or NOTES.md names, and that the first review didn't list.
+
+1. **An Arabic name puts a row's numbers under the wrong headings.** Rename the shelter `مطبخ النور`. The
+   printed text is in the right order, but a viewer that supports right-to-left text reverses the row
+   from the name onward. As drawn by Pango, its rice has 180 under `Kg` and 400 under `Paid`, and its
+   balances run backward among the other kitchens' rows.
+2. **One crate, for nothing, can leave a load behind.** With crates, the shelter offers to haul all the
+   pickles for a bonus of 25. The temple bids 0 for 1 crate, which ranks higher. The shelter loses, and
+   225 kg are left over. It needed a part bid to fall back on.
+3. **The last resort can be paid for what it would have taken for nothing.** With crates and 2000 kg of
+   dry room, the shelter is handed the pickles. If it bids -40 for them, it gets the same food and 40
+   of the fund's 50 points.
+4. **A day can be charged twice, or forgotten, with no warning.** Both sample days are undated, so one
+   that's copied from them is too. Run again on the network that it saved, sample/day.json is settled
+   again, and the shelter goes from 524 to 485. And a new day run on an older network file undoes the
+   days between. Dates stop only the first of these.
+5. **A request can spend any kitchen's points.** One named `school-1` bids all 400 of the temple's for
+   rice, and wins. The pickups don't say which request won, so the printout doesn't show where it came
+   from. Names are shared, too: if two kitchens each call a request `rice`, the second is refused, and
+   a bid of 5 beats one of 180.
+6. **Reported meals are trusted.** If the school's 100 is typed as 100000, it gets 273 of the 275 points
+   returned. If the shelter reports 0, it counts as small and can win a joint bid.
+7. **A fund that's added by hand to a saved network is given away** if the first network had none, since
+   the saved `fund_target` is 0. All of 500 points went to the kitchens on a day with no requests.
+8. **More names that look alike can be two foods,** as in the first review's item 5. They come from
+   different keyboards: `goat's milk` with a straight or curly apostrophe, `pește` and `peşte`, `کباب`
+   and `كباب`, and `ブタ` and `ﾌﾞﾀ`.
+9. **Very long lists of exclusions are slow.** With 20,000 foods, and 500 kitchens that each exclude the
+   last 5,000, a day with no requests took 126 s. That's a 55 MB network, and groups make such lists
+   needless. 200 kitchens with 100 exclusions each and 5,000 bids took 0.4 s.
+
+### What was tried
+
+- 1,000 random dated days, each starting from the file that the last one saved. Points, kilograms, room
+  and exclusions held in every printout, and each day was refused when it was run again.
+- 150 runs stopped by a signal at a random moment, and a save cut off by a limit on file size. The new
+  network was whole or absent, nothing was printed before it was saved, and a rerun finished the job.
+  In 60 runs with the network being rewritten, each read one whole version or was refused.
+- About 20 odd command lines, and 40 odd files: keys repeated by way of escapes, half a surrogate pair,
+  brackets in names, fractions and exponents, UTF-16, and sections of the wrong type.
+- 5,301 pairs of a letter and its other case or decomposed form. Only `ı` and `I` passed as two foods.
+  Kitchen names in Arabic, Hebrew, Hindi, Japanese and emoji were saved unchanged.
+- 200,000 requests that are all refused, in five ways, each took under 1 s.
+- The library, from another project: a retry after a refusal, changing a bid after submitting it, and
+  the largest and smallest prices and crates. As in the first review's item 7, plain `json.decode`
+  skips a misspelled `min_crates`, so a bid for at least 5 crates won 2.
+
 ## 2027-01-09, at 67c07fb (the last resort)
 
 One bug, which needs food names in Turkish or Azerbaijani. None was found in who wins, in the points
