@@ -1,16 +1,14 @@
 # Notes
 
 ## Open questions
-- Should a last resort be sent food that it has excluded or can't store? Its ticket says that what
-  nobody won goes to it, with no exception, but SPEC.md says that no kitchen ever receives such food.
-  SPEC.md is followed, as in rules 3, 4 and 12, so food can still stay behind on a day that names one.
+None.
 
 ## Rules that must always hold
 1. The total number of points never changes.
 2. No kitchen spends more than it holds.
 3. A kitchen never receives food that it has excluded, even as the last resort.
-4. A kitchen never receives food that it can't store. What it wins and what it gets as the last resort
-   share one room.
+4. A kitchen never receives food that it can't store, even as the last resort. What it wins and what
+   it's handed share one room.
 5. At most one bid of an either-or request wins anything, even if several are for one load.
 6. Every kilogram is collected once, or listed as unclaimed or left over, and no crate is broken.
    Except as the last resort, a kitchen only gets what it bid for, on the terms of its bid. So a part
