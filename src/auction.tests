@@ -1,5 +1,5 @@
 import ./network { Kitchen }
-import ./samples { crated_day, crates, sample_day, sample_network, solo }
+import ./samples { crated_day, crates, sample_day, sample_network, solo, two_spellings }
 import ./settlement { Statement }
 
 fn sample_auction() -> Auction { Auction.open(sample_network(), sample_day()) }
@@ -75,6 +75,22 @@ test "an auction doesn't open with pork listed beside meat/pork" {
   (at, name) = each((network.foods.size, "pork"), (0, "Pork"))
   network.foods.insert(at, name)
   expect Auction.open(network, sample_day()) fails NetworkError.missing_group(name, "meat/pork")
+}
+
+test "an auction doesn't open with a food listed under two spellings" {
+  (first, second) = each(two_spellings)
+  var network = sample_network()
+  network.foods += [first, second]
+  expect Auction.open(network, sample_day()) fails NetworkError.two_spellings(first, second)
+}
+
+test "an auction doesn't open with İşkembe listed beside meat/işkembe" {
+  var network = sample_network()
+  network.foods += ["İşkembe", "meat/işkembe"]
+  expect Auction.open(network, sample_day()) fails NetworkError.missing_group(
+    "İşkembe",
+    "meat/işkembe",
+  )
 }
 
 fn wins(settled: Settlement) -> List<Text> {

@@ -3,6 +3,7 @@ import server/scenarios {
   CommandResult, check_all_or_nothing, check_concurrent, read_file, run_command, start_command,
   write_file,
 }
+import ./samples { two_spellings }
 
 const network_json: Str = embed "../sample/network.json"
 const day_json: Str = embed "../sample/day.json"
@@ -103,6 +104,42 @@ test "chicken that's listed without its group can't reach the temple" with scena
       "the network lists \"{name}\" with no group, though it also lists \"meat/chicken\"",
     )
     expect read_file("tuesday") is none
+  })
+}
+
+// The sample network, with these foods listed after its own.
+fn also_listing(foods: [Text]) -> Text {
+  listed = foods.map(food => json.quote(food)).join(", ")
+  network_json.replace(`"meat/chicken"`, "\"meat/chicken\", {listed}")
+}
+
+test "a food that's listed under two spellings stops the day, and both are named" with scenarios {
+  (first, second) = each(two_spellings)
+  with_sample(() => {
+    write_file("network", also_listing([first, second]))
+    expect run_command("network day --next tuesday")
+      == failure(1, "the network lists one food as both \"{first}\" and \"{second}\"")
+    expect read_file("tuesday") is none
+  })
+}
+
+test "a Turkish capital doesn't hide that a food is listed without its group" with scenarios {
+  with_sample(() => {
+    write_file("network", also_listing(["İşkembe", "meat/işkembe"]))
+    expect run_command("network day --next tuesday") == failure(
+      1,
+      `the network lists "İşkembe" with no group, though it also lists "meat/işkembe"`,
+    )
+    expect read_file("tuesday") is none
+  })
+}
+
+test "foods that only look alike may be listed, and are saved as written" with scenarios {
+  foods: List<Text> = ["İçki", "χοιρινό", "pâte", "pâté", "sac", "saç", "red meat", "redmeat"]
+  with_sample(() => {
+    write_file("network", also_listing(foods))
+    expect run_command("network day --next tuesday") == CommandResult { stdout: sample_printout }
+    expect saved_network("tuesday").foods == saved_network("network").foods
   })
 }
 

@@ -25,6 +25,19 @@ pub fn sample_network() -> Network {
   }
 }
 
+// Each pair is one food, as two people might type it.
+pub const two_spellings: List<(Text, Text)> = [
+  ("içki", "İçki"),
+  ("balık", "BALIK"),
+  ("ciğer", "CİĞER"),
+  ("χοιρινό", "ΧΟΙΡΙΝΟ"),
+  ("κρέας", "ΚΡΕΑΣ"),
+  ("red meat", "red\u{A0}meat"),
+  ("red meat", "red  meat"),
+  ("pork", "pork\u{200B}"),
+  ("pork", "po\u{AD}rk"),
+]
+
 pub fn sample_day() -> Day {
   Day {
     reports: Map.of_pairs([
