@@ -1,5 +1,6 @@
 // The claims compare foods by their names. These tests know what each name means, and spell it in
 // the ways that a person might.
+import unicode
 import ./auction { Auction }
 import ./bids { Bid }
 import ./day { Day, Load, Report, Room }
@@ -102,4 +103,94 @@ test "leaving a listed food's groups off its name never gets it past an exclusio
   }
 
   expect is_delivered(short, full) != true
+}
+
+// Each row is one letter to a reader, with the ways to type it. No two rows are the same letter.
+table Letter       | ways: List<Text> {
+  i                | ["i", "ı", "I", "İ", "I\u{307}", "i\u{307}"]
+  i_acute          | ["í", "Í", "ı\u{301}", "İ\u{301}"]
+  i_ogonek         | ["į", "Į", "ı\u{328}", "İ\u{328}"]
+  c                | ["c", "C"]
+  c_cedilla        | ["ç", "Ç", "c\u{327}", "C\u{200D}\u{327}"]
+  z                | ["z", "Z"]
+  z_dot            | ["ż", "Ż", "z\u{307}"]
+  alpha            | ["α", "ά", "Α", "Ά", "ἄ", "ᾶ", "α\u{301}", "α\u{200B}\u{301}"]
+  iota             | ["ι", "ί", "ϊ", "ΐ", "Ι", "Ϊ"]
+  sigma            | ["σ", "ς", "Σ"]
+  cyrillic_i       | ["и", "И"]
+  cyrillic_short_i | ["й", "Й", "и\u{306}"]
+}
+
+const gaps: List<Text> = [" ", "  ", "\u{A0}", "\t", "\u{3000}\u{202F}", " \u{200B} "]
+const invisibles: List<Text> = ["", "\u{200B}", "\u{AD}", "\u{FEFF}\u{200E}", "\u{FE0F}"]
+
+type Choice = Int where 0 <= it < 120
+
+// A letter of a name, and how each of two people types it.
+data Keystroke { letter: Letter, starts_word: Bool, typings: [Typing; 2] }
+data Typing { way: Choice, gap: Choice, invisible: Choice }
+type Keystrokes = List<Keystroke> where 1 <= it.size <= 6
+
+fn pick(options: [Text], choice: Choice) -> Text { options[choice % options.size] }
+
+fn typed_by(person: Int, name: Keystrokes) -> Food {
+  name
+    .map(key => {
+      Typing { way, gap, invisible } = key.typings[person]
+      space = if key.starts_word { pick(gaps, gap) } else { "" }
+      space + pick(invisibles, invisible) + pick(key.letter.ways, way)
+    })
+    .join("")
+}
+
+test "however two people type one name, it doesn't get past an exclusion" (name: Keystrokes) {
+  first = typed_by(0, name)
+  second = typed_by(1, name)
+  expected = if first == second { some(false) } else { none }
+  expect is_delivered(first, second) == expected
+  expect is_delivered("meat/{first}", "meat/{second}/dried") == expected
+  expect is_delivered("meat", second, also_listed: ["meat/{first}"]) is none
+}
+
+test "names that differ by a letter are two foods, whichever letter comes before it" {
+  for before in Letter.all {
+    for a in Letter.all {
+      for b in Letter.all.filter(other => other != a) {
+        for way in a.ways {
+          expect is_delivered(before.ways[0] + way, before.ways[0] + b.ways[0]) == true
+        }
+      }
+    }
+  }
+}
+
+fn characters_with(property: Str) -> List<Char> {
+  ranges = unicode.property_ranges(property) else panic("Unicode has this property")
+  var characters = List<Char>()
+  for at in 0..ranges.size by 2 {
+    for code in ranges[at]..=ranges[at + 1] {
+      characters.push(Char.of(u32(code)) else panic("it's no surrogate"))
+    }
+  }
+
+  characters
+}
+
+test "no invisible character makes a new food" {
+  for c in characters_with("Default_Ignorable_Code_Point") {
+    expect is_delivered("pork", "po{c}rk") is none
+  }
+}
+
+test "any space parts two words, and none makes a new food" {
+  for c in characters_with("White_Space") {
+    expect is_delivered("red  meat", "red{c}meat") is none
+    expect is_delivered("redmeat", "red{c}meat") == true
+  }
+}
+
+test "no letter's capital makes a new food" {
+  for c in characters_with("Changes_When_Uppercased") {
+    expect is_delivered("{c}", unicode.upper("{c}")) != true
+  }
 }
