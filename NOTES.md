@@ -6,7 +6,8 @@ None.
 ## Rules that must always hold
 1. The total number of points never changes.
 2. No kitchen spends more than it holds.
-3. A kitchen never receives food that it has excluded, even as the last resort.
+3. A kitchen never receives food that it has excluded, even as the last resort, under any spelling
+   that README.md counts as the same.
 4. A kitchen never receives food that it can't store, even as the last resort. What it wins and what
    it's handed share one room.
 5. At most one bid of an either-or request wins anything, even if several are for one load.
@@ -62,10 +63,11 @@ None.
 - Excluding `meat/pork` also rules out a load that's labeled only `meat`, since it may be pork.
 - A food that isn't in the network's list, a load with no food named or a kitchen with no report
   stops the whole day before any bid is decided. A closed kitchen reports 0 meals.
-- A network that lists one food under two spellings stops the day too. Those are names that differ
-  only in capitals, in how an accent was typed, in spaces around a part, or in stray slashes.
-- A food with no group is compared with the last part of other foods in that same way, even if it's a
-  group itself. So `Chicken` can't be listed beside `meat/chicken`, nor `meat` beside `soup/meat`.
+- A Greek accent is any mark on the letter, including a diaeresis or a breathing, so `τσάι` is `ΤΣΑΪ`.
+  But an iota subscript counts as the iota that it becomes in capitals, so `ᾳ` is `ΑΙ` and not `α`.
+- A tab or a line break in a food's name counts as a space. A zero-width space counts as nothing.
+- A food with no group is compared with the last part of other foods under any spelling, even if it's
+  a group itself. So `Chicken` can't be listed beside `meat/chicken`, nor `meat` beside `soup/meat`.
 - Points left over from rounding go to the kitchens that rounding cost most, and in a tie to the one
   that's listed first in the network.
 - If no meals were served at all, the spent points wait in the fund for a day when some are.

@@ -27,7 +27,7 @@ as the first file the next day. It never replaces a file.
 
 | Field | Meaning |
 |-|-|
-| `foods` | Every food that may be named, each spelled one way. A name begins with its group, so that excluding `meat` rules out `meat/chicken` too. For that reason, a plain `chicken` can't be listed beside `meat/chicken`, though `soup/chicken` can |
+| `foods` | Every food that may be named, each [spelled one way](#spellings). A name begins with its group, so that excluding `meat` rules out `meat/chicken` too. For that reason, a plain `chicken` can't be listed beside `meat/chicken`, though `soup/chicken` can |
 | `kitchens` | Each kitchen's `points`, and any foods that it `excludes` |
 | `fund`, `fund_target` | Optional. Points kept for bonuses, and the level that spending refills them to. Anything above the target is handed to the kitchens, so a file with a `fund` above 0 has to give its `fund_target`, even if that's 0 |
 | `small_kitchen_meals` | Optional. The most meals that a kitchen can report and still bid jointly |
@@ -51,6 +51,20 @@ It exits with 0 if the day was settled, even if some requests were refused, 1 fo
 file, 2 for a wrong option or a file that can't be read, and 3 if it couldn't save or print. With 1,
 it prints no pickups and saves nothing. It saves first, so if only the printing failed, run it on the
 same two files without `--next`.
+
+## Spellings
+
+A network that lists one food under two spellings stops the day, since a kitchen that excluded one
+could be sent the other. Two names are one food if they differ only in:
+
+- capitals, or which of `i`, `ı`, `İ` and `I` is used;
+- accents on Greek letters, or how any other accent was typed (`pâte` and `pâté` are two foods);
+- invisible characters, which Unicode calls default ignorable;
+- the kind and number of spaces between two words (`red meat` and `redmeat` are two foods);
+- spaces around a name or its slashes, or stray slashes.
+
+Other look-alikes, such as straight and curly apostrophes, aren't spotted, nor is `meat/ham` beside
+`meat/pork/ham`. If a network lists both, a kitchen that excludes one can receive the other.
 
 ## Crates and part bids
 
@@ -164,7 +178,7 @@ of [src/rules.stet](src/rules.stet). "Higher" and "lower" mean a bid's rank.
   - Any last resort is one of those kitchens.
   - Every food that's named is listed, and so is its group.
   - No food is listed under two spellings. Spotting them is only tested, and
-    [misses some](#where-the-proofs-stop).
+    [misses some](#spellings).
   - No food is listed both on its own and in another group, as `chicken` and `meat/chicken` would be.
   - If the network has `last_settled`, the day has a later date.
   - Each `crate_kg` is at least 1, and divides its load's weight.
@@ -233,9 +247,8 @@ Opening, submitting and settling never panic, so no sum overflows and no lookup 
 - It's up to the caller to start the next day from `next` as it was returned, and to use that only
   once. They take a date as true, so the same loads and bids under a later date are a new day.
 - They assume that Stet's own library works as documented, and that memory doesn't run out.
-- An exclusion covers one spelling, so it relies on a second spelling being spotted and refused. That
-  misses Turkish capitals (`içki` and `İçki`), invisible characters, and a different space between
-  two words. If a network lists both names, a kitchen that excludes one can receive the other.
+- An exclusion covers one spelling, so it relies on a second spelling being spotted and refused. That's
+  only tested, and [has limits](#spellings).
 
 ## What's checked at run time
 

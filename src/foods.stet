@@ -15,10 +15,35 @@ pub fn group_of(food: Str) -> Str? {
   if name is none { none } else { group }
 }
 
-// Two names have the same key if they're one food to a reader: they differ only in capitals, in how
-// an accent was typed, in spaces around a part, or in stray slashes.
+// Two names have the same key if they're one food to a reader. README.md lists what they may
+// differ in.
 pub fn spelling_key(food: Str) -> List<Text> {
-  food.split('/').map(part => unicode.name_key(part)).filter(part => not part.is_empty())
+  food.split('/').map(part => part_key(part)).filter(part => not part.is_empty())
+}
+
+// The invisible characters go first, since one may stand between two spaces, or between a letter
+// and its accent.
+fn part_key(part: Str) -> Text {
+  visible = unicode.split_where(part, c => unicode.is_default_ignorable(c)).join("")
+  plain_letters(unicode.name_key(unicode.words(visible).join(" ")))
+}
+
+const dot_above = '\u{307}'
+
+// Removes what Turkish and Greek change when they write a word in capitals: the dot of an i, and
+// any accent on a Greek letter.
+fn plain_letters(lowercase: Str) -> Text {
+  var plain = "", base: Char = ' '
+  for c in unicode.nfd(lowercase).chars {
+    if unicode.category(c) != :nonspacing_mark {
+      base = if c == 'ı' { 'i' } else { c }
+      plain.push_char(base)
+    } else if not (unicode.script(base) == :greek or (base == 'i' and c == dot_above)) {
+      plain.push_char(c)
+    }
+  }
+
+  plain
 }
 
 // True if either food includes the other. Excluding "meat" rules out "meat/pork". Excluding
