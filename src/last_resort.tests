@@ -1,7 +1,7 @@
 import ./auction { Auction }
 import ./bids { Bid }
 import ./day { Day, DayError, Room }
-import ./samples { crated_day, crates, sample_network, solo }
+import ./samples { crated_day, crates, joint, sample_network, solo }
 import ./settlement { Leftover, Settlement }
 
 const ample = Room { dry: 1000, chilled: 1000, frozen: 1000 }
@@ -78,6 +78,39 @@ test "a load that doesn't fit leaves the room to a later one" {
 test "what its own bids won takes up room first, even if it's a later load" {
   settled = settle(day_with("shelter", Room { dry: 150 }), [solo("shelter", "beans", 0)])
   expect handed_over(settled) == ["rice 50"]
+}
+
+// The shelter is the last resort, and the rice has 10 crates.
+fn is_handed_rice(bids: [Bid]) -> Bool {
+  settle(day_with("shelter", ample), bids).handovers.any(handover => handover.load == "rice")
+}
+
+test "it gets none of a load once its own win has made a later bid lose" {
+  one_crate = crates("shelter", "rice", 1, at: 2)
+  expect not is_handed_rice([one_crate, solo("temple", "rice", 19)])
+  expect not is_handed_rice([one_crate, crates("temple", "rice", 10, at: 1, min: 10)])
+  expect not is_handed_rice([one_crate, joint("rice", [("temple", 50, 1), ("school", 50, 1)])])
+
+  // The reason that's given is what counts, even if the bid would have lost anyway.
+  expect not is_handed_rice([one_crate, solo("school", "rice", 19)])
+}
+
+test "in a tie, only a bid that was sent after its own has a later turn" {
+  one_crate = crates("shelter", "rice", 1, at: 2)
+  first = crates("school", "rice", 1, at: 3)
+  expect not is_handed_rice([first, one_crate, solo("temple", "rice", 20)])
+  expect is_handed_rice([first, solo("temple", "rice", 20), one_crate])
+}
+
+test "a lost bid doesn't count if the last resort is in it, or it lost for another reason" {
+  one_crate = crates("shelter", "rice", 1, at: 2)
+  expect is_handed_rice([one_crate, joint("rice", [("temple", 50, 1), ("shelter", 50, 1)])])
+  expect is_handed_rice([one_crate, crates("school", "rice", 9, at: 1, min: 9)])
+  expect is_handed_rice([
+    one_crate,
+    crates("school", "beans", 1, at: 1),
+    solo("temple", "beans", 1),
+  ])
 }
 
 test "the most crates that an Int holds aren't counted one at a time" {

@@ -883,3 +883,54 @@ test "the temple as last resort gets no chicken, and no more than it can store" 
       """
   })
 }
+
+fn with_shelter_as_last_resort() -> Text {
+  crates_json.replace(`"reports"`, `"last_resort": "shelter", "reports"`)
+}
+
+test "the last resort isn't handed the rice that its one crate kept from the temple"
+    with scenarios {
+  temple = "\"temple-rice\": [{whole_bid("temple", "rice", 150)}]"
+  shelter = "\"shelter-rice\": [{part_bid("shelter", "rice", 1, at: 10)}]"
+  day = with_shelter_as_last_resort().cut_text(`"requests"`).0
+  with_sample(() => {
+    write_file("day", "{day}\"requests\": \{{temple}, {shelter}}}")
+    expect run_command("network day --next tuesday").stdout.starts_with("""
+      Pickup  Kitchen  Kg  Paid  Bonus  Crates
+      rice    shelter  25    10      0       1
+
+      Last resort  Kitchen   Kg  Crates
+      lentils      shelter  300       -
+      chicken      shelter  100       5
+      pickles      shelter  250      10
+
+      Unclaimed load
+      yogurt
+
+      Left over   Kg  Crates
+      rice       375      15
+      chicken    100       5
+
+      Lost bid     Load  Why
+      temple-rice  rice  a higher or earlier bid won
+
+      """)
+    expect balances(saved_network("tuesday")) == [404, 494, 121, 131]
+  })
+}
+
+test "the last resort is handed the rest of the rice if its crate kept it from nobody"
+    with scenarios {
+  one_crate = part_bid("shelter", "rice", 1, at: 10)
+  (requests, crates): (List<Text>, Int) = each(
+    ([one_crate], 15),
+    ([whole_bid("shelter", "rice", 150), one_crate], 15),
+    ([whole_bid("temple", "rice", 401), one_crate], 15),
+    ([whole_bid("shelter", "rice", 150), part_bid("temple", "rice", 1, at: 10)], 15),
+    ([whole_bid("temple", "rice", 200), one_crate, part_bid("temple", "rice", 1, at: 20)], 14),
+  )
+  with_sample(() => {
+    printed = outcome(requests, with_shelter_as_last_resort())
+    expect printed.contains("Last resort Kitchen Kg Crates\nrice shelter {crates * 25} {crates}\n")
+  })
+}
