@@ -134,6 +134,7 @@ pub fn Auction.settle(take self) -> Settlement {
     day,
   )
   claim rules.handovers_are_allowed(result.handovers, network, day)
+  claim rules.spoiling_a_bid_gains_nothing(old @bids, result.pickups, result.handovers, day)
   claim rules.nothing_usable_stays_behind(result.pickups, result.handovers, network, day)
   claim rules.each_load_is_offered_in_turn(
     day.loads.keys(),

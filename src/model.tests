@@ -439,12 +439,37 @@ fn model_cut_short(winners: [Winner], network: Network, day: Day) -> List<ShortB
   })
 }
 
+// A bid that lost because a higher or earlier bid won, for a load that the last resort won some of.
+data Rival { load: Name, is_later: Bool, has_last_resort: Bool }
+
+fn model_rivals(entries: [Entry], winners: [Winner], network: Network, day: Day) -> List<Rival> {
+  kitchen = day.last_resort else return []
+  entries.filter_map(entry => {
+    own_wins = winners.filter(winner => {
+      winner.pickups.any(win => win.load == entry.load and win.kitchen == kitchen)
+    })
+
+    if own_wins.is_empty() or winners.any(winner => winner.entry == entry) { return none }
+    if model_obstacle(entry, entry.outcomes[0], winners, network, day) != :load_taken {
+      return none
+    }
+
+    some(Rival {
+      load: entry.load,
+      is_later: own_wins.any(winner => outranks(winner.entry, entry)),
+      has_last_resort: entry.outcomes[0].any(share => share.kitchen == kitchen),
+    })
+  })
+}
+
 // The last resort is offered each load a kilogram at a time, and keeps the most that's possible.
 // It's written as pickups that cost nothing, to be counted along with the wins.
-fn model_gifts(wins: [Pickup], network: Network, day: Day) -> List<Pickup> {
+fn model_gifts(wins: [Pickup], rivals: [Rival], network: Network, day: Day) -> List<Pickup> {
   kitchen = day.last_resort else return []
   var gifts = List<Pickup>()
   for name, load in day.loads {
+    if rivals.has(Rival { load: name, is_later: true, has_last_resort: false }) { continue }
+
     for kg in reverse 1..=load.kg {
       if kg % (load.crate_kg else load.kg) != 0 { continue }
 
@@ -525,10 +550,12 @@ data Seen {
   leftovers: List<Leftover> = [],
   wins: List<(Winner, Load, Network)> = [],
   offers: List<Offer> = [],
+  // These are for the loads that had crates left after the bids.
+  rivals: List<Rival> = [],
 }
 
 // What became of some food that nobody won, on a day with a last resort.
-type Offer = all_taken | rest_taken | some_taken | excluded | no_room
+type Offer = all_taken | rest_taken | some_taken | excluded | no_room | withheld
 
 fn offers_in(wins: [Pickup], gifts: [Pickup], network: Network, day: Day) -> List<Offer> {
   kitchen = day.last_resort else return []
@@ -537,7 +564,13 @@ fn offers_in(wins: [Pickup], gifts: [Pickup], network: Network, day: Day) -> Lis
     if offered == 0 { return none }
     if is_excluded(load, network.kitchens[kitchen]) { return some(Offer.excluded) }
 
-    gift = gifts.first_where(gift => gift.load == name) else return some(Offer.no_room)
+    gift = gifts.first_where(gift => gift.load == name) else {
+      kg = load.crate_kg else load.kg
+      least = Pickup { request: "no bid", load: name, kitchen, kg, points: 0 }
+      has_room = is_possible(wins + gifts + [least], network, day)
+      return some(if has_room { Offer.withheld } else { Offer.no_room })
+    }
+
     if gift.kg < offered { return some(Offer.some_taken) }
     some(if offered < load.kg { Offer.rest_taken } else { Offer.all_taken })
   })
@@ -563,7 +596,8 @@ fn compare_with_model(run: RunPlan, edit seen: Seen) {
     entries = entries_of(accepted, day)
     winners = model_winners(entries, network, day)
     wins = pickups_of(winners)
-    gifts = model_gifts(wins, network, day)
+    rivals = model_rivals(entries, winners, network, day)
+    gifts = model_gifts(wins, rivals, network, day)
     collected = wins + gifts
     expect settled.pickups == wins
     expect settled.handovers == gifts.map(handover_of)
@@ -578,6 +612,7 @@ fn compare_with_model(run: RunPlan, edit seen: Seen) {
     expect_same_without_last_resort(settled, accepted, network, day)
 
     seen.offers += offers_in(wins, gifts, network, day)
+    seen.rivals += rivals.filter(rival => kg_left(rival.load, wins, day) > 0)
     seen.obstacles += settled.lost_bids.map(lost => lost.obstacle)
     seen.limits += settled.cut_short.map(short => short.obstacle)
     seen.leftovers += settled.leftovers
@@ -701,6 +736,7 @@ test "busy days agree with the model, and reach every kind of refusal, loss and 
   expect obstacles.filter(obstacle => not seen.obstacles.has(obstacle)) == []
   expect limits.filter(limit => not seen.limits.has(limit)) == []
   expect Offer.all.filter(offer => not seen.offers.has(offer)) == []
+  expect Set.of(seen.rivals.map(rival => (rival.is_later, rival.has_last_resort))).size == 4
   expect seen.leftovers.any(leftover => 1 < leftover.kg and leftover.crates < leftover.kg)
   expect Storage.all.all(storage => seen.wins.any(((_, load, _)) => load.storage == storage))
   expect seen.wins.any(

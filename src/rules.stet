@@ -251,6 +251,37 @@ pub spec fn each_load_is_offered_in_turn(
   (is_taken or is_passed_over) and not could_hand_over_more(load, pickups, handovers, network, day)
 }
 
+pub spec fn has_last_resort(pickups: [Pickup], day: Day) -> Bool {
+  any pickup in pickups { day.last_resort == pickup.kitchen }
+}
+
+pub spec fn last_resort_won_some(load: Str, pickups: [Pickup], day: Day) -> Bool {
+  any pickup in pickups { pickup.load == load and day.last_resort == pickup.kitchen }
+}
+
+// True if other kitchens bid for all of a load, the last resort outbid them for some of it, and
+// their request won nothing.
+pub spec fn is_spoiled_by_last_resort(bid: SealedBid, pickups: [Pickup], day: Day) -> Bool {
+  day.loads.get(bid.load) is some(load)
+    and kg_of(bid.pickups) * bid.min_lots == load.kg
+    and not has_last_resort(bid.pickups, day)
+    and last_resort_won_some(bid.load, won_for_at_least(bid.rank + 1, pickups, day), day)
+    and every pickup in pickups { pickup.request != bid.request }
+}
+
+// The last resort can't turn others away from a load for the price of a crate, and then have the
+// rest for nothing.
+pub spec fn spoiling_a_bid_gains_nothing(
+  bids: [SealedBid],
+  pickups: [Pickup],
+  handovers: [Handover],
+  day: Day,
+) -> Bool {
+  every bid in bids {
+    if is_spoiled_by_last_resort(bid, pickups, day) { kg_handed_over(bid.load, handovers) == 0 }
+  }
+}
+
 // True if it's all that remains of a load that was partly taken, in whole crates.
 pub spec fn is_left_over(
   leftover: Leftover,
