@@ -21,8 +21,10 @@ None.
 10. No load earns more of a bonus than it offers, and only small kitchens join a joint bid.
 11. Once a dated day is settled, no network that follows from it settles that date or an earlier one.
 12. After every bid's turn, the day's last resort gets what nobody won, load by load in the day's
-    order, as far as rules 3, 4 and 6 allow. No other kitchen gets food that way.
+    order, as far as rules 3, 4, 6 and 14 allow. No other kitchen gets food that way.
 13. Naming a last resort changes no bid's result and no balance.
+14. The last resort is handed none of a load if its own bid won some, and a later bid for that load,
+    which it isn't in, lost because "a higher or earlier bid won".
 
 ## Other rules
 - A bonus comes out of the day's spending and the network's fund. The fund counts toward the total,
@@ -74,6 +76,8 @@ None.
 - A last resort takes an earlier load first, even if later ones would have filled its room better.
 - A last resort may get a load that its own bid lost, even another choice of its either-or request, or
   one that it asked a bonus for. The bid is still listed as lost. No `min_crates` applies.
+- Rule 14 goes by the reason that the lost bid is given. It applies even if that bid would have lost
+  anyway, or if a later choice of its request won. A bid that's only cut short doesn't count.
 - Unclaimed loads and leftover crates aren't carried over. The network lists them again, perhaps with
   a bonus.
 - A date isn't compared with the clock. After a day that's dated too late by mistake, the days up to

@@ -115,6 +115,10 @@ store, so it should report all the room that it has. What its own bids won takes
 as many whole crates of a load as still fit, and a load without crates only if all of it fits. The rest
 is listed as unclaimed or left over.
 
+**It can't have a load for the price of a crate.** It's handed none of a load if its own bid won some
+of it, and a bid for that load with a later turn then lost because "a higher or earlier bid won". A lost
+bid that it's itself in doesn't count. The crates are listed as left over, and use none of its room.
+
 The name lasts for that day alone, and isn't saved. One that isn't in the network is a mistake in the
 file, and null is the same as none.
 

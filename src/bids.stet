@@ -273,6 +273,10 @@ pub fn SealedBid.lot_kg(self) -> i128 {
   @pickups.sum(pickup => i128(pickup.kg))
 }
 
+pub fn SealedBid.has_last_resort(self, day: Day) -> Bool {
+  @pickups.any(pickup => day.last_resort == pickup.kitchen)
+}
+
 // Returns the pickups that this bid leads to if it wins this many lots.
 internal fn SealedBid.pickups_for(self, lots: Lots) -> List<Pickup> {
   proved require every one in @pickups {

@@ -55,7 +55,7 @@ pub fn hand_over(ledger: Ledger) -> Unwon {
   kitchen = ledger.day.last_resort else return unwon
 
   var room = copy ledger.accounts[kitchen].room_left
-  names = ledger.day.loads.keys()
+  names = ledger.offered_loads()
   for at, name in names {
     invariant unwon.adds_up(ledger) and rules.handovers_are_allowed(unwon.handovers, network, day)
     invariant room.dry == rules.spare_room(kitchen, :dry, pickups, unwon.handovers, day)

@@ -49,6 +49,11 @@ pub type Ledger {
   pub readonly cut_short: List<ShortBid> = [],
   pub readonly kg_left: Map<Name, Capacity>,
   met_requests: Set<Name> = Set(),
+  // The loads that the last resort's own bids have won some of.
+  won_by_last_resort: Set<Name> = Set(),
+  // Those for which other kitchens' bid then found too little left. The last resort is handed none
+  // of these, or it could have a whole load for the price of a crate.
+  withheld: Set<Name> = Set(),
 }
   claim @day.is_valid_for(@network)
   claim @accounts.keys() == @network.kitchens.keys()
@@ -134,6 +139,11 @@ pub fn allocate(network: Network, day: Day, bids: [SealedBid]) -> Ledger {
   ledger
 }
 
+// The loads whose remains the last resort may be handed, in the day's order.
+pub fn Ledger.offered_loads(self) -> List<Name> {
+  @day.loads.keys().filter(name => not @withheld.has(name))
+}
+
 pub fn in_turn(bids: [SealedBid]) -> List<SealedBid> {
   claim never panics
   claim rules.is_in_turn(result, bids)
@@ -166,6 +176,7 @@ fn Ledger.decide(edit self, bid: SealedBid) {
 
   if @obstacle(bid, bid.min_lots) is some(obstacle) {
     @lost_bids.push(LostBid { request: bid.request, load: bid.load, obstacle })
+    if obstacle is :load_taken and @is_behind_last_resort(bid) { @withheld.add(bid.load) }
     return
   }
 
@@ -181,6 +192,12 @@ fn Ledger.decide(edit self, bid: SealedBid) {
   }
 
   @award(bid, won)
+  if bid.has_last_resort(@day) { @won_by_last_resort.add(bid.load) }
+}
+
+// True if the last resort has already won some of this bid's load, and isn't in the bid.
+fn Ledger.is_behind_last_resort(self, bid: SealedBid) -> Bool {
+  @won_by_last_resort.has(bid.load) and not bid.has_last_resort(@day)
 }
 
 // Returns the most lots that a bid can have, given that it can have its minimum. If it asked for

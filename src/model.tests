@@ -736,7 +736,6 @@ test "busy days agree with the model, and reach every kind of refusal, loss and 
   expect obstacles.filter(obstacle => not seen.obstacles.has(obstacle)) == []
   expect limits.filter(limit => not seen.limits.has(limit)) == []
   expect Offer.all.filter(offer => not seen.offers.has(offer)) == []
-  expect Set.of(seen.rivals.map(rival => (rival.is_later, rival.has_last_resort))).size == 4
   expect seen.leftovers.any(leftover => 1 < leftover.kg and leftover.crates < leftover.kg)
   expect Storage.all.all(storage => seen.wins.any(((_, load, _)) => load.storage == storage))
   expect seen.wins.any(
@@ -749,4 +748,28 @@ test "busy days agree with the model, and reach every kind of refusal, loss and 
   expect seen.wins.any(((winner, load, network)) => {
     load.contains.size > 1 and network.kitchens[winner.pickups[0].kitchen].excludes.size > 1
   })
+}
+
+// Busy days seldom have the last resort win a crate of a load that others want whole. These have a
+// last resort and crates throughout, and their part bids are for one crate.
+fn contested_run(edit rng: Rng) -> RunPlan {
+  var run = RunPlan { ..busy_run(edit rng), small_kitchen_meals: none }
+  for edit day in run.days {
+    day.last_resort = rng.below(4)
+    for edit load in day.loads { load = LoadPlan { ..load, kg: 4, crate_kg: 1 } }
+    for edit bid in day.bids {
+      if bid.part is not none { bid.part = PartPlan { crates: 1, min_crates: 1 } }
+    }
+  }
+
+  run
+}
+
+test "days when the last resort bids against others agree with the model" {
+  var rng = random.new(2), seen = Seen {}
+  for _ in 0..200 { compare_with_model(contested_run(edit rng), edit seen) }
+
+  // Bids lost both before and after its win, with it in them and without.
+  expect Set.of(seen.rivals.map(rival => (rival.is_later, rival.has_last_resort))).size == 4
+  expect seen.offers.count(offer => offer == :withheld) >= 20
 }
