@@ -223,9 +223,13 @@ of [src/rules.stet](src/rules.stet). "Higher" and "lower" mean a bid's rank.
   little food, room or points once the winners that rank at least as high have had theirs.
 - Only the day's last resort gets food with no bid, so nobody does on a day that names none. It takes
   the loads in the day's order, and as much of each as it can. It leaves food behind only if it has
-  excluded it, or has no room left for one crate of it (or for all of a load without crates).
+  excluded it, has no room left for one crate of it (or for all of a load without crates), or is
+  stopped by the next rule.
+- It's handed none of a load if its own bid won some, and a later bid for that load, which it isn't in,
+  lost because "a higher or earlier bid won". So if it outbids other kitchens for part of a load that
+  they wanted whole, and their request wins nothing, it doesn't get the rest for nothing.
 - No bid loses or is cut short because of what the last resort is handed. But its own bids count like
-  anyone's. By winning one crate it can make a whole bid lose, and then be handed the rest for nothing.
+  anyone's, so by winning one crate it can still make a whole bid lose.
 
 **Points**
 

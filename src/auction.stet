@@ -135,14 +135,12 @@ pub fn Auction.settle(take self) -> Settlement {
   )
   claim rules.handovers_are_allowed(result.handovers, network, day)
   claim rules.spoiling_a_bid_gains_nothing(old @bids, result.pickups, result.handovers, day)
-  claim rules.nothing_usable_stays_behind(result.pickups, result.handovers, network, day)
-  claim rules.each_load_is_offered_in_turn(
-    day.loads.keys(),
-    result.pickups,
-    result.handovers,
-    network,
-    day,
-  )
+  claim {
+    offered = rules.offered_loads(ledger.in_turn(old @bids), result.pickups, result.lost_bids, day)
+    rules.each_load_is_offered_in_turn(offered, result.pickups, result.handovers, network, day)
+      and rules.nothing_usable_stays_behind(offered, result.pickups, result.handovers, network, day)
+  }
+
   claim rules.statements_add_up(result, network)
   claim rules.returns_follow_meals(result, network, day)
   claim rules.returns_are_rounded_fairly(result, day)

@@ -1,9 +1,9 @@
 // Hands what nobody won to the day's kitchen of last resort. It only reads the ledger, so it can't
 // change a bid's result or a balance.
 import ./bids { Pickup }
-import ./day { Capacity, Kilograms, Load }
+import ./day { Capacity, Day, Kilograms, Load }
 import ./ledger { Ledger }
-import ./network { Name }
+import ./network { Name, Network }
 import ./rules
 
 // What the last resort collects of one load, with no bid, price or bonus.
@@ -31,33 +31,34 @@ spec fn is_whole(kg: Int, load: Load) -> Bool {
   if load.crate_kg is not none { rules.is_whole_crates(kg, load) } else { kg == 0 or kg == load.kg }
 }
 
-// Like any kitchen, the last resort gets no food that it has excluded or has no room left for.
+// Like any kitchen, the last resort gets no food that it has excluded or has no room left for. Nor
+// does it get any of a load that the ledger withholds.
 pub fn hand_over(ledger: Ledger) -> Unwon {
   proved require ledger.awards_each_once()
   spec network = ledger.network
   spec day = ledger.day
   spec pickups = ledger.pickups
+  spec offered = ledger.offered_loads()
 
   claim result.adds_up(ledger)
   claim rules.handovers_are_allowed(result.handovers, network, day)
   claim rules.everything_can_be_stored(pickups, result.handovers, day)
-  claim rules.nothing_usable_stays_behind(pickups, result.handovers, network, day)
-  claim rules.each_load_is_offered_in_turn(
-    day.loads.keys(),
-    pickups,
-    result.handovers,
-    network,
-    day,
-  )
+  claim every handover in result.handovers { not ledger.withheld.has(handover.load) }
+  claim rules.nothing_usable_stays_behind(offered, pickups, result.handovers, network, day)
+  claim rules.each_load_is_offered_in_turn(offered, pickups, result.handovers, network, day)
 
   proof bids_leave_whole_crates(ledger)
   var unwon = Unwon { kg_left: ledger.kg_left }
-  kitchen = ledger.day.last_resort else return unwon
+  kitchen = ledger.day.last_resort else {
+    proof every_load_is_passed_over(offered, pickups, network, day)
+    return unwon
+  }
 
   var room = copy ledger.accounts[kitchen].room_left
   names = ledger.offered_loads()
   for at, name in names {
     invariant unwon.adds_up(ledger) and rules.handovers_are_allowed(unwon.handovers, network, day)
+    invariant every handover in unwon.handovers { not ledger.withheld.has(handover.load) }
     invariant room.dry == rules.spare_room(kitchen, :dry, pickups, unwon.handovers, day)
     invariant room.chilled == rules.spare_room(kitchen, :chilled, pickups, unwon.handovers, day)
     invariant room.frozen == rules.spare_room(kitchen, :frozen, pickups, unwon.handovers, day)
@@ -97,6 +98,11 @@ fn kg_that_fits(load: Load, kg_left: Capacity, room: Capacity) -> Capacity {
 
   crate_kg = load.crate_kg else return 0
   room / crate_kg * crate_kg
+}
+
+proof fn every_load_is_passed_over(loads: [Name], pickups: [Pickup], network: Network, day: Day) {
+  require day.last_resort is none
+  claim rules.each_load_is_offered_in_turn(loads, pickups, [], network, day)
 }
 
 proof fn bids_leave_whole_crates(ledger: Ledger) {

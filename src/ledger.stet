@@ -1,5 +1,5 @@
 // Decides which bids win, and keeps count of the points and the storage that they use.
-part proofs/awards, proofs/fairness
+part proofs/awards, proofs/fairness, proofs/withholding
 
 import ./bids { Lots, Pickup, SealedBid }
 import ./day { Capacity, Day, Load, Room }
@@ -53,7 +53,7 @@ pub type Ledger {
   won_by_last_resort: Set<Name> = Set(),
   // Those for which other kitchens' bid then found too little left. The last resort is handed none
   // of these, or it could have a whole load for the price of a crate.
-  withheld: Set<Name> = Set(),
+  pub readonly withheld: Set<Name> = Set(),
 }
   claim @day.is_valid_for(@network)
   claim @accounts.keys() == @network.kitchens.keys()
@@ -111,6 +111,9 @@ pub fn allocate(network: Network, day: Day, bids: [SealedBid]) -> Ledger {
     network,
     day,
   )
+  claim result.offered_loads()
+    == rules.offered_loads(in_turn(bids), result.pickups, result.lost_bids, day)
+  claim result.withholds_spoiled(bids)
 
   ranked = in_turn(bids)
   var ledger = Ledger.new(network, day)
@@ -129,13 +132,19 @@ pub fn allocate(network: Network, day: Day, bids: [SealedBid]) -> Ledger {
 
     invariant rules.no_lower_bid_cuts_one_short(ledger.pickups, ranked[..at], network, day)
 
+    // What's withheld from the last resort follows from the results so far.
+    invariant ledger.withholds_by_rule(ranked[..at]) and ledger.withholds_spoiled(ranked[..at])
+
     spec before = ledger
     ledger.decide(bid)
     proof a_turn_is_accounted_for(ranked[..at], bid, before, ledger)
     proof a_turn_keeps_the_rules(ranked[..at], bid, before.pickups, ledger.pickups, network, day)
+    proof a_turn_withholds_by_rule(ranked[..at], bid, before, ledger)
+    proof a_turn_withholds_what_it_spoils(ranked[..at], bid, before, ledger)
   }
 
   proof the_offers_hold(ledger.pickups, day)
+  proof the_rest_are_offered(ranked, ledger)
   ledger
 }
 
@@ -155,7 +164,8 @@ fn Ledger.new(network: Network, day: Day) -> Ledger {
   proved require day.is_valid_for(network)
   claim identical(result.network, network) and identical(result.day, day)
   claim result.pickups.is_empty() and result.lost_bids.is_empty() and result.cut_short.is_empty()
-  claim result.awards_each_once()
+  claim result.awards_each_once() and result.withheld.is_empty()
+  claim result.won_by_last_resort.is_empty()
 
   accounts = Map.of(
     network.kitchens.entry_list(),
@@ -173,6 +183,7 @@ fn Ledger.decide(edit self, bid: SealedBid) {
   claim identical(@network, old @network) and identical(@day, old @day) and @awards_each_once()
   claim is_turn(bid, old @pickups, @pickups, @network, @day)
   claim is_reported(bid, old self, self)
+  claim is_noted(bid, old self, self)
 
   if @obstacle(bid, bid.min_lots) is some(obstacle) {
     @lost_bids.push(LostBid { request: bid.request, load: bid.load, obstacle })
@@ -242,6 +253,10 @@ fn Ledger.obstacle(self, bid: SealedBid, lots: Lots) -> Obstacle? {
   }
 
   claim if result is none { @can_award(bid, lots) }
+  claim (result == :other_choice_won) == @met_requests.has(bid.request)
+  claim if not rules.is_still_there(bid, lots, @pickups, @day) {
+    result == :other_choice_won or result == :load_taken
+  }
 
   if @met_requests.has(bid.request) { return :other_choice_won }
   if bid.lot_kg() * lots > @kg_left[bid.load] { return :load_taken }
@@ -289,6 +304,7 @@ fn Ledger.award(edit self, bid: SealedBid, lots: Lots) {
   proved require bid.min_lots <= lots <= bid.max_lots, @can_award(bid, lots)
   claim identical(@network, old @network) and identical(@day, old @day)
   claim @lost_bids == old @lost_bids and @cut_short == old @cut_short and @awards_each_once()
+  claim @withheld == old @withheld and @won_by_last_resort == old @won_by_last_resort
   claim (old @pickups).is_prefix_of(@pickups)
   claim if (old @pickups).is_prefix_of(@pickups) {
     added = @pickups[(old @pickups).size..]

@@ -215,14 +215,67 @@ pub spec fn could_hand_over_more(
     and kg <= spare_room(kitchen, load.storage, pickups, handovers, day)
 }
 
-// However the food was handed over, none that the last resort could still use goes to waste.
+pub spec fn has_last_resort(pickups: [Pickup], day: Day) -> Bool {
+  any pickup in pickups { day.last_resort == pickup.kitchen }
+}
+
+pub spec fn last_resort_won_some(load: Str, pickups: [Pickup], day: Day) -> Bool {
+  any pickup in pickups { pickup.load == load and day.last_resort == pickup.kitchen }
+}
+
+// Given the results up to and including a bid's turn, this is true if the bid won. Its request has
+// then won, and hasn't yet lost a choice for that reason.
+pub spec fn has_just_won(bid: SealedBid, pickups: [Pickup], lost_bids: [LostBid]) -> Bool {
+  pickups.any(won => won.request == bid.request)
+    and not lost_bids.any(
+      lost => lost.request == bid.request and lost.obstacle is :other_choice_won
+    )
+}
+
+// True if at some turn a bid for this load lost to "a higher or earlier bid", when the last resort
+// had already won some of the load and wasn't in that bid.
+pub spec fn is_withheld(
+  load: Name,
+  turns: [SealedBid],
+  pickups: [Pickup],
+  lost_bids: [LostBid],
+  day: Day,
+) -> Bool {
+  bid = turns.last() else return false
+  earlier = turns[..turns.size - 1]
+  if has_just_won(bid, pickups, lost_bids) {
+    ahead = pickups[..max(pickups.size - bid.pickups.size, 0)]
+    return is_withheld(load, earlier, ahead, lost_bids, day)
+  }
+
+  lost = lost_bids.last() else return false
+  is_kept_from_it = bid.load == load
+    and lost.obstacle is :load_taken
+    and last_resort_won_some(load, pickups, day)
+    and not has_last_resort(bid.pickups, day)
+  is_kept_from_it or is_withheld(load, earlier, pickups, lost_bids[..lost_bids.size - 1], day)
+}
+
+// The loads whose remains the last resort may be handed, in the day's order.
+pub spec fn offered_loads(
+  turns: [SealedBid],
+  pickups: [Pickup],
+  lost_bids: [LostBid],
+  day: Day,
+) -> [Name] {
+  day.loads.keys().filter(load => not is_withheld(load, turns, pickups, lost_bids, day))
+}
+
+// However these loads were handed over, none of them that the last resort could still use goes to
+// waste.
 pub spec fn nothing_usable_stays_behind(
+  loads: [Name],
   pickups: [Pickup],
   handovers: [Handover],
   network: Network,
   day: Day,
 ) -> Bool {
-  every name, _ in day.loads {
+  every name in loads {
     not could_hand_over_more(name, pickups, handovers, network, day)
   }
 }
@@ -249,14 +302,6 @@ pub spec fn each_load_is_offered_in_turn(
     )
   is_passed_over = each_load_is_offered_in_turn(earlier, pickups, handovers, network, day)
   (is_taken or is_passed_over) and not could_hand_over_more(load, pickups, handovers, network, day)
-}
-
-pub spec fn has_last_resort(pickups: [Pickup], day: Day) -> Bool {
-  any pickup in pickups { day.last_resort == pickup.kitchen }
-}
-
-pub spec fn last_resort_won_some(load: Str, pickups: [Pickup], day: Day) -> Bool {
-  any pickup in pickups { pickup.load == load and day.last_resort == pickup.kitchen }
 }
 
 // True if other kitchens bid for all of a load, the last resort outbid them for some of it, and
