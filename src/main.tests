@@ -415,12 +415,51 @@ test "a fund is handed out down to its target, and an empty one needs none" with
     (`"fund": 500, "fund_target": 500,`, [450, 524, 72, 104], 500),
     (`"fund": 500, "fund_target": 0,`, [650, 734, 122, 144], 0),
     (`"fund": 0,`, [450, 524, 72, 104], 0),
+    (`"fund": 0, "fund_target": 0,`, [450, 524, 72, 104], 0),
   )
   with_sample(() => {
     write_file("network", funded(fields))
     expect run_command("network day --next tuesday").exit_code == 0
     expect balances(saved_network("tuesday")) == expected
     expect saved_network("tuesday").fund == fund
+  })
+}
+
+test "a fund that's added by hand to a saved network isn't given away" with scenarios {
+  with_sample(() => {
+    write_file("network", funded(""))
+    expect run_command("network day --next tuesday").exit_code == 0
+    expect balances(saved_network("tuesday")) == [450, 524, 72, 104]
+    expect run_command("tuesday day").exit_code == 0
+
+    saved = read_file("tuesday") else panic("it wasn't saved")
+    write_file("quiet", day_json.cut_text(`"requests"`).0 + `"requests": {}}`)
+    write_file("edited", saved.replace(`"fund": 0`, `"fund": 500`))
+    expect run_command("edited quiet")
+      == failure(1, "edited: a fund above 0 needs a fund_target, the points to keep in it")
+    expect not saved.contains("fund_target")
+
+    write_file("edited", saved.replace(`"fund": 0`, `"fund": 500, "fund_target": 500`))
+    expect run_command("edited quiet --next wednesday").exit_code == 0
+    expect balances(saved_network("wednesday")) == [450, 524, 72, 104]
+    expect saved_network("wednesday").fund == 500
+  })
+}
+
+fn day_without_meals() -> Text {
+  var day = Text(day_json)
+  for meals in [400, 420, 100, 80] { day = day.replace("\"meals\": {meals}", `"meals": 0`) }
+  day
+}
+
+test "points that wait in the fund are saved with a target of 0" with scenarios {
+  with_sample(() => {
+    write_file("network", funded(""))
+    write_file("closed", day_without_meals())
+    expect run_command("network closed --next tuesday").exit_code == 0
+    expect balances(saved_network("tuesday")) == [280, 345, 30, 70]
+    expect read_file("tuesday")?.contains("\"fund\": 425,\n  \"fund_target\": 0,") == true
+    expect run_command("tuesday day").exit_code == 0
   })
 }
 
@@ -436,11 +475,7 @@ test "a fund only shrinks to a target that was written, and what's saved opens a
   if target is some(points) { fields.add("\"fund_target\": {points},") }
   if fund is some(points) { fields.add("\"fund\": {points},") }
 
-  var day = Text(day_json)
-  if not has_meals {
-    for meals in [400, 420, 100, 80] { day = day.replace("\"meals\": {meals}", `"meals": 0`) }
-  }
-
+  day = if has_meals { Text(day_json) } else { day_without_meals() }
   opening = fund else 0
   with_sample(() => {
     write_file("network", funded(fields))
