@@ -3,6 +3,7 @@ import server/scenarios {
   CommandResult, check_all_or_nothing, check_concurrent, read_file, run_command, start_command,
   write_file,
 }
+import time
 import ./samples { two_spellings }
 
 const network_json: Str = embed "../sample/network.json"
@@ -464,6 +465,7 @@ test "points that wait in the fund are saved with a target of 0" with scenarios 
 }
 
 type Amount = Int where 0 <= it <= 1000
+type Days = Int where 1 <= it <= 3
 
 // With no meals, the day's spending stays in the fund, so the saved one can be above its target.
 test "a fund only shrinks to a target that was written, and what's saved opens again" (
@@ -488,6 +490,51 @@ test "a fund only shrinks to a target that was written, and what's saved opens a
       expect opening > 0 and target is none
       expect result.exit_code == 1 and result.stdout.is_empty() and read_file("tuesday") is none
     }
+  })
+}
+
+// The fund starts empty, and points are added by hand to the last file that's saved.
+test "however many days pass, a new fund is kept up to a target that was chosen, or is refused" (
+  target: Amount?,
+  added: Amount,
+  days: Days,
+) with scenarios {
+  with_sample(() => {
+    write_file("0", funded(if target is some(points) { "\"fund_target\": {points}," } else { "" }))
+    write_file("quiet", day_json.cut_text(`"requests"`).0 + `"requests": {}}`)
+    for day in 0..days {
+      expect run_command("{day} quiet --next {day + 1}").exit_code == 0
+    }
+
+    saved = read_file("{days}") else panic("it wasn't saved")
+    write_file("edited", saved.replace(`"fund": 0`, "\"fund\": {added}"))
+    result = run_command("edited quiet --next next")
+    chosen = target else 0
+    if added > 0 and chosen == 0 {
+      expect result.exit_code == 1 and result.stderr.contains("fund_target")
+    } else {
+      expect saved_network("next").fund == min(added, chosen)
+    }
+  })
+}
+
+test "a saved file is the whole network, less a target of 0 for an empty fund" (name: Name)
+    with scenarios {
+  var network = json.decode_strict<Network>(network_json)
+  network.fund = each(0, 50)
+  network.fund_target = each(0, 50)
+  network.small_kitchen_meals = each(none, 0)
+  network.kitchens = Map.of_pairs([(name, network.kitchens["temple"])])
+  reports = "\"reports\": \{{json.quote(name)}: \{\"meals\": 0}}"
+  with_sample(() => {
+    write_file("network", json.encode(network))
+    write_file("day", "\{\"date\": \"2027-01-11\", {reports}, \"loads\": \{}, \"requests\": \{}}")
+    expect run_command("network day --next tuesday").exit_code == 0
+
+    next = Network { ..network, last_settled: time.Date.of(2027, 1, 11) }
+    whole = "{json.pretty(json.encode(next))}\n"
+    expect read_file("tuesday")
+      == whole.replace("\"fund\": 0,\n  \"fund_target\": 0,", `"fund": 0,`)
   })
 }
 
