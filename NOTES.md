@@ -83,5 +83,3 @@ None.
 - A date isn't compared with the clock. After a day that's dated too late by mistake, the days up to
   that date are refused until `last_settled` is corrected by hand.
 - A `date` of null is a mistake in the file. A `last_settled` of null is the same as none.
-- A saved network always gives its `fund_target`, as 0 if the first file had none. So a `fund` that's
-  added to one by hand is handed out, unless the target is raised too.

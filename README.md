@@ -21,7 +21,9 @@ meals each kitchen served. A small command runs one day from two JSON files.
 This prints the pickups, what any last resort gets, the food that's unclaimed or left over, why each
 other bid lost or was cut short, and every kitchen's points, as in
 [sample/printout.txt](sample/printout.txt). `--next` saves the network with its new balances, to use
-as the first file the next day. It never replaces a file.
+as the first file the next day. It never replaces a file. If the fund and its target are both 0, it
+leaves `fund_target` out, so a fund that's added by hand needs one too. A saved file that does say 0,
+as when points were waiting in the fund, hands out whatever is added unless the target is raised.
 
 **The network** ([sample](sample/network.json)) lasts from day to day.
 
@@ -29,7 +31,7 @@ as the first file the next day. It never replaces a file.
 |-|-|
 | `foods` | Every food that may be named, each [spelled one way](#spellings). A name begins with its group, so that excluding `meat` rules out `meat/chicken` too. For that reason, a plain `chicken` can't be listed beside `meat/chicken`, though `soup/chicken` can |
 | `kitchens` | Each kitchen's `points`, and any foods that it `excludes` |
-| `fund`, `fund_target` | Optional. Points kept for bonuses, and the level that spending refills them to. Anything above the target is handed to the kitchens, so a file with a `fund` above 0 has to give its `fund_target`, even if that's 0 |
+| `fund`, `fund_target` | Optional. Points kept for bonuses, and the level that spending refills them to. Anything above the target is handed to the kitchens, so a file with a `fund` above 0 has to give its `fund_target`, even if that's 0. A written target of 0 is taken as meant |
 | `small_kitchen_meals` | Optional. The most meals that a kitchen can report and still bid jointly |
 | `last_settled` | The date of the latest dated day, which settling one records |
 
@@ -277,7 +279,8 @@ itself panics there, before it reaches the auction.
 - That a program can't read the sealed bids, except by the debug print `trace`, or settle a copy.
   [test/sealed.sh](test/sealed.sh) checks that the compiler refuses both.
 - That another project can add the library and use all of its types.
-- That the command refuses a network file with a fund and no `fund_target`.
+- That the command refuses a network file with a fund and no `fund_target`, and saves no target of 0
+  for an empty fund.
 - The command: reading the files, the printout, and saving, including crashes and two runs at once.
 
 Generated runs of days are also compared with an [independent model](src/model.tests), on refusals,

@@ -5,9 +5,11 @@ import cli
 import io
 import json { Json }
 import system
+import time { Date }
 import ./auction { Auction }
 import ./day_file { DayFile, Request }
-import ./network { Name, Network, Points }
+import ./foods { Food }
+import ./network { Kitchen, Meals, Name, Network, Points }
 import ./printout { printout, RefusedRequest }
 
 // Settles a day's bids for donated food, and prints the pickups and the new balances.
@@ -58,9 +60,27 @@ fn read_day(file: cli.File) -> DayFile {
   }
 }
 
+// A Network as it's saved, which can leave out its target.
+data SavedNetwork is Json {
+  foods: List<Food>,
+  kitchens: Map<Name, Kitchen>,
+  fund: Points,
+  fund_target: Points?,
+  small_kitchen_meals: Meals?,
+  last_settled: Date?,
+}
+
+// An empty fund isn't saved with a target of 0, which would hand out any points that were added to
+// it by hand.
+fn to_saved(take network: Network) -> SavedNetwork {
+  Network { foods, kitchens, fund, fund_target, small_kitchen_meals, last_settled } = take network
+  target = if fund == 0 and fund_target == 0 { none } else { some(fund_target) }
+  SavedNetwork { foods, kitchens, fund, fund_target: target, small_kitchen_meals, last_settled }
+}
+
 // It never replaces a file, so running a command twice can't charge the kitchens twice.
 fn save_network(file: cli.File, network: Network) {
-  io.save_new(file.path(), "{json.pretty(json.encode(network))}\n") catch e {
+  io.save_new(file.path(), "{json.pretty(json.encode(to_saved(network)))}\n") catch e {
     fail Failure { exit_code: lost_output, message: "{e}" }
   }
 }

@@ -3,7 +3,6 @@ import server/scenarios {
   CommandResult, check_all_or_nothing, check_concurrent, read_file, run_command, start_command,
   write_file,
 }
-import time
 import ./samples { two_spellings }
 
 const network_json: Str = embed "../sample/network.json"
@@ -531,7 +530,7 @@ test "a saved file is the whole network, less a target of 0 for an empty fund" (
     write_file("day", "\{\"date\": \"2027-01-11\", {reports}, \"loads\": \{}, \"requests\": \{}}")
     expect run_command("network day --next tuesday").exit_code == 0
 
-    next = Network { ..network, last_settled: time.Date.of(2027, 1, 11) }
+    next = Network { ..network, last_settled: Date.of(2027, 1, 11) }
     whole = "{json.pretty(json.encode(next))}\n"
     expect read_file("tuesday")
       == whole.replace("\"fund\": 0,\n  \"fund_target\": 0,", `"fund": 0,`)
