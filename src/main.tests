@@ -1015,3 +1015,39 @@ test "the last resort is handed the rest of the rice if its crate kept it from n
     expect printed.contains("Last resort Kitchen Kg Crates\nrice shelter {crates * 25} {crates}\n")
   })
 }
+
+test "an Arabic name is printed between left-to-right marks, and saved without them"
+    with scenarios {
+  name = "مطبخ النور"
+  marked = "\u{200E}{name}\u{200E}"
+  stdout = """
+    Pickup   Kitchen      Kg  Paid  Bonus
+    rice     {marked}  400   180      0
+    chicken  school      120    90      0
+    chicken  seniors      80    60      0
+    lentils  temple      300   120      0
+    pickles  {marked}  250     0     25
+
+    Unclaimed load
+    yogurt
+
+    Lost bid       Load    Why
+    temple-staple  rice    a higher or earlier bid won
+    temple-yogurt  yogurt  temple has too little room left
+
+    Kitchen     Opening  Spent  Bonus  Returned  Closing
+    temple          400    120      0       170      450
+    {marked}      500    180     25       179      524
+    school          120     90      0        42       72
+    seniors         130     60      0        34      104
+
+    The fund holds 50 points.
+
+    """
+  with_sample(() => {
+    write_file("network", network_json.replace(`"shelter"`, json.quote(name)))
+    write_file("day", day_json.replace(`"shelter"`, json.quote(name)))
+    expect run_command("network day --next tuesday") == CommandResult { stdout }
+    expect saved_network("tuesday").kitchens.keys() == ["temple", name, "school", "seniors"]
+  })
+}
