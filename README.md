@@ -25,6 +25,9 @@ as the first file the next day. It never replaces a file. If the fund and its ta
 leaves `fund_target` out, so a fund that's added by hand needs one too. A saved file that does say 0,
 as when points were waiting in the fund, hands out whatever is added unless the target is raised.
 
+A table's cell that has a right-to-left letter is printed between two invisible U+200E marks, so that
+a viewer keeps the row's numbers under their headings. Saved names don't get the marks.
+
 **The network** ([sample](sample/network.json)) lasts from day to day.
 
 | Field | Meaning |

@@ -1,10 +1,10 @@
 // Writes a settled day as plain-text tables.
-import unicode
 import ./bids { Pickup }
 import ./last_resort { Handover }
 import ./ledger { LostBid, ShortBid }
 import ./network { Name }
 import ./settlement { Leftover, Settlement, Statement }
+import ./tables
 
 pub data RefusedRequest { request: Text, reason: Text }
 
@@ -36,14 +36,8 @@ pub fn printout(settled: Settlement, refused: [RefusedRequest]) -> Text {
 fn section(take headings: List<Text>, take rows: List<List<Text>>, text_columns: Int) -> Text {
   if rows.is_empty() { return "" }
 
-  alignments = List.filled_by(headings.size, at => if at < text_columns {
-    unicode.Align.left
-  } else {
-    unicode.Align.right
-  })
-
   rows.insert(0, headings)
-  unicode.format_table(rows, alignments)
+  tables.lay_out(rows, text_columns)
 }
 
 fn pickups_section(settled: Settlement) -> Text {

@@ -1,3 +1,4 @@
+import unicode
 import ./auction { Auction }
 import ./bids { Refusal }
 import ./ledger { Obstacle }
