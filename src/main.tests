@@ -1051,3 +1051,32 @@ test "an Arabic name is printed between left-to-right marks, and saved without t
     expect saved_network("tuesday").kitchens.keys() == ["temple", name, "school", "seniors"]
   })
 }
+
+// The sample day with a last request of this name, which loses.
+fn with_lost_request(name: Str) -> Text {
+  request = "{json.quote(name)}: [{whole_bid("temple", "rice", 1)}]"
+  day_json.replace("]\n  }\n}", "], {request}}}")
+}
+
+test "a name that's over 80 columns wide leaves the other rows as they were" with scenarios {
+  name = "x".repeat(each(81, 100_000))
+  last_row = "temple has too little room left\n"
+  stdout =
+    sample_printout.replace(last_row, "{last_row}{name}  rice    a higher or earlier bid won\n")
+  with_sample(() => {
+    write_file("day", with_lost_request(name))
+    expect run_command("network day") == CommandResult { stdout }
+  })
+}
+
+test "a name that's 80 columns wide sets its column's width" with scenarios {
+  with_sample(() => {
+    write_file("day", with_lost_request("x".repeat(80)))
+    expect run_command("network day").stdout.contains("""
+      {"Lost bid".pad_end(80)}  Load    Why
+      {"temple-staple".pad_end(80)}  rice    a higher or earlier bid won
+      {"temple-yogurt".pad_end(80)}  yogurt  temple has too little room left
+      {"x".repeat(80)}  rice    a higher or earlier bid won
+      """)
+  })
+}
