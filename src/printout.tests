@@ -217,3 +217,32 @@ test "every character is shown as the library would, and marked if it's a right-
       == library_table([["{mark}{c}{mark}", "b", "c"]], text_columns: 1)
   }
 }
+
+// How many columns wide a cell is.
+table Width  | columns: Int {
+  narrow     | 2
+  wide       | 78
+  at_limit   | 80
+  over_limit | 82
+}
+
+type Widths = List<[Width; 3]> where 1 <= it.size <= 4
+
+test "a cell over 80 columns wide is printed whole, and moves only the rest of its row" (
+  grid: Widths,
+) {
+  // Each unit is two columns wide, however many bytes and characters it has.
+  (unit, mark) = each(("xx", ""), ("e\u{301}e\u{301}", ""), ("米", ""), ("نو", "\u{200E}"))
+  rows = grid.map(row => row.map(width => unit.repeat(width.columns / 2)))
+  widths = List.filled_by(3, at => {
+    grid.map(row => row[at].columns).filter(columns => columns <= 80).max() else headings[at].size
+  })
+
+  marked = rows.map(row => row.map(cell => "{mark}{cell}{mark}"))
+  lines = ([headings] + marked).map(row => {
+    name = unicode.pad_end(row[0], widths[0])
+    "{name}  {unicode.pad_end(row[1], widths[1])}  {unicode.pad_start(row[2], widths[2])}\n"
+  })
+
+  expect section(headings, rows, text_columns: 2) == lines.join("")
+}
