@@ -2,7 +2,7 @@
 // right-to-left name from reversing the rest of its row.
 import unicode
 
-const gap = 2
+const gap = "  "
 const left_to_right_mark = '\u{200E}'
 
 // Returns a line for each row, with no padding at its end. The first `text_columns` are aligned
@@ -18,26 +18,27 @@ pub fn lay_out(take rows: List<List<Text>>, text_columns: Int) -> Text {
   }
 
   var lines = ""
-  for row in rows { add_row(edit lines, row, widths, text_columns) }
+  for row in rows {
+    add_row(edit lines, row, widths, text_columns)
+    lines.push('\n')
+  }
+
   lines
 }
 
 fn add_row(edit lines: Text, row: [Text], widths: [Int], text_columns: Int) {
-  var spaces = 0
-  for at, cell in row {
-    padding = widths[at] - unicode.display_width(cell)
-    if at >= text_columns { spaces += padding }
-    if not cell.is_empty() {
-      for _ in 0..spaces { lines.push(' ') }
-      add_cell(edit lines, cell)
-      spaces = 0
-    }
-
-    if at < text_columns { spaces += padding }
-    spaces += gap
+  last = row.find_last_where(cell => not cell.is_empty()) else return
+  for at, cell in row[..last + 1] {
+    width = widths.get(at) else panic("every column was measured")
+    if at > 0 { lines.add(gap) }
+    if at >= text_columns { add_padding(edit lines, cell, width) }
+    add_cell(edit lines, cell)
+    if at < text_columns and at < last { add_padding(edit lines, cell, width) }
   }
+}
 
-  lines.push('\n')
+fn add_padding(edit lines: Text, cell: Str, width: Int) {
+  for _ in unicode.display_width(cell)..width { lines.push(' ') }
 }
 
 fn add_cell(edit lines: Text, cell: Str) {
