@@ -38,7 +38,8 @@ None.
   compared with that day's report, so a big kitchen that was closed counts as small.
 - A request can name any kitchen. Whoever gathers the requests checks that the kitchens agreed to them.
 - An either-or request may hold bids from different kitchens.
-- Names have no length limit, and the printout pads every row to the longest.
+- A cell's width is in a terminal's columns, so 41 Chinese characters are over the 80 that can set a
+  column's width. A reason that names a kitchen is one cell, for its width and for its U+200E marks.
 - Of two equal bids, the one submitted first wins. In a file, that's the one written first.
 - An either-or request tries its highest bid first, whatever order they're listed in.
 - A kitchen may bid more in all than it can pay for or store. Its higher bids come first.

@@ -26,7 +26,9 @@ leaves `fund_target` out, so a fund that's added by hand needs one too. A saved 
 as when points were waiting in the fund, hands out whatever is added unless the target is raised.
 
 A table's cell that has a right-to-left letter is printed between two invisible U+200E marks, so that
-a viewer keeps the row's numbers under their headings. Saved names don't get the marks.
+a viewer keeps the row's numbers under their headings. Saved names don't get the marks. Names have no
+length limit, but a cell that's more than 80 columns wide doesn't set its column's width. It's printed
+whole, and pushes the rest of its own row to the right.
 
 **The network** ([sample](sample/network.json)) lasts from day to day.
 

@@ -1,6 +1,9 @@
 // Lays out plain-text tables. `unicode.format_table` won't do, since it drops the marks that keep a
-// right-to-left name from reversing the rest of its row.
+// right-to-left name from reversing the rest of its row, and pads a column to any width.
 import unicode
+
+// A wider cell doesn't set its column's width, and pushes the rest of its own row to the right.
+const max_column_width = 80
 
 const gap = "  "
 const left_to_right_mark = '\u{200E}'
@@ -13,7 +16,8 @@ pub fn lay_out(take rows: List<List<Text>>, text_columns: Int) -> Text {
     widths.grow_to(row.size, 0)
     for at, edit cell in row {
       make_safe(edit cell)
-      widths[at] = max(widths[at], unicode.display_width(cell))
+      width = unicode.display_width(cell)
+      if width <= max_column_width { widths[at] = max(widths[at], width) }
     }
   }
 

@@ -55,6 +55,10 @@ BEGIN {
   for (r = 0; r < requests; r++) {
     printf "%s\"r%d\": [%s%s]\n", r ? "," : "", r, bid(r), r % 2 ? "" : "," bid(r)
   }
+  # k0 has excluded this load, so a name of 100,000 letters is among the lost bids.
+  printf ",\""
+  for (letter = 0; letter < 100000; letter++) printf "x"
+  printf "\": [{\"load\": \"l0\", \"shares\": [%s]}]\n", share(0, 1, 100)
   print "}}"
 }' > day.json
 
@@ -73,6 +77,9 @@ test "$(kg_in out)" = $((loads * 100))
 
 awk '/^l[0-9]/ && $5 > 0 { paid = 1 } END { exit !paid }' out
 if grep '^Refused' out; then exit 1; fi
+
+# No other row is padded to match the long name.
+test "$(awk 'length > 200' out | wc -l)" = 1
 
 if [ "$crate_kg" != 0 ]; then
   grep -q '^Left over' out
