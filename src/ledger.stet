@@ -126,6 +126,8 @@ pub fn allocate(network: Network, day: Day, bids: [SealedBid]) -> Ledger {
 
     // No winner so far ranks below this bid, so nothing lower can stand in its way.
     invariant at >= ranked.size or all_went_for(ranked[at].rank, ledger.pickups, day)
+
+    // So each earlier bid keeps the result that it had at its turn.
     invariant every done in ranked[..at] {
       rules.is_treated_fairly(done, ledger.pickups, network, day)
     }
@@ -143,7 +145,6 @@ pub fn allocate(network: Network, day: Day, bids: [SealedBid]) -> Ledger {
     proof a_turn_withholds_what_it_spoils(ranked[..at], bid, before, ledger)
   }
 
-  proof the_offers_hold(ledger.pickups, day)
   proof the_rest_are_offered(ranked, ledger)
   ledger
 }

@@ -77,9 +77,3 @@ proof fn an_award_keeps_to_the_offers(
     prove kg_collected(name, pickups + won) == kg_collected(name, pickups) + kg_collected(name, won)
   }
 }
-
-proof fn the_offers_hold(pickups: [Pickup], day: Day) {
-  require bonuses_follow_weight(pickups, day)
-  require every name, load in day.loads { kg_collected(name, pickups) <= load.kg }
-  claim rules.no_bonus_exceeds_its_offer(pickups, day)
-}

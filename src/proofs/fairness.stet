@@ -132,9 +132,9 @@ proof fn a_lower_award_unblocks_nothing(
   }
 
   an_award_is_ahead_or_behind(won, winner, earlier.rank, pickups, day)
+  an_award_is_priced_by_its_rank(won, winner, network, day)
 
   // If the earlier bid asked for a bonus, so does the lower one, which can't then help to fund it.
-  an_award_is_priced_by_its_rank(won, winner, network, day)
   prove rules.points_of(earlier.pickups) >= 0 or rules.points_of(won) <= 0
   if rules.is_blocked(earlier, lots, before, network, day) {
     a_bid_stays_blocked(earlier, lots, before, won, network, day)
