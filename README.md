@@ -286,11 +286,13 @@ itself panics there, before it reaches the auction.
 - That another project can add the library and use all of its types.
 - That the command refuses a network file with a fund and no `fund_target`, and saves no target of 0
   for an empty fund.
-- The command: reading the files, the printout, and saving, including crashes and two runs at once.
+- The command: reading the files, the printout with its marks and widths, and saving, including crashes
+  and two runs at once.
 
 Generated runs of days are also compared with an [independent model](src/model.tests), on refusals,
 pickups, what the last resort gets, leftovers, bids that were lost or cut short, and balances. One test
-checks that they reach every kind of refusal and loss.
+checks that they reach every kind of refusal and loss, and another has the last resort bid for single
+crates against other kitchens.
 
 A day of 100,000 kitchens, 400,000 loads and 2 million requests took 16 seconds and 2.8 GB, with crates
 or without. Naming a last resort made no difference that could be measured.
