@@ -1,7 +1,7 @@
-import ./samples { crated_day, crates, joint, sample_day, sample_network, solo }
+import ./fixtures { crated_day, crates, fixture_day, fixture_network, joint, solo }
 
-fn seal(bid: Bid) -> SealedBid { bid.seal("a", sample_network(), sample_day()) }
-fn seal_crated(bid: Bid) -> SealedBid { bid.seal("a", sample_network(), crated_day()) }
+fn seal(bid: Bid) -> SealedBid { bid.seal("a", fixture_network(), fixture_day()) }
+fn seal_crated(bid: Bid) -> SealedBid { bid.seal("a", fixture_network(), crated_day()) }
 
 test "a bid is for the whole load" {
   expect seal(solo("school", "milk", 7)).pickups
@@ -29,11 +29,11 @@ test "a kitchen can't be its own partner" {
 }
 
 test "only small kitchens can bid jointly, but any can bid alone" {
-  network = Network { ..sample_network(), small_kitchen_meals: 300 }
-  _ = joint("rice", [("school", 50, 1), ("temple", 50, 1)]).seal("a", network, sample_day())
-  _ = solo("shelter", "rice", 1).seal("a", network, sample_day())
+  network = Network { ..fixture_network(), small_kitchen_meals: 300 }
+  _ = joint("rice", [("school", 50, 1), ("temple", 50, 1)]).seal("a", network, fixture_day())
+  _ = solo("shelter", "rice", 1).seal("a", network, fixture_day())
   expect joint("rice", [("school", 50, 1), ("shelter", 50, 1)])
-    .seal("a", network, sample_day()) fails :not_small("shelter")
+    .seal("a", network, fixture_day()) fails :not_small("shelter")
 }
 
 test "a bid can ask for no more of a bonus than its load offers" {
@@ -91,7 +91,7 @@ test "a part bid's bonus is limited as if it were for every crate" {
 }
 
 test "a kitchen needn't be small to bid for part of a load" {
-  network = Network { ..sample_network(), small_kitchen_meals: 0 }
+  network = Network { ..fixture_network(), small_kitchen_meals: 0 }
   _ = crates("shelter", "rice", 1, at: 1).seal("a", network, crated_day())
 }
 

@@ -1,4 +1,4 @@
-import ./samples { sample_day, sample_network }
+import ./fixtures { fixture_day, fixture_network }
 
 test "each kind of storage has its own room" {
   room = Room { dry: 1, chilled: 2, frozen: 3 }
@@ -6,33 +6,33 @@ test "each kind of storage has its own room" {
 }
 
 test "the reports have to match the network's kitchens" {
-  var day = sample_day()
-  day.validate(sample_network())
+  var day = fixture_day()
+  day.validate(fixture_network())
 
   day.reports["stranger"] = Report { meals: 1 }
-  expect day.validate(sample_network()) fails :unexpected_report("stranger")
+  expect day.validate(fixture_network()) fails :unexpected_report("stranger")
 
   day.reports.swap_remove("school")
-  expect day.validate(sample_network()) fails :missing_report("school")
+  expect day.validate(fixture_network()) fails :missing_report("school")
 }
 
 test "a load of a misspelled food is refused" {
-  var day = sample_day()
+  var day = fixture_day()
   day.loads["stew"].contains = ["beans", "pork"]
-  expect day.validate(sample_network()) fails :unlisted_food("pork")
+  expect day.validate(fixture_network()) fails :unlisted_food("pork")
 }
 
 test "the meals have to fit in an Int" {
-  var day = sample_day()
+  var day = fixture_day()
   day.reports["school"].meals = Int.max_value()
-  expect day.validate(sample_network()) fails :too_many_meals
+  expect day.validate(fixture_network()) fails :too_many_meals
 }
 
 test "a crate has to weigh at least 1 kg, and divide its load" {
-  var day = sample_day()
+  var day = fixture_day()
   day.loads["rice"].crate_kg = each(1, 25, 100)
-  day.validate(sample_network())
+  day.validate(fixture_network())
 
   day.loads["rice"].crate_kg = each(30, 200, 0, -1, -25, Int.min_value())
-  expect day.validate(sample_network()) fails :uneven_crates("rice")
+  expect day.validate(fixture_network()) fails :uneven_crates("rice")
 }

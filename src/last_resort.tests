@@ -1,7 +1,7 @@
 import ./auction { Auction }
 import ./bids { Bid }
 import ./day { Day, DayError, Room }
-import ./samples { crated_day, crates, joint, sample_network, solo }
+import ./fixtures { crated_day, crates, fixture_network, joint, solo }
 import ./settlement { Leftover, Settlement }
 
 const ample = Room { dry: 1000, chilled: 1000, frozen: 1000 }
@@ -13,7 +13,7 @@ fn day_with(kitchen: Name, room: Room) -> Day {
 }
 
 fn settle(day: Day, bids: [Bid] = []) -> Settlement {
-  var auction = Auction.open(sample_network(), day)
+  var auction = Auction.open(fixture_network(), day)
   for at, bid in bids { auction.submit("r{at}", [bid]) }
   auction.settle()
 }
@@ -39,7 +39,7 @@ test "it earns no bonus, even for a load that it asked one for" {
   settled = settle(day_with("shelter", ample), [solo("shelter", "beans", -20)])
   expect handed_over(settled).has("beans 100")
   expect settled.lost_bids.map(lost => lost.obstacle) == [:bonus_unfunded]
-  expect settled.next == sample_network()
+  expect settled.next == fixture_network()
 }
 
 test "food that it has excluded stays behind" {
@@ -122,7 +122,7 @@ test "the most crates that an Int holds aren't counted one at a time" {
 
 test "no auction opens with a last resort that isn't in the network" {
   name = each("depot", "Shelter")
-  expect Auction.open(sample_network(), Day {
+  expect Auction.open(fixture_network(), Day {
     ..crated_day(),
     last_resort: name,
   }) fails DayError.unknown_last_resort(name)

@@ -1,13 +1,13 @@
 import ./bids { Bid }
-import ./samples { crated_day, crates, joint, sample_day, sample_network, solo }
+import ./fixtures { crated_day, crates, fixture_day, fixture_network, joint, solo }
 
 // Makes each bid a request of its own, named by its position.
 fn allocate_on(day: Day, bids: [Bid]) -> Ledger {
-  sealed = List.filled_by(bids.size, at => bids[at].seal("{at}", sample_network(), day))
-  allocate(sample_network(), day, sealed)
+  sealed = List.filled_by(bids.size, at => bids[at].seal("{at}", fixture_network(), day))
+  allocate(fixture_network(), day, sealed)
 }
 
-fn allocate_sample(bids: [Bid]) -> Ledger { allocate_on(sample_day(), bids) }
+fn allocate_plain(bids: [Bid]) -> Ledger { allocate_on(fixture_day(), bids) }
 fn allocate_crated(bids: [Bid]) -> Ledger { allocate_on(crated_day(), bids) }
 
 fn Ledger.wins(self) -> List<Text> {
@@ -17,22 +17,22 @@ fn Ledger.wins(self) -> List<Text> {
 fn Ledger.obstacles(self) -> List<Obstacle> { @lost_bids.map(lost => lost.obstacle) }
 
 test "the highest bid wins, and only the winner pays" {
-  ledger = allocate_sample([solo("temple", "rice", 20), solo("shelter", "rice", 21)])
+  ledger = allocate_plain([solo("temple", "rice", 20), solo("shelter", "rice", 21)])
   expect ledger.wins() == ["shelter rice 21"]
   expect ledger.lost_bids == [LostBid { request: "0", load: "rice", obstacle: :load_taken }]
   expect ledger.pool == 21 and ledger.accounts["temple"].spent == 0
 }
 
 test "the earlier of two equal bids wins" {
-  ledger = allocate_sample([solo("temple", "rice", 20), solo("shelter", "rice", 20)])
+  ledger = allocate_plain([solo("temple", "rice", 20), solo("shelter", "rice", 20)])
   expect ledger.wins() == ["temple rice 20"]
 }
 
 test "a kitchen can spend all that it holds, and its higher bid has the first call on it" {
-  ledger = allocate_sample([solo("temple", "milk", 40), solo("temple", "rice", 60)])
+  ledger = allocate_plain([solo("temple", "milk", 40), solo("temple", "rice", 60)])
   expect ledger.wins() == ["temple rice 60", "temple milk 40"]
 
-  short = allocate_sample([
+  short = allocate_plain([
     solo("temple", "milk", 41),
     solo("temple", "rice", 60),
     solo("school", "milk", 1),
@@ -43,25 +43,25 @@ test "a kitchen can spend all that it holds, and its higher bid has the first ca
 }
 
 test "a load that a kitchen has excluded goes to the next bidder" {
-  ledger = allocate_sample([solo("temple", "stew", 90), solo("shelter", "stew", 0)])
+  ledger = allocate_plain([solo("temple", "stew", 90), solo("shelter", "stew", 0)])
   expect ledger.wins() == ["shelter stew 0"]
   expect ledger.obstacles() == [:excluded_food("temple")]
 }
 
 test "a kitchen's wins add up against its room" {
-  expect allocate_sample([solo("temple", "rice", 2), solo("temple", "beans", 1)]).wins().size == 2
+  expect allocate_plain([solo("temple", "rice", 2), solo("temple", "beans", 1)]).wins().size == 2
 
-  ledger = allocate_sample([solo("shelter", "rice", 2), solo("shelter", "beans", 1)])
+  ledger = allocate_plain([solo("shelter", "rice", 2), solo("shelter", "beans", 1)])
   expect ledger.wins() == ["shelter rice 2"]
   expect ledger.obstacles() == [:short_of_room("shelter")]
 }
 
 test "room of another kind doesn't help" {
-  expect allocate_sample([solo("shelter", "milk", 5)]).obstacles() == [:short_of_room("shelter")]
+  expect allocate_plain([solo("shelter", "milk", 5)]).obstacles() == [:short_of_room("shelter")]
 }
 
 test "kitchens win together what neither could win alone, and each pays its own share" {
-  ledger = allocate_sample([
+  ledger = allocate_plain([
     solo("shelter", "rice", 100),
     joint("rice", [("school", 60, 30), ("temple", 40, 71)]),
   ])
@@ -72,12 +72,12 @@ test "kitchens win together what neither could win alone, and each pays its own 
 }
 
 test "a lower bid doesn't take the room that a kitchen's higher one needs" {
-  ledger = allocate_sample([solo("shelter", "beans", 1), solo("shelter", "rice", 2)])
+  ledger = allocate_plain([solo("shelter", "beans", 1), solo("shelter", "rice", 2)])
   expect ledger.wins() == ["shelter rice 2"]
 }
 
 test "a joint bid ranks by its whole price, and not by a kitchen's share" {
-  ledger = allocate_sample([
+  ledger = allocate_plain([
     solo("shelter", "beans", 50),
     joint("rice", [("shelter", 60, 1), ("temple", 40, 50)]),
   ])
@@ -87,7 +87,7 @@ test "a joint bid ranks by its whole price, and not by a kitchen's share" {
 }
 
 test "a joint bid loses whole if one partner can't take its share" {
-  ledger = allocate_sample([
+  ledger = allocate_plain([
     joint("rice", [("temple", 39, 5), ("school", 61, 5)]),
     joint("rice", [("temple", 50, 5), ("school", 50, Int.max_value())]),
     joint("stew", [("school", 40, 1), ("temple", 40, 1)]),
@@ -99,7 +99,7 @@ test "a joint bid loses whole if one partner can't take its share" {
 }
 
 test "the smallest bonus wins, and is paid from the day's spending" {
-  ledger = allocate_sample([
+  ledger = allocate_plain([
     solo("temple", "beans", -9),
     solo("shelter", "beans", -8),
     solo("school", "milk", 8),
@@ -110,7 +110,7 @@ test "the smallest bonus wins, and is paid from the day's spending" {
 }
 
 test "no bonus is paid for a load that someone will take for nothing" {
-  ledger = allocate_sample([
+  ledger = allocate_plain([
     solo("temple", "beans", -1),
     solo("shelter", "beans", 0),
     solo("school", "milk", 8),
@@ -119,12 +119,12 @@ test "no bonus is paid for a load that someone will take for nothing" {
 }
 
 test "a bonus isn't paid with points that don't exist" {
-  ledger = allocate_sample([solo("shelter", "beans", -9), solo("school", "milk", 8)])
+  ledger = allocate_plain([solo("shelter", "beans", -9), solo("school", "milk", 8)])
   expect ledger.obstacles() == [:bonus_unfunded]
 }
 
 test "a bonus can't be spent on the day that it's earned" {
-  ledger = allocate_sample([
+  ledger = allocate_plain([
     solo("temple", "beans", -5),
     solo("temple", "milk", 101),
     solo("shelter", "rice", 9),

@@ -3,7 +3,7 @@ import server/scenarios {
   CommandResult, check_all_or_nothing, check_concurrent, read_file, run_command, start_command,
   write_file,
 }
-import ./samples { two_spellings }
+import ./fixtures { balances, two_spellings }
 
 const network_json: Str = embed "../sample/network.json"
 const day_json: Str = embed "../sample/day.json"
@@ -31,8 +31,6 @@ fn dated(date: Str) -> Text {
 fn saved_network(file: Str) -> Network {
   json.decode_strict<Network>(read_file(file) else panic("it wasn't saved"))
 }
-
-fn balances(network: Network) -> List<Int> { network.kitchens.map((_, kitchen) => kitchen.points) }
 
 test "the sample day" with scenarios {
   with_sample(() => {

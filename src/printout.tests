@@ -1,11 +1,11 @@
 import unicode
 import ./auction { Auction }
 import ./bids { Refusal }
+import ./fixtures { crated_day, crates, fixture_day, fixture_network, joint, solo }
 import ./ledger { Obstacle }
-import ./samples { crated_day, crates, joint, sample_day, sample_network, solo }
 
 test "a day is printed as tables" {
-  var auction = Auction.open(sample_network(), sample_day())
+  var auction = Auction.open(fixture_network(), fixture_day())
   auction.submit("dinner", [solo("temple", "stew", 60), solo("temple", "rice", 50)])
   auction.submit("haul", [solo("shelter", "beans", -10)])
   refused = [RefusedRequest { request: "treat", reason: "cake isn't on offer today" }]
@@ -36,7 +36,7 @@ test "a day is printed as tables" {
 }
 
 test "on a day with crates, each pickup shows how many it has" {
-  var auction = Auction.open(sample_network(), crated_day())
+  var auction = Auction.open(fixture_network(), crated_day())
   auction.submit("a", [joint("rice", [("temple", 70, 5), ("school", 30, 5)])])
   auction.submit("b", [solo("shelter", "stew", 2)])
   auction.submit("c", [solo("school", "milk", 1)])
@@ -52,13 +52,13 @@ test "on a day with crates, each pickup shows how many it has" {
 }
 
 test "the column of crates is there even if no load with crates was taken" {
-  var auction = Auction.open(sample_network(), crated_day())
+  var auction = Auction.open(fixture_network(), crated_day())
   auction.submit("a", [solo("school", "milk", 1)])
   expect printout(auction.settle(), []).starts_with("Pickup  Kitchen  Kg  Paid  Bonus  Crates\n")
 }
 
 test "what's left over is printed in the day's order, and what's cut short in turn" {
-  var auction = Auction.open(sample_network(), crated_day())
+  var auction = Auction.open(fixture_network(), crated_day())
   auction.submit("lunch", [crates("school", "rice", 8, at: 0)])
   auction.submit("dinner", [crates("school", "stew", 3, at: 20), solo("school", "milk", 1)])
   refused = [RefusedRequest { request: "treat", reason: "milk has no crates" }]
@@ -99,7 +99,7 @@ test "what's left over is printed in the day's order, and what's cut short in tu
 test "what the last resort gets is printed between the pickups and what stays behind" {
   var day = crated_day()
   day.last_resort = "school"
-  var auction = Auction.open(sample_network(), day)
+  var auction = Auction.open(fixture_network(), day)
   auction.submit("a", [solo("shelter", "stew", 0)])
 
   expect printout(auction.settle(), []).starts_with("""
@@ -120,7 +120,7 @@ test "what the last resort gets is printed between the pickups and what stays be
 }
 
 test "a name can't add a line to the printout" {
-  settled = Auction.open(sample_network(), sample_day()).settle()
+  settled = Auction.open(fixture_network(), fixture_day()).settle()
   text = printout(settled, [RefusedRequest { request: "a\nb", reason: "c\nd" }])
   expect text.contains("a\u{FFFD}b") and text.contains("c\u{FFFD}d")
 }

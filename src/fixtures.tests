@@ -1,4 +1,5 @@
-// A small network and a day's loads, which the other tests share.
+// A network and a day that are built in code, and the helpers that tests share. These aren't the
+// files in sample/, which the tests of the command use and call the sample network and day.
 import ./bids { Bid, Share }
 import ./day { Day, Load, Report, Room }
 import ./network { Kitchen, Name, Network }
@@ -14,7 +15,11 @@ pub fn joint(load: Name, shares: [(Str, Int, Int)]) -> Bid {
   Bid { load, shares: shares.map(((kitchen, kg, points)) => Share { kitchen, points, kg }) }
 }
 
-pub fn sample_network() -> Network {
+pub fn balances(network: Network) -> List<Int> {
+  network.kitchens.map((_, kitchen) => kitchen.points)
+}
+
+pub fn fixture_network() -> Network {
   Network {
     foods: ["rice", "beans", "dairy", "meat", "meat/pork"],
     kitchens: Map.of_pairs([
@@ -38,7 +43,7 @@ pub const two_spellings: List<(Text, Text)> = [
   ("pork", "po\u{AD}rk"),
 ]
 
-pub fn sample_day() -> Day {
+pub fn fixture_day() -> Day {
   Day {
     reports: Map.of_pairs([
       ("temple", Report { meals: 300, room: Room { dry: 200, chilled: 50, frozen: 100 } }),
@@ -56,7 +61,7 @@ pub fn sample_day() -> Day {
 
 // The same day, with 10 crates of rice, 5 of beans and 4 of stew. The milk has none.
 pub fn crated_day() -> Day {
-  var day = sample_day()
+  var day = fixture_day()
   for (load, crate_kg) in [("rice", 10), ("beans", 20), ("stew", 20)] {
     day.loads[load].crate_kg = crate_kg
   }
