@@ -3,13 +3,11 @@ import server/scenarios {
   CommandResult, check_all_or_nothing, check_concurrent, read_file, run_command, start_command,
   write_file,
 }
+import ./command/inputs {
+  crates_json, crates_printout, day_json, either, funded, network_json, part_bid, request,
+  sample_printout, whole_bid, with_added_request, with_requests, without_requests,
+}
 import ./fixtures { balances, two_spellings }
-
-const network_json: Str = embed "../sample/network.json"
-const day_json: Str = embed "../sample/day.json"
-const sample_printout: Str = embed "../sample/printout.txt"
-const crates_json: Str = embed "../sample/crates.json"
-const crates_printout: Str = embed "../sample/crates.txt"
 
 fn with_sample(scene: fn()) {
   scenarios.run(
@@ -261,12 +259,9 @@ const odd_values: List<Text> = [
 ]
 
 // Checks that the sample day comes out as ever with this request added, apart from its refusal.
-fn expect_only_refused(name: Str, request: Str) {
+fn expect_only_refused(name: Str, written: Str) {
   with_sample(() => {
-    write_file(
-      "day",
-      day_json.replace(`"temple-yogurt"`, "{json.quote(name)}: {request}, \"temple-yogurt\""),
-    )
+    write_file("day", with_added_request(name, written))
     result = run_command("network day")
     expect result.exit_code == 0
 
@@ -278,14 +273,14 @@ fn expect_only_refused(name: Str, request: Str) {
 }
 
 test "whatever JSON a request holds, it doesn't affect the others" with scenarios {
-  request = stray_request_parts[0].replace(each(stray_request_parts), each(odd_values))
-  expect_only_refused("stray", request)
+  written = stray_request_parts[0].replace(each(stray_request_parts), each(odd_values))
+  expect_only_refused("stray", written)
 }
 
 test "whatever a refused request is named, it doesn't affect the others" (name: Text)
     with scenarios {
-  request = each(stray_request_parts[0], "null")
-  expect_only_refused(each(name, "", "temple-staple", "neighbors"), request)
+  written = each(stray_request_parts[0], "null")
+  expect_only_refused(each(name, "", "temple-staple", "neighbors"), written)
 }
 
 test "a wrong option" with scenarios {
@@ -394,11 +389,6 @@ test "a settled day isn't charged again, and nor is an earlier or an undated one
   })
 }
 
-// The sample network, with these fields in place of its fund and its target.
-fn funded(fields: Str) -> Text {
-  network_json.replace("\"fund\": 50,\n  \"fund_target\": 50,", fields)
-}
-
 test "a fund with no target isn't given away" with scenarios {
   with_sample(() => {
     write_file("network", funded(`"fund": 500,`))
@@ -431,7 +421,7 @@ test "a fund that's added by hand to a saved network isn't given away" with scen
     expect run_command("tuesday day").exit_code == 0
 
     saved = read_file("tuesday") else panic("it wasn't saved")
-    write_file("quiet", day_json.cut_text(`"requests"`).0 + `"requests": {}}`)
+    write_file("quiet", without_requests(day_json))
     write_file("edited", saved.replace(`"fund": 0`, `"fund": 500`))
     expect run_command("edited quiet")
       == failure(1, "edited: a fund above 0 needs a fund_target, the points to keep in it")
@@ -498,7 +488,7 @@ test "however many days pass, a new fund is kept up to a target that was chosen,
 ) with scenarios {
   with_sample(() => {
     write_file("0", funded(if target is some(points) { "\"fund_target\": {points}," } else { "" }))
-    write_file("quiet", day_json.cut_text(`"requests"`).0 + `"requests": {}}`)
+    write_file("quiet", without_requests(day_json))
     for day in 0..days {
       expect run_command("{day} quiet --next {day + 1}").exit_code == 0
     }
@@ -542,7 +532,7 @@ test "a day with no bids saves the very same network, however large the balances
   network.kitchens["temple"].points = Int.max_value() - 800
   with_sample(() => {
     write_file("network", json.encode(network))
-    write_file("day", day_json.cut_text(`"requests"`).0 + `"requests": {}}`)
+    write_file("day", without_requests(day_json))
     expect run_command("network day --next tuesday").exit_code == 0
 
     saved = saved_network("tuesday")
@@ -575,23 +565,11 @@ test "the sample day with crates" with scenarios {
   })
 }
 
-fn part_bid(kitchen: Str, load: Str, crates: Int, at: Int, min: Int? = none) -> Text {
-  minimum = if min is some(least) { ", \"min_crates\": {least}" } else { "" }
-  terms = "\"crates\": {crates}, \"points_per_crate\": {at}{minimum}"
-  "\{\"load\": \"{load}\", \"kitchen\": \"{kitchen}\", {terms}}"
-}
-
-fn whole_bid(kitchen: Str, load: Str, points: Int) -> Text {
-  "\{\"load\": \"{load}\", \"shares\": [\{\"kitchen\": \"{kitchen}\", \"points\": {points}}]}"
-}
-
-fn either(first: Str, second: Str) -> Text { "{first}, {second}" }
-
 // Settles the sample day with crates, with only these requests, which are named r1, r2 and so on.
 // The printout's columns are closed up, and its last table is replaced by the saved balances.
 fn outcome(requests: [Text], day: Str = crates_json) -> Text {
-  named = List.filled_by(requests.size, at => "\"r{at + 1}\": [{requests[at]}]")
-  write_file("day", day.cut_text(`"requests"`).0 + `"requests": {` + named.join(", ") + "}}")
+  named = List.filled_by(requests.size, at => request("r{at + 1}", requests[at]))
+  write_file("day", with_requests(day, named))
   result = run_command("network day --next tuesday")
   expect result.exit_code == 0
 
@@ -819,16 +797,18 @@ test "a trillion crates aren't counted one at a time" with scenarios {
   })
 }
 
-// A sample day with this JSON as its last resort, and 2000 kg of each kind of room at the shelter.
 fn with_last_resort(day: Str, written: Str = `"shelter"`) -> Text {
-  day
-    .replace(`"dry": 700, "frozen": 100`, `"dry": 2000, "chilled": 2000, "frozen": 2000`)
-    .replace(`"reports"`, "\"last_resort\": {written}, \"reports\"")
+  day.replace(`"reports"`, "\"last_resort\": {written}, \"reports\"")
+}
+
+// The day with enough room of each kind at the shelter for every load.
+fn with_ample_shelter(day: Str) -> Text {
+  day.replace(`"dry": 700, "frozen": 100`, `"dry": 2000, "chilled": 2000, "frozen": 2000`)
 }
 
 test "leftover crates go to the last resort" with scenarios {
   with_sample(() => {
-    write_file("day", with_last_resort(crates_json))
+    write_file("day", with_last_resort(with_ample_shelter(crates_json)))
     stdout = """
       Pickup   Kitchen   Kg  Paid  Bonus  Crates
       rice     shelter  400   180      0      16
@@ -862,7 +842,7 @@ test "leftover crates go to the last resort" with scenarios {
 
 test "an unclaimed load goes to the last resort, and the bid for it is still lost" with scenarios {
   with_sample(() => {
-    write_file("day", with_last_resort(day_json))
+    write_file("day", with_last_resort(with_ample_shelter(day_json)))
     stdout = sample_printout.replace(
       "Unclaimed load\nyogurt\n",
       "Last resort  Kitchen   Kg\nyogurt       shelter  150\n",
@@ -875,7 +855,7 @@ test "an unclaimed load goes to the last resort, and the bid for it is still los
 
 test "with no requests, the last resort gets everything for nothing" with scenarios {
   with_sample(() => {
-    write_file("day", with_last_resort(crates_json).cut_text(`"requests"`).0 + `"requests": {}}`)
+    write_file("day", without_requests(with_last_resort(with_ample_shelter(crates_json))))
     expect run_command("network day --next tuesday").stdout.starts_with("""
       Last resort  Kitchen   Kg  Crates
       rice         shelter  400      16
@@ -891,8 +871,9 @@ test "with no requests, the last resort gets everything for nothing" with scenar
 }
 
 test "a bid for a bonus goes before the last resort" with scenarios {
+  day = with_last_resort(with_ample_shelter(crates_json))
   with_sample(() => {
-    expect outcome([part_bid("temple", "pickles", 4, at: -4)], with_last_resort(crates_json)) == """
+    expect outcome([part_bid("temple", "pickles", 4, at: -4)], day) == """
       Pickup Kitchen Kg Paid Bonus Crates
       pickles temple 100 0 16 4
       Last resort Kitchen Kg Crates
@@ -907,8 +888,9 @@ test "a bid for a bonus goes before the last resort" with scenarios {
 }
 
 test "the last resort may bid, and pays only for what it wins" with scenarios {
+  day = with_last_resort(with_ample_shelter(crates_json))
   with_sample(() => {
-    expect outcome([part_bid("shelter", "rice", 4, at: 12)], with_last_resort(crates_json)) == """
+    expect outcome([part_bid("shelter", "rice", 4, at: 12)], day) == """
       Pickup Kitchen Kg Paid Bonus Crates
       rice shelter 100 48 0 4
       Last resort Kitchen Kg Crates
@@ -923,9 +905,9 @@ test "the last resort may bid, and pays only for what it wins" with scenarios {
 }
 
 test "if the bids win everything, a last resort leaves no trace" with scenarios {
-  day = crates_json.replace(`"chilled": 100`, `"chilled": 150`)
+  day = with_ample_shelter(crates_json).replace(`"chilled": 100`, `"chilled": 150`)
   with_sample(() => {
-    write_file("day", with_last_resort(day, "null").replace(`"last_resort": null, `, ""))
+    write_file("day", day)
     plain = run_command("network day --next plain")
     write_file("day", with_last_resort(day, each(`"shelter"`, "null")))
     expect run_command("network day --next named") == plain
@@ -936,7 +918,7 @@ test "if the bids win everything, a last resort leaves no trace" with scenarios 
 
 test "a last resort that isn't in the network stops the auction" with scenarios {
   with_sample(() => {
-    write_file("day", with_last_resort(crates_json, `"depot"`))
+    write_file("day", with_last_resort(with_ample_shelter(crates_json), `"depot"`))
     expect run_command("network day --next tuesday")
       == failure(1, `the last_resort, "depot", isn't in the network`)
     expect read_file("tuesday") is none
@@ -944,7 +926,7 @@ test "a last resort that isn't in the network stops the auction" with scenarios 
 }
 
 test "the temple as last resort gets no chicken, and no more than it can store" with scenarios {
-  day = with_last_resort(crates_json, `"temple"`)
+  day = with_last_resort(with_ample_shelter(crates_json), `"temple"`)
     .replace(`"chilled": 100`, `"chilled": 100, "frozen": 200`)
   with_sample(() => {
     expect outcome([], day) == """
@@ -963,17 +945,13 @@ test "the temple as last resort gets no chicken, and no more than it can store" 
   })
 }
 
-fn with_shelter_as_last_resort() -> Text {
-  crates_json.replace(`"reports"`, `"last_resort": "shelter", "reports"`)
-}
-
 test "the last resort isn't handed the rice that its one crate kept from the temple"
     with scenarios {
-  temple = "\"temple-rice\": [{whole_bid("temple", "rice", 150)}]"
-  shelter = "\"shelter-rice\": [{part_bid("shelter", "rice", 1, at: 10)}]"
-  day = with_shelter_as_last_resort().cut_text(`"requests"`).0
+  temple = request("temple-rice", whole_bid("temple", "rice", 150))
+  shelter = request("shelter-rice", part_bid("shelter", "rice", 1, at: 10))
+  day = with_requests(with_last_resort(crates_json), [temple, shelter])
   with_sample(() => {
-    write_file("day", "{day}\"requests\": \{{temple}, {shelter}}}")
+    write_file("day", day)
     expect run_command("network day --next tuesday").stdout.starts_with("""
       Pickup  Kitchen  Kg  Paid  Bonus  Crates
       rice    shelter  25    10      0       1
@@ -1009,7 +987,7 @@ test "the last resort is handed the rest of the rice if its crate kept it from n
     ([whole_bid("temple", "rice", 200), one_crate, part_bid("temple", "rice", 1, at: 20)], 14),
   )
   with_sample(() => {
-    printed = outcome(requests, with_shelter_as_last_resort())
+    printed = outcome(requests, with_last_resort(crates_json))
     expect printed.contains("Last resort Kitchen Kg Crates\nrice shelter {crates * 25} {crates}\n")
   })
 }
@@ -1050,11 +1028,7 @@ test "an Arabic name is printed between left-to-right marks, and saved without t
   })
 }
 
-// The sample day with a last request of this name, which loses.
-fn with_lost_request(name: Str) -> Text {
-  request = "{json.quote(name)}: [{whole_bid("temple", "rice", 1)}]"
-  day_json.replace("]\n  }\n}", "], {request}}}")
-}
+const losing_bids = "[{whole_bid("temple", "rice", 1)}]"
 
 test "a name that's over 80 columns wide leaves the other rows as they were" with scenarios {
   name = "x".repeat(each(81, 100_000))
@@ -1062,14 +1036,14 @@ test "a name that's over 80 columns wide leaves the other rows as they were" wit
   stdout =
     sample_printout.replace(last_row, "{last_row}{name}  rice    a higher or earlier bid won\n")
   with_sample(() => {
-    write_file("day", with_lost_request(name))
+    write_file("day", with_added_request(name, losing_bids))
     expect run_command("network day") == CommandResult { stdout }
   })
 }
 
 test "a name that's 80 columns wide sets its column's width" with scenarios {
   with_sample(() => {
-    write_file("day", with_lost_request("x".repeat(80)))
+    write_file("day", with_added_request("x".repeat(80), losing_bids))
     expect run_command("network day").stdout.contains("""
       {"Lost bid".pad_end(80)}  Load    Why
       {"temple-staple".pad_end(80)}  rice    a higher or earlier bid won
