@@ -1,4 +1,6 @@
-// These tests run the real main on a simulated machine.
+// Runs the real main on a simulated machine. The helpers here are shared with src/command/, which
+// has a file of tests for each subject. The tests here are of the sample day, and of the mistakes
+// that stop the command.
 import server/scenarios {
   CommandResult, check_all_or_nothing, check_concurrent, read_file, run_command, start_command,
   write_file,
@@ -7,9 +9,9 @@ import ./command/inputs {
   crates_json, crates_printout, day_json, either, funded, network_json, part_bid, request,
   sample_printout, whole_bid, with_added_request, with_requests, without_requests,
 }
-import ./fixtures { balances, two_spellings }
+import ./fixtures { balances }
 
-fn with_sample(scene: fn()) {
+pub fn with_sample(scene: fn()) {
   scenarios.run(
     main,
     autostart: false,
@@ -18,33 +20,31 @@ fn with_sample(scene: fn()) {
   )
 }
 
-fn failure(exit_code: u8, message: Str) -> CommandResult {
+pub fn failure(exit_code: u8, message: Str) -> CommandResult {
   CommandResult { exit_code, stderr: "food-auction: {message}\n" }
 }
 
-fn dated(date: Str) -> Text {
-  day_json.replace(`"reports"`, "\"date\": \"{date}\", \"reports\"")
+// Settles the sample day with crates, with only these requests, which are named r1, r2 and so on.
+// The printout's columns are closed up, and its last table is replaced by the saved balances.
+pub fn outcome(requests: [Text], day: Str = crates_json) -> Text {
+  named = List.filled_by(requests.size, at => request("r{at + 1}", requests[at]))
+  write_file("day", with_requests(day, named))
+  result = run_command("network day --next tuesday")
+  expect result.exit_code == 0
+
+  lines = result.stdout.cut_text("Kitchen  Opening").0.lines().filter(line => not line.is_empty())
+  tables = lines.map(line => line.words().list().join(" ")).join("\n")
+  saved = saved_network("tuesday")
+  "{tables}\nBalances {balances(saved)}, fund {saved.fund}"
 }
 
-fn saved_network(file: Str) -> Network {
+pub fn saved_network(file: Str) -> Network {
   json.decode_strict<Network>(read_file(file) else panic("it wasn't saved"))
 }
 
 test "the sample day" with scenarios {
   with_sample(() => {
     expect run_command("network day") == CommandResult { stdout: sample_printout }
-  })
-}
-
-test "a refused request is reported, and the rest are settled" with scenarios {
-  with_sample(() => {
-    write_file("day", day_json.replace(`"points": -25`, `"points": -41`))
-    result = run_command("network day")
-    expect result.exit_code == 0
-    expect result.stdout.contains(
-      "shelter-haul     it asks for more of a bonus than pickles offers\n"
-    )
-    expect result.stdout.contains("lentils  temple   300   120      0\n")
   })
 }
 
@@ -62,90 +62,6 @@ test "a mistake in the network stops the auction" with scenarios {
 
     write_file("network", network_json.replace("school", "temple"))
     expect run_command("network day") == failure(1, `network: "kitchens.*, line 6": appears twice`)
-  })
-}
-
-// The sample day with this label on its chicken, which the temple has room for and bids most on.
-fn with_temple_bidding_on(label: Str) -> Text {
-  day_json
-    .replace("meat/chicken", label)
-    .replace(`"chilled": 100`, `"frozen": 200`)
-    .replace(`"load": "yogurt"`, `"load": "chicken"`)
-    .replace(`"points": 30`, `"points": 200`)
-}
-
-test "a second spelling of meat can't bring chicken to the temple" with scenarios {
-  other = each("Meat", "meat ", "meat/")
-  with_sample(() => {
-    write_file(
-      "network",
-      network_json.replace(`"meat/chicken"`, "\"{other}\", \"{other}/chicken\""),
-    )
-    write_file("day", with_temple_bidding_on("{other}/chicken"))
-    expect run_command("network day")
-      == failure(1, "the network lists one food as both \"meat\" and \"{other}\"")
-  })
-}
-
-test "chicken that's listed without its group can't reach the temple" with scenarios {
-  (name, network) = each(
-    ("chicken", network_json.replace(`"meat/chicken"`, `"meat/chicken", "chicken"`)),
-    ("Chicken", network_json.replace(`"rice"`, `"Chicken", "rice"`)),
-  )
-  with_sample(() => {
-    write_file("network", network)
-    write_file("day", with_temple_bidding_on(name))
-    expect run_command("network day --next tuesday") == failure(
-      1,
-      "the network lists \"{name}\" with no group, though it also lists \"meat/chicken\"",
-    )
-    expect read_file("tuesday") is none
-  })
-}
-
-// The sample network, with these foods listed after its own.
-fn also_listing(foods: [Text]) -> Text {
-  listed = foods.map(food => json.quote(food)).join(", ")
-  network_json.replace(`"meat/chicken"`, "\"meat/chicken\", {listed}")
-}
-
-test "a food that's listed under two spellings stops the day, and both are named" with scenarios {
-  (first, second) = each(two_spellings)
-  with_sample(() => {
-    write_file("network", also_listing([first, second]))
-    expect run_command("network day --next tuesday")
-      == failure(1, "the network lists one food as both \"{first}\" and \"{second}\"")
-    expect read_file("tuesday") is none
-  })
-}
-
-test "a Turkish capital doesn't hide that a food is listed without its group" with scenarios {
-  with_sample(() => {
-    write_file("network", also_listing(["İşkembe", "meat/işkembe"]))
-    expect run_command("network day --next tuesday") == failure(
-      1,
-      `the network lists "İşkembe" with no group, though it also lists "meat/işkembe"`,
-    )
-    expect read_file("tuesday") is none
-  })
-}
-
-test "foods that only look alike may be listed, and are saved as written" with scenarios {
-  foods: List<Text> = ["İçki", "χοιρινό", "pâte", "pâté", "sac", "saç", "red meat", "redmeat"]
-  with_sample(() => {
-    write_file("network", also_listing(foods))
-    expect run_command("network day --next tuesday") == CommandResult { stdout: sample_printout }
-    expect saved_network("tuesday").foods == saved_network("network").foods
-  })
-}
-
-test "a name may be in two groups, or in its own" with scenarios {
-  with_sample(() => {
-    write_file(
-      "network",
-      network_json.replace(`"dairy"`, `"dairy", "soup", "soup/chicken", "chickens", "rice/rice"`),
-    )
-    expect run_command("network day") == CommandResult { stdout: sample_printout }
   })
 }
 
@@ -171,116 +87,6 @@ test "a crate that doesn't divide its load stops the auction" with scenarios {
       == failure(1, `the crate_kg of "rice" must be at least 1 and divide its kg`)
     expect read_file("tuesday") is none
   })
-}
-
-test "a day's date doesn't change its printout" with scenarios {
-  with_sample(() => {
-    write_file("day", dated(each("2027-01-11", "2028-02-29")))
-    expect run_command("network day") == CommandResult { stdout: sample_printout }
-  })
-}
-
-test "a date that isn't real, or is written another way, stops the auction" with scenarios {
-  date = each("2027-02-29", "2027-1-11", "11/01/2027", "", "2027-01-11 ", "2027-01-11T09:00:00Z")
-  with_sample(() => {
-    write_file("day", dated(date))
-    expect run_command("network day") == failure(1, "day: date: must be a date, such as 2026-01-02")
-  })
-}
-
-test "of two equal bids, the one written first wins, whatever they're named" with scenarios {
-  with_sample(() => {
-    write_file("day", day_json.replace(`"points": 180`, `"points": 150`))
-    expect run_command("network day").stdout.contains("rice     temple   400   150      0\n")
-  })
-}
-
-test "the network's limit on small kitchens applies to the day's joint bids" with scenarios {
-  with_sample(() => {
-    write_file("network", network_json.replace("150", "100"))
-    expect run_command("network day") == CommandResult { stdout: sample_printout }
-
-    write_file("network", network_json.replace("150", "99"))
-    printed = run_command("network day").stdout
-    expect printed.contains("neighbors        school serves too many meals to join a joint bid\n")
-    expect printed.contains("Unclaimed load\nchicken\nyogurt\n")
-  })
-}
-
-test "a request that can't be read is refused, and the rest are settled and saved" with scenarios {
-  with_sample(() => {
-    write_file("day", day_json.replace(`"kg": 80`, `"kg": 0`))
-    printed = run_command("network day --next tuesday").stdout
-    expect printed.contains(
-      "neighbors        requests.neighbors[0].shares[1].kg: must be at least 1\n"
-    )
-    expect printed.contains("rice     shelter  400   180      0\n")
-    expect read_file("tuesday") is not none
-  })
-}
-
-test "of two requests with one name, the second is refused" with scenarios {
-  with_sample(() => {
-    write_file("day", day_json.replace("shelter-rice", "temple-staple"))
-    printed = run_command("network day").stdout
-    expect printed.contains("temple-staple    a request of that name has already been accepted\n")
-    expect printed.contains("rice     temple   400   150      0\n")
-  })
-}
-
-// Every value in a request, from the whole list down to a share's weight. Its load isn't on offer,
-// so it has to be refused whichever of them is replaced.
-const stray_request_parts: List<Text> = [
-  `[{"load": "cake", "shares": [{"kitchen": "school", "points": 7, "kg": 9}]}]`,
-  `{"load": "cake", "shares": [{"kitchen": "school", "points": 7, "kg": 9}]}`,
-  `"cake"`,
-  `[{"kitchen": "school", "points": 7, "kg": 9}]`,
-  `{"kitchen": "school", "points": 7, "kg": 9}`,
-  `"school"`,
-  "7",
-  "9",
-]
-
-const odd_values: List<Text> = [
-  "null",
-  "true",
-  "0",
-  "-1",
-  "2.5",
-  "99999999999999999999",
-  `""`,
-  `"7"`,
-  `"\ud800"`,
-  "[]",
-  "[".repeat(200) + "]".repeat(200),
-  `{}`,
-  `{"pionts": 7}`,
-  `{"load": "cake", "load": "cake"}`,
-]
-
-// Checks that the sample day comes out as ever with this request added, apart from its refusal.
-fn expect_only_refused(name: Str, written: Str) {
-  with_sample(() => {
-    write_file("day", with_added_request(name, written))
-    result = run_command("network day")
-    expect result.exit_code == 0
-
-    (before, some(rest)) = result.stdout.cut_text("Refused request") else panic("none was refused")
-    (refusals, some(after)) = rest.cut_text("\n\n") else panic("the balances are missing")
-    expect before + after == sample_printout
-    expect refusals.lines().size == 2
-  })
-}
-
-test "whatever JSON a request holds, it doesn't affect the others" with scenarios {
-  written = stray_request_parts[0].replace(each(stray_request_parts), each(odd_values))
-  expect_only_refused("stray", written)
-}
-
-test "whatever a refused request is named, it doesn't affect the others" (name: Text)
-    with scenarios {
-  written = each(stray_request_parts[0], "null")
-  expect_only_refused(each(name, "", "temple-staple", "neighbors"), written)
 }
 
 test "a wrong option" with scenarios {
@@ -328,64 +134,6 @@ test "the next day starts from the saved balances" with scenarios {
 
     expect saved == expected
     expect run_command("tuesday day").stdout.contains("school has too few points left")
-  })
-}
-
-test "a day's date is saved, and a later day may skip some" with scenarios {
-  with_sample(() => {
-    write_file("day", dated("2027-01-11"))
-    expect run_command("network day --next tuesday") == CommandResult { stdout: sample_printout }
-    expect balances(saved_network("tuesday")) == [450, 524, 72, 104]
-    expect saved_network("tuesday").fund == 50
-    expect read_file("tuesday")?.contains(`"last_settled": "2027-01-11"`) == true
-
-    // The same two files can still be run again, to reprint the day.
-    expect run_command("network day") == CommandResult { stdout: sample_printout }
-
-    write_file("later", dated("2027-02-01"))
-    expect run_command("tuesday later --next february").exit_code == 0
-    expect balances(saved_network("february")) == [440, 485, 99, 126]
-    expect read_file("february")?.contains(`"last_settled": "2027-02-01"`) == true
-  })
-}
-
-test "a network that has settled no date takes undated days" with scenarios {
-  with_sample(() => {
-    expect run_command("network day --next tuesday").exit_code == 0
-    expect run_command("tuesday day --next wednesday").exit_code == 0
-    expect balances(saved_network("wednesday")) == [440, 485, 99, 126]
-    expect read_file("wednesday")?.contains("last_settled") == false
-  })
-}
-
-test "a last_settled that isn't a date stops the auction" with scenarios {
-  with_sample(() => {
-    write_file("network", network_json.replace(`"fund":`, `"last_settled": "Monday", "fund":`))
-    write_file("day", dated("2027-01-11"))
-    expect run_command("network day")
-      == failure(1, `network: "last_settled": must be a date, such as 2026-01-02`)
-  })
-}
-
-test "a settled day isn't charged again, and nor is an earlier or an undated one" with scenarios {
-  (again, message) = each(
-    (
-      dated("2027-01-11"),
-      "the day's date, 2027-01-11, isn't after the network's last_settled, 2027-01-11",
-    ),
-    (
-      dated("2027-01-10"),
-      "the day's date, 2027-01-10, isn't after the network's last_settled, 2027-01-11",
-    ),
-    (Text(day_json), "the day needs a date, since the network's last_settled is 2027-01-11"),
-  )
-  with_sample(() => {
-    write_file("day", dated("2027-01-11"))
-    expect run_command("network day --next tuesday") == CommandResult { stdout: sample_printout }
-
-    write_file("again", again)
-    expect run_command("tuesday again --next wednesday") == failure(1, message)
-    expect read_file("wednesday") is none
   })
 }
 
@@ -563,20 +311,6 @@ test "the sample day with crates" with scenarios {
     write_file("day", crates_json)
     expect run_command("network day") == CommandResult { stdout: crates_printout }
   })
-}
-
-// Settles the sample day with crates, with only these requests, which are named r1, r2 and so on.
-// The printout's columns are closed up, and its last table is replaced by the saved balances.
-fn outcome(requests: [Text], day: Str = crates_json) -> Text {
-  named = List.filled_by(requests.size, at => request("r{at + 1}", requests[at]))
-  write_file("day", with_requests(day, named))
-  result = run_command("network day --next tuesday")
-  expect result.exit_code == 0
-
-  lines = result.stdout.cut_text("Kitchen  Opening").0.lines().filter(line => not line.is_empty())
-  tables = lines.map(line => line.words().list().join(" ")).join("\n")
-  saved = saved_network("tuesday")
-  "{tables}\nBalances {balances(saved)}, fund {saved.fund}"
 }
 
 fn chicken_requests(school_minimum: Int?) -> List<Text> {
