@@ -20,6 +20,10 @@ pub fn failure(exit_code: u8, message: Str) -> CommandResult {
   CommandResult { exit_code, stderr: "food-auction: {message}\n" }
 }
 
+pub fn saved_network(file: Str) -> Network {
+  json.decode_strict<Network>(read_file(file) else panic("it wasn't saved"))
+}
+
 // Settles the sample day with crates, with only these requests, which are named r1, r2 and so on.
 // The printout's columns are closed up, and its last table is replaced by the saved balances.
 pub fn outcome(requests: [Text], day: Str = crates_json) -> Text {
@@ -32,10 +36,6 @@ pub fn outcome(requests: [Text], day: Str = crates_json) -> Text {
   tables = lines.map(line => line.words().list().join(" ")).join("\n")
   saved = saved_network("tuesday")
   "{tables}\nBalances {balances(saved)}, fund {saved.fund}"
-}
-
-pub fn saved_network(file: Str) -> Network {
-  json.decode_strict<Network>(read_file(file) else panic("it wasn't saved"))
 }
 
 test "the sample day" with scenarios {

@@ -88,3 +88,20 @@ test "a name may be in two groups, or in its own" with scenarios {
     expect run_command("network day") == CommandResult { stdout: sample_printout }
   })
 }
+
+test "a diaeresis is an accent, and an iota subscript is an iota" with scenarios {
+  (first, second): (Text, Text) = each(("τσάι", "ΤΣΑΪ"), ("ᾳ", "ΑΙ"))
+  with_sample(() => {
+    write_file("network", also_listing([first, second]))
+    expect run_command("network day")
+      == failure(1, "the network lists one food as both \"{first}\" and \"{second}\"")
+  })
+}
+
+test "an iota subscript or a curly apostrophe makes another food" with scenarios {
+  (first, second): (Text, Text) = each(("ᾳ", "α"), ("goat's milk", "goat’s milk"))
+  with_sample(() => {
+    write_file("network", also_listing([first, second]))
+    expect run_command("network day") == CommandResult { stdout: sample_printout }
+  })
+}

@@ -1,7 +1,7 @@
 // The fund, and when its target is needed and saved.
 import json
 import time { Date }
-import server/scenarios { read_file, run_command, write_file }
+import server/scenarios { CommandResult, read_file, run_command, write_file }
 import ../fixtures { balances }
 import ../main { failure, saved_network, with_sample }
 import ../network { Name, Network }
@@ -140,5 +140,34 @@ test "a saved file is the whole network, less a target of 0 for an empty fund" (
     whole = "{json.pretty(json.encode(next))}\n"
     expect read_file("tuesday")
       == whole.replace("\"fund\": 0,\n  \"fund_target\": 0,", `"fund": 0,`)
+  })
+}
+
+test "a target of null is a mistake, even for an empty fund" with scenarios {
+  fund = each(50, 0)
+  with_sample(() => {
+    write_file("network", funded("\"fund\": {fund}, \"fund_target\": null,"))
+    expect run_command("network day --next tuesday")
+      == failure(1, `network: "fund_target": is null`)
+    expect read_file("tuesday") is none
+  })
+}
+
+test "a day with no loads prints only the kitchens and the fund" with scenarios {
+  (fund, words) = each((1, "1 point"), (1500, "1,500 points"))
+  stdout = """
+    Kitchen  Opening  Spent  Bonus  Returned  Closing
+    temple       400      0      0         0      400
+    shelter      500      0      0         0      500
+    school       120      0      0         0      120
+    seniors      130      0      0         0      130
+
+    The fund holds {words}.
+
+    """
+  with_sample(() => {
+    write_file("network", funded("\"fund\": {fund}, \"fund_target\": {fund},"))
+    write_file("day", day_json.cut_text(`"loads"`).0 + `"loads": {}, "requests": {}}`)
+    expect run_command("network day") == CommandResult { stdout }
   })
 }

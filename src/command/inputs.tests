@@ -1,5 +1,4 @@
-// The files in sample/, and the changes that the command's tests make to them. Each function
-// returns JSON.
+// The files in sample/, and the changes that the command's tests make to their JSON.
 import json
 
 pub const network_json: Str = embed "../../sample/network.json"

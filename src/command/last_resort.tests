@@ -5,8 +5,8 @@ import ../fixtures { balances }
 import ../main { failure, outcome, saved_network, with_sample }
 import ../network { Network }
 import ./inputs {
-  crates_json, day_json, network_json, part_bid, request, sample_printout, whole_bid, with_requests,
-  without_requests,
+  crates_json, day_json, either, network_json, part_bid, request, sample_printout, whole_bid,
+  with_requests, without_requests,
 }
 
 fn with_last_resort(day: Str, written: Str = `"shelter"`) -> Text {
@@ -201,5 +201,80 @@ test "the last resort is handed the rest of the rice if its crate kept it from n
   with_sample(() => {
     printed = outcome(requests, with_last_resort(crates_json))
     expect printed.contains("Last resort Kitchen Kg Crates\nrice shelter {crates * 25} {crates}\n")
+  })
+}
+
+test "the rice is withheld even if the request that lost it wins another choice" with scenarios {
+  temple = either(whole_bid("temple", "rice", 150), whole_bid("temple", "lentils", 120))
+  requests = [part_bid("shelter", "rice", 1, at: 10), temple]
+  with_sample(() => {
+    expect outcome(requests, with_last_resort(crates_json)) == """
+      Pickup Kitchen Kg Paid Bonus Crates
+      rice shelter 25 10 0 1
+      lentils temple 300 120 0 -
+      Last resort Kitchen Kg Crates
+      chicken shelter 100 5
+      pickles shelter 250 10
+      Unclaimed load
+      yogurt
+      Left over Kg Crates
+      rice 375 15
+      chicken 100 5
+      Lost bid Load Why
+      r2 rice a higher or earlier bid won
+      Balances [332, 545, 133, 140], fund 50
+      """
+  })
+}
+
+test "a bid that's only cut short doesn't withhold the rice" with scenarios {
+  day = with_last_resort(crates_json).replace(`"dry": 600`, `"dry": 100`)
+  requests = [part_bid("shelter", "rice", 1, at: 10), part_bid("temple", "rice", 16, at: 9)]
+  with_sample(() => {
+    expect outcome(requests, day) == """
+      Pickup Kitchen Kg Paid Bonus Crates
+      rice shelter 25 10 0 1
+      rice temple 100 36 0 4
+      Last resort Kitchen Kg Crates
+      rice shelter 275 11
+      lentils shelter 300 -
+      chicken shelter 100 5
+      pickles shelter 100 4
+      Unclaimed load
+      yogurt
+      Left over Kg Crates
+      chicken 100 5
+      pickles 150 6
+      Cut short Load Why Asked Won
+      r2 rice temple has too little room left 16 4
+      Balances [382, 509, 125, 134], fund 50
+      """
+  })
+}
+
+test "another kitchen's losing bid of 0 leaves the rest of the rice behind" with scenarios {
+  requests = [part_bid("shelter", "rice", 1, at: 10), whole_bid("temple", "rice", 0)]
+  with_sample(() => {
+    printed = outcome(requests, with_last_resort(crates_json))
+    expect printed.contains("Left over Kg Crates\nrice 375 15\n")
+  })
+}
+
+test "the last resort is handed the choice that its own request lost" with scenarios {
+  shelter = either(whole_bid("shelter", "rice", 20), whole_bid("shelter", "lentils", 10))
+  with_sample(() => {
+    expect outcome([shelter], with_last_resort(day_json)) == """
+      Pickup Kitchen Kg Paid Bonus
+      rice shelter 400 20 0
+      Last resort Kitchen Kg
+      lentils shelter 300
+      Unclaimed load
+      chicken
+      yogurt
+      pickles
+      Lost bid Load Why
+      r1 lentils another of its choices won
+      Balances [408, 488, 122, 132], fund 50
+      """
   })
 }

@@ -1,7 +1,10 @@
 // How the day's requests are read, and that a refused one doesn't affect the rest.
 import server/scenarios { CommandResult, read_file, run_command, write_file }
-import ../main { with_sample }
-import ./inputs { day_json, network_json, sample_printout, with_added_request }
+import ../main { outcome, with_sample }
+import ./inputs {
+  crates_json, day_json, either, network_json, part_bid, request, sample_printout, whole_bid,
+  with_added_request, with_requests,
+}
 
 test "a refused request is reported, and the rest are settled" with scenarios {
   with_sample(() => {
@@ -108,4 +111,36 @@ test "whatever a refused request is named, it doesn't affect the others" (name: 
     with scenarios {
   written = each(stray_request_parts[0], "null")
   expect_only_refused(each(name, "", "temple-staple", "neighbors"), written)
+}
+
+test "a big kitchen that reports 0 meals counts as small" with scenarios {
+  shelter = `{"kitchen": "shelter", "points": 10, "kg": 100}`
+  school = `{"kitchen": "school", "points": 10, "kg": 100}`
+  joint = "\{\"load\": \"chicken\", \"shares\": [{shelter}, {school}]}"
+  with_sample(() => {
+    printed = outcome([joint], day_json.replace(`"meals": 420`, `"meals": 0`))
+    expect printed.contains("Bonus\nchicken shelter 100 10 0\nchicken school 100 10 0\nUnclaimed")
+    expect printed.ends_with("Balances [414, 490, 113, 133], fund 50")
+  })
+}
+
+test "a refusal's words depend on whether the request has a part bid" with scenarios {
+  no_shares = `{"load": "rice"}`
+  day = with_requests(crates_json, [
+    request("a", no_shares),
+    request("b", either(no_shares, part_bid("temple", "rice", 1, at: 1))),
+    request("", whole_bid("temple", "rice", 1)),
+  ])
+  with_sample(() => {
+    write_file("day", day)
+    result = run_command("network day")
+    expect result.exit_code == 0
+    expect result.stdout.contains("""
+      Refused request  Why
+      a                requests.a[0].shares: is needed
+      b                requests.b[0]: must have either shares, or else kitchen, crates and points_per_crate
+                       its name is empty
+
+      """)
+  })
 }

@@ -54,3 +54,12 @@ test "of two runs that save to the same file at once, only one does" with scenar
 test "whatever fails, the new balances are saved whole or not at all" with scenarios {
   with_sample(() => check_all_or_nothing("network day --next tuesday", reads: ["tuesday day"]))
 }
+
+test "a last_settled or a crate_kg of null is the same as none" with scenarios {
+  with_sample(() => {
+    write_file("network", network_json.replace(`"fund":`, `"last_settled": null, "fund":`))
+    write_file("day", day_json.replace(`"kg": 400`, `"kg": 400, "crate_kg": null`))
+    expect run_command("network day --next tuesday") == CommandResult { stdout: sample_printout }
+    expect read_file("tuesday")?.contains("last_settled") == false
+  })
+}
