@@ -3,13 +3,11 @@ must only panic explicitly
 
 import cli
 import io
-import json { Json }
 import system
-import time { Date }
 import ./auction { Auction }
 import ./day_file { DayFile, Request }
-import ./foods { Food }
-import ./network { Kitchen, Meals, Name, Network, Points }
+import ./network { Name, Network }
+import ./network_file
 import ./printout { printout, RefusedRequest }
 
 // Settles a day's bids for donated food, and prints the pickups and the new balances.
@@ -27,60 +25,27 @@ const invalid_input: u8 = 1
 const unreadable_input: u8 = 2
 const lost_output: u8 = 3
 
-fn contents_of(file: cli.File) -> List<u8> {
+fn read_bytes(file: cli.File) -> List<u8> {
   io.read(file.path()) catch e { fail Failure { exit_code: unreadable_input, message: "{e}" } }
 }
 
-// A Network takes a target that's left out as 0, which hands out the whole fund. This tells the two
-// apart.
-data WrittenTarget is Json { fund_target: Points? }
-
-// It's strict, because a misspelled "excludes" would otherwise be skipped.
 fn read_network(file: cli.File) -> Network {
-  contents = contents_of(file)
-  (network, written) = (
-    json.decode_strict<Network>(contents),
-    json.decode<WrittenTarget>(contents),
-  ) catch e {
+  source = read_bytes(file)
+  network_file.parse(source) catch e {
     fail Failure { exit_code: invalid_input, message: "{file.path()}: {e}" }
   }
-
-  if network.fund > 0 and written.fund_target is none {
-    message = "{file.path()}: a fund above 0 needs a fund_target, the points to keep in it"
-    fail Failure { exit_code: invalid_input, message }
-  }
-
-  network
 }
 
 fn read_day(file: cli.File) -> DayFile {
-  contents = contents_of(file)
-  day_file.parse(contents) catch e {
+  source = read_bytes(file)
+  day_file.parse(source) catch e {
     fail Failure { exit_code: invalid_input, message: "{file.path()}: {day_file.describe(e)}" }
   }
 }
 
-// A Network as it's saved, which can leave out its target.
-data SavedNetwork is Json {
-  foods: List<Food>,
-  kitchens: Map<Name, Kitchen>,
-  fund: Points,
-  fund_target: Points?,
-  small_kitchen_meals: Meals?,
-  last_settled: Date?,
-}
-
-// An empty fund isn't saved with a target of 0, which would hand out any points that were added to
-// it by hand.
-fn to_saved(take network: Network) -> SavedNetwork {
-  Network { foods, kitchens, fund, fund_target, small_kitchen_meals, last_settled } = take network
-  target = if fund == 0 and fund_target == 0 { none } else { some(fund_target) }
-  SavedNetwork { foods, kitchens, fund, fund_target: target, small_kitchen_meals, last_settled }
-}
-
 // It never replaces a file, so running a command twice can't charge the kitchens twice.
 fn save_network(file: cli.File, network: Network) {
-  io.save_new(file.path(), "{json.pretty(json.encode(to_saved(network)))}\n") catch e {
+  io.save_new(file.path(), network_file.format(network)) catch e {
     fail Failure { exit_code: lost_output, message: "{e}" }
   }
 }

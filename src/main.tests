@@ -1,6 +1,7 @@
 // Runs the real main on a simulated machine. The helpers here are shared with src/command/, which
 // has a file of tests for each subject. The tests here are of the sample day, and of the mistakes
 // that stop the command.
+import json
 import server/scenarios { CommandResult, read_file, run_command, start_command, write_file }
 import ./command/inputs {
   crates_json, day_json, network_json, request, sample_printout, with_requests,
