@@ -10,8 +10,16 @@ pub data RefusedRequest { request: Text, reason: Text }
 
 pub fn printout(settled: Settlement, refused: [RefusedRequest]) -> Text {
   sections = [
-    pickups_section(settled),
-    handovers_section(settled),
+    collection_section(
+      ["Pickup", "Kitchen", "Kg", "Paid", "Bonus", "Crates"],
+      settled.pickups.map(pickup_row),
+      settled.has_crates,
+    ),
+    collection_section(
+      ["Last resort", "Kitchen", "Kg", "Crates"],
+      settled.handovers.map(handover_row),
+      settled.has_crates,
+    ),
     section(["Unclaimed load"], settled.unclaimed_loads.map(unclaimed_row), text_columns: 1),
     section(["Left over", "Kg", "Crates"], settled.leftovers.map(leftover_row), text_columns: 1),
     section(["Lost bid", "Load", "Why"], settled.lost_bids.map(lost_row), text_columns: 3),
@@ -40,38 +48,29 @@ fn section(take headings: List<Text>, take rows: List<List<Text>>, text_columns:
   tables.lay_out(rows, text_columns)
 }
 
-fn pickups_section(settled: Settlement) -> Text {
-  var headings: List<Text> = ["Pickup", "Kitchen", "Kg", "Paid", "Bonus"]
-  if settled.has_crates { headings.push("Crates") }
-
-  rows = settled.pickups.map(pickup => pickup_row(pickup, settled.has_crates))
-  section(headings, rows, text_columns: 2)
-}
-
-fn pickup_row(pickup: Pickup, shows_crates: Bool) -> List<Text> {
-  points = if pickup.points >= 0 {
-    ["{pickup.points}", "0"]
-  } else {
-    ["0", "{-i128(pickup.points)}"]
+// A table of what kitchens collect. Its last column counts crates, and is left out on a day that
+// has none.
+fn collection_section(
+  take headings: List<Text>,
+  take rows: List<List<Text>>,
+  has_crates: Bool,
+) -> Text {
+  if not has_crates {
+    _ = headings.pop()
+    for edit row in rows { _ = row.pop() }
   }
 
-  var row: List<Text> = [pickup.load, pickup.kitchen, "{pickup.kg}"] + points
-  if shows_crates { row.push(crates_cell(pickup.crates)) }
-  row
-}
-
-fn handovers_section(settled: Settlement) -> Text {
-  var headings: List<Text> = ["Last resort", "Kitchen", "Kg"]
-  if settled.has_crates { headings.push("Crates") }
-
-  rows = settled.handovers.map(handover => handover_row(handover, settled.has_crates))
   section(headings, rows, text_columns: 2)
 }
 
-fn handover_row(handover: Handover, shows_crates: Bool) -> List<Text> {
-  var row: List<Text> = [handover.load, handover.kitchen, "{handover.kg}"]
-  if shows_crates { row.push(crates_cell(handover.crates)) }
-  row
+fn pickup_row(pickup: Pickup) -> List<Text> {
+  paid = max(pickup.points, 0)
+  bonus = max(-i128(pickup.points), 0)
+  [pickup.load, pickup.kitchen, "{pickup.kg}", "{paid}", "{bonus}", crates_cell(pickup.crates)]
+}
+
+fn handover_row(handover: Handover) -> List<Text> {
+  [handover.load, handover.kitchen, "{handover.kg}", crates_cell(handover.crates)]
 }
 
 fn crates_cell(crates: Int?) -> Text {
