@@ -8,12 +8,12 @@ import ./network { Name }
 // The requests are in the order that they were written, and their names may repeat.
 pub data DayFile { day: Day, requests: List<Request> }
 
-pub data Request { name: Text, contents: Contents }
+pub data Request { name: Text, choices: Choices }
 
-pub type Contents = bids(List<Bid>) | unreadable(Text)
+// A request's bids, or else the mistake that kept them from being read.
+pub type Choices = bids(List<Bid>) | unreadable(Text)
 
 const sections: List<Str> = ["date", "last_resort", "reports", "loads", "requests"]
-const part_terms: List<Str> = ["crates", "min_crates", "points_per_crate"]
 
 const two_levels = json.Options { max_depth: 2, keep_deeper_raw: true, allow_duplicates: true }
 
@@ -40,31 +40,38 @@ pub fn parse(source: [u8]) -> DayFile {
 
   requests = doc.at("requests")
     .entries()
-    .map(entry => Request { name: entry.name, contents: contents_of(entry.value) })
+    .map(entry => Request { name: entry.name, choices: read_choices(entry.value) })
 
   DayFile { day, requests }
 }
 
-fn contents_of(request: json.Node) -> Contents {
-  :bids(request.decode_strict<List<Bid>>() catch e {
-    return :unreadable(describe(mistake_in_whole_bids(request) else e))
+fn read_choices(request: json.Node) -> Choices {
+  :bids(request.decode_strict<List<Bid>>() catch mistake {
+    return :unreadable(describe(reworded(mistake, request)))
   })
 }
 
-data WholeBid is Json { load: Name, shares: List<Share> }
+// A request with no part bid is told nothing about crates, but only what's wrong with it as whole
+// bids, as in "shares: is needed". Finding out which kind it is takes another parse, so that's left
+// until it has failed, and a good request is read just once.
+fn reworded(take mistake: json.Error, request: json.Node) -> json.Error {
+  if has_part_bid(request) { return mistake }
 
-// A request with no part bid is told its mistake in terms of shares alone, as in "shares: is
-// needed".
-fn mistake_in_whole_bids(request: json.Node) -> json.Error? {
-  if has_part_bid(request) { return none }
-  _ = request.decode_strict<List<WholeBid>>() catch e { return e }
-  none
+  _ = request.decode_strict<List<WholeBidFields>>() catch e { return e }
+  mistake
 }
+
+// This only supplies the reader's words for `reworded`. No bid is ever held in one.
+data WholeBidFields is Json { load: Name, shares: List<Share> }
+
+// The fields of a Part that a Share doesn't have. `kitchen` is in both, so beside a load it may
+// just be a share's field in the wrong place.
+const part_only_fields: List<Str> = ["crates", "min_crates", "points_per_crate"]
 
 fn has_part_bid(request: json.Node) -> Bool {
   doc = json.parse_with(request.json(), two_levels) catch _ { return false }
   items = doc.root().as_list() else return false
-  items.any(bid => part_terms.any(name => bid.get(name) is not none))
+  items.any(bid => part_only_fields.any(name => bid.get(name) is not none))
 }
 
 // The error's own text hides the name of the kitchen, load or request that it's in.

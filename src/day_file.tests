@@ -48,8 +48,8 @@ test last_resort_mistake {
   `null, "last_resort": "shelter"` => "last_resort: appears twice"
 }
 
-fn request_of(written: Str) -> Contents {
-  parse(`{"reports": {}, "loads": {}, "requests": {"r": ` + written + "}}").requests[0].contents
+fn request_of(written: Str) -> Choices {
+  parse(`{"reports": {}, "loads": {}, "requests": {"r": ` + written + "}}").requests[0].choices
 }
 
 const part_bid = `{"load": "rice", "kitchen": "temple", "crates": 4, "points_per_crate": 12}`
@@ -68,15 +68,26 @@ fn why_unreadable(written: Str) -> Text? {
   if request_of(written) is :unreadable(reason) { reason } else { none }
 }
 
-// These have no part bid, and are worded as they were before there were any.
+// These have no part bid, so they're told nothing about crates.
 test why_unreadable {
   `[{"load": "rice"}]`                 => "requests.r[0].shares: is needed"
   `[{"load": "rice", "shares": null}]` => "requests.r[0].shares: is null"
   `[{"load": "rice", "kitchen": "a", "points": 3}]` => "requests.r[0].kitchen: isn't allowed here"
   `[{"load": "rice", "shares": [], "kitchen": "a"}]` => "requests.r[0].kitchen: isn't allowed here"
   `[{"load": "rice", "crate": 3}]`     => "requests.r[0].crate: isn't allowed here"
+  `[{"load": 5, "kitchen": "a"}]`      => "requests.r[0].load: must be a string"
+  `[{"kitchen": "a", "load": 5}]`      => "requests.r[0].kitchen: isn't allowed here"
   `[3]`                                => "requests.r[0]: must be an object"
   `{"crates": 3}`                      => "requests.r: must be a list"
+}
+
+fn fields_of(bid: Bid) -> List<Text> {
+  json.decode<Map<Text, json.RawJson>>(json.encode(bid)).keys()
+}
+
+test "each field of a part bid marks it as one, but for its load and its kitchen" {
+  fields = fields_of(Bid.by_crate("temple", "rice", 4, 12))
+  expect fields.filter(name => not part_only_fields.has(name)) == ["load", "kitchen"]
 }
 
 fn part_bid_mistake(original: Str, replacement: Str) -> Text? {

@@ -53,7 +53,7 @@ fn save_network(file: cli.File, network: Network) {
 // Returns the reason if the request is refused.
 fn submit(edit auction: Auction, request: Request) -> Text? {
   name = Name.of(request.name) else return "its name is empty"
-  match request.contents {
+  match request.choices {
     :unreadable(reason) => return reason
     :bids(choices) => auction.submit(name, choices) catch refusal { return "{refusal}" }
   }
