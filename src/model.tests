@@ -315,6 +315,7 @@ fn is_possible(wins: [Pickup], network: Network, day: Day) -> Bool {
 data Entry { position: Int, request: Name, load: Name, rank: Int, outcomes: List<List<Pickup>> }
 
 data Winner { entry: Entry, pickups: List<Pickup> }
+data Loser { entry: Entry, obstacle: Obstacle }
 
 fn rank_of(bid: Bid, load: Load) -> Int {
   part = bid.part else return bid.shares.sum(share => share.points)
@@ -410,19 +411,17 @@ fn model_obstacle(
   panic("a bid lost for no reason")
 }
 
-fn model_lost_bids(
-  entries: [Entry],
-  winners: [Winner],
-  network: Network,
-  day: Day,
-) -> List<LostBid> {
-  var losers = entries.filter(entry => winners.all(winner => winner.entry != entry))
-  losers.sort_with(outranks)
-  losers.map(loser => LostBid {
-    request: loser.request,
-    load: loser.load,
-    obstacle: model_obstacle(loser, loser.outcomes[0], winners, network, day),
+fn model_losers(entries: [Entry], winners: [Winner], network: Network, day: Day) -> List<Loser> {
+  var lost = entries.filter(entry => winners.all(winner => winner.entry != entry))
+  lost.sort_with(outranks)
+  lost.map(entry => Loser {
+    entry,
+    obstacle: model_obstacle(entry, entry.outcomes[0], winners, network, day),
   })
+}
+
+fn lost_bid_of(loser: Loser) -> LostBid {
+  LostBid { request: loser.entry.request, load: loser.entry.load, obstacle: loser.obstacle }
 }
 
 fn model_cut_short(winners: [Winner], network: Network, day: Day) -> List<ShortBid> {
@@ -439,36 +438,29 @@ fn model_cut_short(winners: [Winner], network: Network, day: Day) -> List<ShortB
   })
 }
 
-// A bid that lost because a higher or earlier bid won, for a load that the last resort won some of.
-data Rival { load: Name, is_later: Bool, has_last_resort: Bool }
+// True if the last resort won some of this load, and a later bid for it, which the last resort
+// isn't in, lost because a higher or earlier bid won.
+fn is_withheld(load: Name, last_resort: Name, winners: [Winner], losers: [Loser]) -> Bool {
+  own_wins = winners.filter(winner => {
+    winner.pickups.any(win => win.load == load and win.kitchen == last_resort)
+  })
 
-fn model_rivals(entries: [Entry], winners: [Winner], network: Network, day: Day) -> List<Rival> {
-  kitchen = day.last_resort else return []
-  entries.filter_map(entry => {
-    own_wins = winners.filter(winner => {
-      winner.pickups.any(win => win.load == entry.load and win.kitchen == kitchen)
-    })
-
-    if own_wins.is_empty() or winners.any(winner => winner.entry == entry) { return none }
-    if model_obstacle(entry, entry.outcomes[0], winners, network, day) != :load_taken {
-      return none
-    }
-
-    some(Rival {
-      load: entry.load,
-      is_later: own_wins.any(winner => outranks(winner.entry, entry)),
-      has_last_resort: entry.outcomes[0].any(share => share.kitchen == kitchen),
-    })
+  losers.any(loser => {
+    loser.entry.load == load
+      and loser.obstacle == :load_taken
+      and loser.entry.outcomes[0].all(share => share.kitchen != last_resort)
+      and own_wins.any(winner => outranks(winner.entry, loser.entry))
   })
 }
 
-// The last resort is offered each load a kilogram at a time, and keeps the most that's possible.
+// The last resort tries each load a kilogram at a time, and keeps the most that's possible.
 // It's written as pickups that cost nothing, to be counted along with the wins.
-fn model_gifts(wins: [Pickup], rivals: [Rival], network: Network, day: Day) -> List<Pickup> {
+fn model_gifts(winners: [Winner], losers: [Loser], network: Network, day: Day) -> List<Pickup> {
   kitchen = day.last_resort else return []
+  wins = pickups_of(winners)
   var gifts = List<Pickup>()
   for name, load in day.loads {
-    if rivals.has(Rival { load: name, is_later: true, has_last_resort: false }) { continue }
+    if is_withheld(name, kitchen, winners, losers) { continue }
 
     for kg in reverse 1..=load.kg {
       if kg % (load.crate_kg else load.kg) != 0 { continue }
@@ -487,6 +479,10 @@ fn model_gifts(wins: [Pickup], rivals: [Rival], network: Network, day: Day) -> L
 
 fn handover_of(gift: Pickup) -> Handover {
   Handover { load: gift.load, kitchen: gift.kitchen, kg: gift.kg, crates: gift.crates }
+}
+
+fn model_unclaimed(wins: [Pickup], day: Day) -> List<Name> {
+  day.loads.keys().filter(load => wins.all(win => win.load != load))
 }
 
 fn model_leftovers(wins: [Pickup], day: Day) -> List<Leftover> {
@@ -519,6 +515,37 @@ fn model_next(network: Network, day: Day, wins: [Pickup]) -> Network {
   next
 }
 
+// All that the model expects of a day. `wins` has the winners' pickups, and `gifts` the last
+// resort's. The winners and the losers are in the order of their turns.
+data Prediction {
+  winners: List<Winner>,
+  losers: List<Loser>,
+  wins: List<Pickup>,
+  gifts: List<Pickup>,
+  cut_short: List<ShortBid>,
+  unclaimed_loads: List<Name>,
+  leftovers: List<Leftover>,
+  next: Network,
+}
+
+fn predict(accepted: [Request], network: Network, day: Day) -> Prediction {
+  entries = entries_of(accepted, day)
+  winners = model_winners(entries, network, day)
+  losers = model_losers(entries, winners, network, day)
+  wins = pickups_of(winners)
+  gifts = model_gifts(winners, losers, network, day)
+  Prediction {
+    winners,
+    losers,
+    wins,
+    gifts,
+    cut_short: model_cut_short(winners, network, day),
+    unclaimed_loads: model_unclaimed(wins + gifts, day),
+    leftovers: model_leftovers(wins + gifts, day),
+    next: model_next(network, day, wins),
+  }
+}
+
 fn refusal_of(edit auction: Auction, request: Request) -> Refusal? {
   auction.submit(request.name, request.choices) catch refusal { return refusal }
   none
@@ -537,10 +564,62 @@ fn expect_same_without_last_resort(
   expect plain == Settlement {
     ..settled,
     handovers: [],
-    unclaimed_loads: day.loads.keys().filter(load => plain.pickups.all(win => win.load != load)),
+    unclaimed_loads: model_unclaimed(plain.pickups, day),
     leftovers: model_leftovers(plain.pickups, day),
   }
 }
+
+// One day of a run, on which the library agreed with the model.
+data ComparedDay {
+  network: Network,
+  day: Day,
+  refusals: List<Refusal>,
+  settled: Settlement,
+  predicted: Prediction,
+}
+
+fn compare_day(network: Network, day: Day, requests: [Request]) -> ComparedDay {
+  var auction = Auction.open(network, day), accepted = List<Request>(), refusals = List<Refusal>()
+  for request in requests {
+    faults = request_faults(request, accepted, network, day)
+    if refusal_of(edit auction, request) is some(refusal) {
+      expect faults.has(refusal)
+      refusals.push(refusal)
+    } else {
+      expect faults == []
+      accepted.push(request)
+    }
+  }
+
+  settled = auction.settle()
+  predicted = predict(accepted, network, day)
+  expect settled.pickups == predicted.wins
+  expect settled.handovers == predicted.gifts.map(handover_of)
+  expect settled.lost_bids == predicted.losers.map(lost_bid_of)
+  expect settled.cut_short == predicted.cut_short
+  expect settled.leftovers == predicted.leftovers
+  expect settled.next == predicted.next
+  expect settled.unclaimed_loads == predicted.unclaimed_loads
+  expect settled.lost_bids.size + Set.of(predicted.wins.map(win => win.request)).size
+    == accepted.sum(request => request.choices.size)
+  expect_same_without_last_resort(settled, accepted, network, day)
+
+  ComparedDay { network, day, refusals, settled, predicted }
+}
+
+// Each day starts from the network that the one before it left.
+fn compare_run(run: RunPlan) -> List<ComparedDay> {
+  var compared = List<ComparedDay>()
+  for at, plan in run.days {
+    network = compared.last()?.settled.next else network_of(run)
+    day = day_of(plan, if at < run.undated_days { none } else { Date.of(2027, 1, 11 + at) })
+    compared.push(compare_day(network, day, requests_of(plan, day)))
+  }
+
+  compared
+}
+
+test "a run of days agrees with the model" (run: RunPlan) { _ = compare_run(run) }
 
 // What happened in some runs, to show that they tried something.
 data Seen {
@@ -549,81 +628,65 @@ data Seen {
   limits: List<Obstacle> = [],
   leftovers: List<Leftover> = [],
   wins: List<(Winner, Load, Network)> = [],
-  offers: List<Offer> = [],
-  // These are for the loads that had crates left after the bids.
+  fates: List<Fate> = [],
   rivals: List<Rival> = [],
 }
 
 // What became of some food that nobody won, on a day with a last resort.
-type Offer = all_taken | rest_taken | some_taken | excluded | no_room | withheld
+type Fate = all_taken | rest_taken | some_taken | excluded | no_room | withheld
 
-fn offers_in(wins: [Pickup], gifts: [Pickup], network: Network, day: Day) -> List<Offer> {
+// A bid that lost because a higher or earlier bid won, for a load that the last resort won some of
+// and that had crates left after the bids.
+data Rival { is_later: Bool, has_last_resort: Bool }
+
+fn Seen.record(edit self, run: [ComparedDay]) {
+  for compared in run {
+    ComparedDay { network, day, refusals, settled, predicted } = compared
+    @refusals += refusals
+    @obstacles += settled.lost_bids.map(lost => lost.obstacle)
+    @limits += settled.cut_short.map(short => short.obstacle)
+    @leftovers += settled.leftovers
+    @wins += predicted.winners.map(winner => (winner, day.loads[winner.entry.load], network))
+    @fates += fates_in(predicted, network, day)
+    @rivals += rivals_in(predicted, day)
+  }
+}
+
+fn fates_in(predicted: Prediction, network: Network, day: Day) -> List<Fate> {
   kitchen = day.last_resort else return []
+  Prediction { wins, gifts, .. } = predicted
   day.loads.filter_map((name, load) => {
-    offered = kg_left(name, wins, day)
-    if offered == 0 { return none }
-    if is_excluded(load, network.kitchens[kitchen]) { return some(Offer.excluded) }
+    unwon = kg_left(name, wins, day)
+    if unwon == 0 { return none }
+    if is_excluded(load, network.kitchens[kitchen]) { return some(Fate.excluded) }
 
     gift = gifts.first_where(gift => gift.load == name) else {
       kg = load.crate_kg else load.kg
       least = Pickup { request: "no bid", load: name, kitchen, kg, points: 0 }
       has_room = is_possible(wins + gifts + [least], network, day)
-      return some(if has_room { Offer.withheld } else { Offer.no_room })
+      return some(if has_room { Fate.withheld } else { Fate.no_room })
     }
 
-    if gift.kg < offered { return some(Offer.some_taken) }
-    some(if offered < load.kg { Offer.rest_taken } else { Offer.all_taken })
+    if gift.kg < unwon { return some(Fate.some_taken) }
+    some(if unwon < load.kg { Fate.rest_taken } else { Fate.all_taken })
   })
 }
 
-fn compare_with_model(run: RunPlan, edit seen: Seen) {
-  var network = network_of(run)
-  for at, plan in run.days {
-    day = day_of(plan, if at < run.undated_days { none } else { Date.of(2027, 1, 11 + at) })
-    var auction = Auction.open(network, day), accepted = List<Request>()
-    for request in requests_of(plan, day) {
-      faults = request_faults(request, accepted, network, day)
-      if refusal_of(edit auction, request) is some(refusal) {
-        expect faults.has(refusal)
-        seen.refusals.push(refusal)
-      } else {
-        expect faults == []
-        accepted.push(request)
-      }
-    }
+fn rivals_in(predicted: Prediction, day: Day) -> List<Rival> {
+  kitchen = day.last_resort else return []
+  predicted.losers.filter_map(loser => {
+    Loser { entry, obstacle } = loser
+    if obstacle != :load_taken or kg_left(entry.load, predicted.wins, day) == 0 { return none }
 
-    settled = auction.settle()
-    entries = entries_of(accepted, day)
-    winners = model_winners(entries, network, day)
-    wins = pickups_of(winners)
-    rivals = model_rivals(entries, winners, network, day)
-    gifts = model_gifts(wins, rivals, network, day)
-    collected = wins + gifts
-    expect settled.pickups == wins
-    expect settled.handovers == gifts.map(handover_of)
-    expect settled.lost_bids == model_lost_bids(entries, winners, network, day)
-    expect settled.cut_short == model_cut_short(winners, network, day)
-    expect settled.leftovers == model_leftovers(collected, day)
-    expect settled.next == model_next(network, day, wins)
-    expect settled.unclaimed_loads
-      == day.loads.keys().filter(load => collected.all(pickup => pickup.load != load))
-    expect settled.lost_bids.size + Set.of(wins.map(win => win.request)).size
-      == accepted.sum(request => request.choices.size)
-    expect_same_without_last_resort(settled, accepted, network, day)
+    own_win = try predicted.winners.first_where(winner => {
+      winner.pickups.any(win => win.load == entry.load and win.kitchen == kitchen)
+    })
 
-    seen.offers += offers_in(wins, gifts, network, day)
-    seen.rivals += rivals.filter(rival => kg_left(rival.load, wins, day) > 0)
-    seen.obstacles += settled.lost_bids.map(lost => lost.obstacle)
-    seen.limits += settled.cut_short.map(short => short.obstacle)
-    seen.leftovers += settled.leftovers
-    seen.wins += winners.map(winner => (winner, day.loads[winner.entry.load], network))
-    network = settled.next
-  }
-}
-
-test "a run of days agrees with the model" (run: RunPlan) {
-  var seen = Seen {}
-  compare_with_model(run, edit seen)
+    some(Rival {
+      is_later: outranks(own_win.entry, entry),
+      has_last_resort: entry.outcomes[0].any(share => share.kitchen == kitchen),
+    })
+  })
 }
 
 // Generated numbers lean toward 0, which leaves kitchens with little room to win anything. These
@@ -698,7 +761,7 @@ fn some_indexes(edit rng: Rng) -> Indexes {
 
 test "busy days agree with the model, and reach every kind of refusal, loss and win" {
   var rng = random.new(1), seen = Seen {}
-  for _ in 0..400 { compare_with_model(busy_run(edit rng), edit seen) }
+  for _ in 0..400 { seen.record(compare_run(busy_run(edit rng))) }
 
   refusals: List<Refusal> = [
     :repeated_request,
@@ -735,7 +798,7 @@ test "busy days agree with the model, and reach every kind of refusal, loss and 
   expect refusals.filter(refusal => not seen.refusals.has(refusal)) == []
   expect obstacles.filter(obstacle => not seen.obstacles.has(obstacle)) == []
   expect limits.filter(limit => not seen.limits.has(limit)) == []
-  expect Offer.all.filter(offer => not seen.offers.has(offer)) == []
+  expect Fate.all.filter(fate => not seen.fates.has(fate)) == []
   expect seen.leftovers.any(leftover => 1 < leftover.kg and leftover.crates < leftover.kg)
   expect Storage.all.all(storage => seen.wins.any(((_, load, _)) => load.storage == storage))
   expect seen.wins.any(
@@ -767,9 +830,9 @@ fn contested_run(edit rng: Rng) -> RunPlan {
 
 test "days when the last resort bids against others agree with the model" {
   var rng = random.new(2), seen = Seen {}
-  for _ in 0..200 { compare_with_model(contested_run(edit rng), edit seen) }
+  for _ in 0..200 { seen.record(compare_run(contested_run(edit rng))) }
 
   // Bids lost both before and after its win, with it in them and without.
-  expect Set.of(seen.rivals.map(rival => (rival.is_later, rival.has_last_resort))).size == 4
-  expect seen.offers.count(offer => offer == :withheld) >= 20
+  expect Set.of(seen.rivals).size == 4
+  expect seen.fates.count(fate => fate == :withheld) >= 20
 }
