@@ -1,27 +1,18 @@
 // Compares whole auctions with a slow model, which shares no code with the library. Where the
 // library sorts the bids once and keeps running totals, the model searches for the best bid that's
 // still possible, tries every number of crates, and counts everything again from the list of wins.
-import random { Rng }
+import random
 import time { Date }
 import ./auction { Auction }
-import ./bids { Bid, Part, Pickup, Refusal, Share }
-import ./day { Day, Load, Report, Room, Storage }
+import ./bids { Bid, Part, Pickup, Refusal }
+import ./day { Day, Load, Room, Storage }
 import ./foods { Food }
 import ./last_resort { Handover }
 import ./ledger { LostBid, Obstacle, ShortBid }
+import ./model/busy_runs { busy_run, contested_run }
+import ./model/plans { Request, RunPlan, all_foods, crates_in, day_of, network_of, requests_of }
 import ./network { Kitchen, Name, Network }
 import ./settlement { Leftover, Settlement }
-
-// The numbers are small, so that ties and exact fits are common.
-type Few = Int where 0 <= it <= 6
-type Price = Int where -3 <= it <= 6
-type Index = Int where 0 <= it <= 3
-type Indexes = List<Index> where it.size <= 2
-type Weight = Int where 2 <= it <= 4
-type Crates = Int where 1 <= it <= 4
-type PartnerPoints = List<Few> where it.size <= 2
-
-const all_foods: List<Food> = ["rice", "meat", "meat/pork", "meat/beef"]
 
 // The foods that each of those rules out, when a kitchen excludes it.
 const ruled_out: List<List<Food>> = [
@@ -30,199 +21,6 @@ const ruled_out: List<List<Food>> = [
   ["meat", "meat/pork"],
   ["meat", "meat/beef"],
 ]
-
-data KitchenPlan { points: Few, excludes: Indexes }
-data ReportPlan { meals: Few, dry: Few, chilled: Few, frozen: Few }
-
-data LoadPlan {
-  food: Index,
-  other_foods: Indexes,
-  storage: Storage,
-  kg: Weight,
-  max_bonus: Few?,
-  crate_kg: Crates?,
-}
-
-data PartPlan { crates: Crates, min_crates: Crates }
-
-type Mistake =
-  | wrong_load
-  | wrong_kitchen
-  | own_partner
-  | too_heavy
-  | too_light
-  | paid_by_partner
-  | no_shares
-  | no_bids
-  | sent_twice
-  | part_and_shares
-  | odd_part
-
-data BidPlan {
-  load: Index,
-  kitchen: Index,
-  points: Price,
-  partner_points: PartnerPoints,
-  gives_kg: Bool,
-  // If the load has crates, this makes it a part bid, at `points` a crate.
-  part: PartPlan?,
-  is_alternative: Bool,
-  // The bid's request is first sent with this mistake in it, and then again without.
-  mistake: Mistake?,
-}
-
-data DayPlan {
-  reports: [ReportPlan; 4],
-  loads: [LoadPlan; 4],
-  bids: List<BidPlan>,
-  last_resort: Index?,
-}
-
-data RunPlan {
-  kitchens: [KitchenPlan; 4],
-  fund: Few,
-  fund_target: Few,
-  small_kitchen_meals: Few?,
-  days: [DayPlan; 3],
-  // How many of the days come before the first that has a date.
-  undated_days: Index,
-}
-
-data Request { name: Name, choices: List<Bid> }
-
-fn foods_at(indexes: [Index]) -> List<Food> { indexes.map(at => all_foods[at]) }
-
-fn network_of(run: RunPlan) -> Network {
-  RunPlan { kitchens, fund, fund_target, small_kitchen_meals, .. } = run
-  var network = Network {
-    foods: all_foods,
-    kitchens: Map(),
-    fund,
-    fund_target,
-    small_kitchen_meals,
-  }
-
-  for at, plan in kitchens {
-    network.kitchens["k{at}"] = Kitchen { points: plan.points, excludes: foods_at(plan.excludes) }
-  }
-
-  network
-}
-
-fn day_of(plan: DayPlan, date: Date?) -> Day {
-  var day = Day { reports: Map(), loads: Map(), date }
-  if plan.last_resort is some(at) { day.last_resort = "k{at}" }
-  for at, report in plan.reports {
-    day.reports["k{at}"] = Report {
-      meals: report.meals,
-      room: Room { dry: report.dry, chilled: report.chilled, frozen: report.frozen },
-    }
-  }
-
-  for at, load in plan.loads {
-    day.loads["l{at}"] = Load {
-      contains: foods_at([load.food] + load.other_foods),
-      storage: load.storage,
-      kg: load.kg,
-      max_bonus: load.max_bonus else 15,  // No generated bid asks for more than 15.
-      crate_kg: load.crate_kg.map(kg => kg.gcd(load.kg)),
-    }
-  }
-
-  day
-}
-
-fn crates_in(kg: Int, load: Load) -> Int? { load.crate_kg.map(crate_kg => kg / crate_kg) }
-
-// The partners are the next kitchens along, and take one kilogram each.
-fn bid_of(plan: BidPlan, day: Day) -> Bid {
-  load = "l{plan.load}"
-  kg = day.loads[load].kg
-  if plan.part is some(part) and crates_in(kg, day.loads[load]) is some(load_crates) {
-    crates = min(part.crates, load_crates)
-    return Bid.by_crate("k{plan.kitchen}", load, crates, plan.points, min(part.min_crates, crates))
-  }
-
-  partners = plan.partner_points.first_items(kg - 1)
-  if partners.is_empty() and not plan.gives_kg {
-    return Bid.solo("k{plan.kitchen}", load, plan.points)
-  }
-
-  var shares: List<Share> = [
-    Share { kitchen: "k{plan.kitchen}", points: plan.points, kg: kg - partners.size },
-  ]
-
-  for at, points in partners {
-    shares.push(Share {
-      kitchen: "k{(plan.kitchen + at + 1) % 4}",
-      points: if plan.points < 0 { -points } else { points },
-      kg: 1,
-    })
-  }
-
-  Bid { load, shares }
-}
-
-fn with_mistake(take request: Request, at: Int, mistake: Mistake) -> Request {
-  edit bid = request.choices[at]
-  if bid.part is some(part) {
-    bid = with_part_mistake(bid.load, part, mistake)
-    return request
-  }
-
-  first = copy bid.shares[0]
-  match mistake {
-    :wrong_load => bid.load = "cake"
-    :wrong_kitchen => bid.shares[bid.shares.size - 1].kitchen = "cafe"
-    :own_partner => bid.shares = [Share { ..first, kg: 1 }, Share { ..first, kg: 1 }]
-    :too_heavy => bid.shares[0].kg = (first.kg else 4) + 1
-    :too_light => bid.shares = [Share { ..first, kg: 1 }]
-    :paid_by_partner => {
-      bid.shares[0].points = 1
-      bid.shares[bid.shares.size - 1].points = -1
-    }
-    :no_shares => bid.shares.clear()
-    :no_bids => request.choices.clear()
-    :sent_twice => {}
-    :part_and_shares => bid.part = Part { kitchen: first.kitchen, crates: 1, points_per_crate: 0 }
-    :odd_part => bid = Bid.by_crate(first.kitchen, bid.load, 3, first.points)
-  }
-
-  request
-}
-
-fn with_part_mistake(load: Name, part: Part, mistake: Mistake) -> Bid {
-  wrong = match mistake {
-    :wrong_load => return Bid { load: "cake", shares: [], part }
-    :wrong_kitchen => Part { ..part, kitchen: "cafe" }
-    :too_heavy => Part { ..part, crates: part.crates + 1 }
-    :too_light => Part { ..part, crates: part.min_crates - 1 }
-    :odd_part => Part { ..part, min_crates: 0 }
-    else => part
-  }
-
-  Bid { load, shares: [], part: wrong }
-}
-
-fn requests_of(plan: DayPlan, day: Day) -> List<Request> {
-  var groups = List<List<BidPlan>>()
-  for bid in plan.bids {
-    if groups.is_empty() or not bid.is_alternative { groups.push([]) }
-    groups[groups.size - 1].push(bid)
-  }
-
-  var requests = List<Request>()
-  for number, group in groups {
-    request = Request { name: "r{number}", choices: group.map(bid => bid_of(bid, day)) }
-    for at, bid in group {
-      if bid.mistake is some(mistake) { requests.push(with_mistake(request, at, mistake)) }
-    }
-
-    requests.push(request)
-  }
-
-  requests
-}
 
 // Returns every reason that there is to refuse a bid.
 fn bid_faults(bid: Bid, network: Network, day: Day) -> List<Refusal> {
@@ -689,76 +487,6 @@ fn rivals_in(predicted: Prediction, day: Day) -> List<Rival> {
   })
 }
 
-// Generated numbers lean toward 0, which leaves kitchens with little room to win anything. These
-// runs are drawn evenly, and have 16 bids a day.
-fn busy_run(edit rng: Rng) -> RunPlan {
-  RunPlan {
-    kitchens: [
-      busy_kitchen(edit rng),
-      busy_kitchen(edit rng),
-      busy_kitchen(edit rng),
-      busy_kitchen(edit rng),
-    ],
-    fund: rng.below(7),
-    fund_target: rng.below(7),
-    small_kitchen_meals: if rng.chance(0.5) { rng.below(7) } else { none },
-    days: [busy_day(edit rng), busy_day(edit rng), busy_day(edit rng)],
-    undated_days: rng.below(4),
-  }
-}
-
-fn busy_kitchen(edit rng: Rng) -> KitchenPlan {
-  KitchenPlan { points: rng.below(7), excludes: some_indexes(edit rng) }
-}
-
-fn busy_report(edit rng: Rng) -> ReportPlan {
-  ReportPlan { meals: rng.below(7), dry: rng.below(7), chilled: rng.below(7), frozen: rng.below(7) }
-}
-
-fn busy_load(edit rng: Rng) -> LoadPlan {
-  LoadPlan {
-    food: rng.below(4),
-    other_foods: some_indexes(edit rng),
-    storage: Storage.all[rng.below(3)],
-    kg: 2 + rng.below(3),
-    max_bonus: if rng.chance(0.5) { rng.below(7) } else { none },
-    crate_kg: if rng.chance(0.5) { 1 + rng.below(2) } else { none },
-  }
-}
-
-fn busy_part(edit rng: Rng) -> PartPlan {
-  PartPlan {
-    crates: 1 + rng.below(4),
-    min_crates: if rng.chance(0.6) { 1 } else { 2 + rng.below(3) },
-  }
-}
-
-fn busy_day(edit rng: Rng) -> DayPlan {
-  reports = [
-    busy_report(edit rng),
-    busy_report(edit rng),
-    busy_report(edit rng),
-    busy_report(edit rng),
-  ]
-  loads = [busy_load(edit rng), busy_load(edit rng), busy_load(edit rng), busy_load(edit rng)]
-  bids = List.filled_by(16, _ => BidPlan {
-    load: rng.below(4),
-    kitchen: rng.below(4),
-    points: rng.below(10) - 3,
-    partner_points: List.filled_by(rng.below(3), _ => rng.below(3)),
-    gives_kg: rng.chance(0.5),
-    part: if rng.chance(0.6) { busy_part(edit rng) } else { none },
-    is_alternative: rng.chance(0.3),
-    mistake: if rng.chance(0.2) { rng.choice(Mistake.all) } else { none },
-  })
-
-  DayPlan { reports, loads, bids, last_resort: if rng.chance(0.5) { rng.below(4) } else { none } }
-}
-
-fn some_indexes(edit rng: Rng) -> Indexes {
-  if rng.chance(0.6) { [] } else { List.filled_by(1 + rng.below(2), _ => rng.below(4)) }
-}
-
 test "busy days agree with the model, and reach every kind of refusal, loss and win" {
   var rng = random.new(1), seen = Seen {}
   for _ in 0..400 { seen.record(compare_run(busy_run(edit rng))) }
@@ -811,21 +539,6 @@ test "busy days agree with the model, and reach every kind of refusal, loss and 
   expect seen.wins.any(((winner, load, network)) => {
     load.contains.size > 1 and network.kitchens[winner.pickups[0].kitchen].excludes.size > 1
   })
-}
-
-// Busy days seldom have the last resort win a crate of a load that others want whole. These have a
-// last resort and crates throughout, and their part bids are for one crate.
-fn contested_run(edit rng: Rng) -> RunPlan {
-  var run = RunPlan { ..busy_run(edit rng), small_kitchen_meals: none }
-  for edit day in run.days {
-    day.last_resort = rng.below(4)
-    for edit load in day.loads { load = LoadPlan { ..load, kg: 4, crate_kg: 1 } }
-    for edit bid in day.bids {
-      if bid.part is not none { bid.part = PartPlan { crates: 1, min_crates: 1 } }
-    }
-  }
-
-  run
 }
 
 test "days when the last resort bids against others agree with the model" {
