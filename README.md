@@ -289,7 +289,7 @@ itself panics there, before it reaches the auction.
 - The command: reading the files, the printout with its marks and widths, and saving, including crashes
   and two runs at once.
 
-Generated runs of days are also compared with an [independent model](src/model.tests), on refusals,
+Generated runs of days are also compared with an [independent model](src/model/slow_model.tests), on refusals,
 pickups, what the last resort gets, leftovers, bids that were lost or cut short, and balances. One test
 checks that they reach every kind of refusal and loss, and another has the last resort bid for single
 crates against other kitchens.

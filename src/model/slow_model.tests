@@ -1,20 +1,18 @@
-// Compares whole auctions with a slow model, which shares no code with the library. Where the
-// library sorts the bids once and keeps running totals, the model searches for the best bid that's
-// still possible, tries every number of crates, and counts everything again from the list of wins.
-import random
-import time { Date }
-import ./auction { Auction }
-import ./bids { Bid, Part, Pickup, Refusal }
-import ./day { Day, Load, Room, Storage }
-import ./foods { Food }
-import ./last_resort { Handover }
-import ./ledger { LostBid, Obstacle, ShortBid }
-import ./model/busy_runs { busy_run, contested_run }
-import ./model/plans { Request, RunPlan, all_foods, crates_in, day_of, network_of, requests_of }
-import ./network { Kitchen, Name, Network }
-import ./settlement { Leftover, Settlement }
+// The slow model, which shares no code with the library. Where the library sorts the bids once and
+// keeps running totals, the model searches for the best bid that's still possible, tries every
+// number of crates, and counts everything again from the list of wins.
+//
+// `request_faults` says whether a request should be refused, and `predict` how a day should end.
+import ../bids { Bid, Part, Pickup, Refusal }
+import ../day { Day, Load, Room, Storage }
+import ../foods { Food }
+import ../last_resort { Handover }
+import ../ledger { LostBid, Obstacle, ShortBid }
+import ../network { Kitchen, Name, Network }
+import ../settlement { Leftover }
+import ./plans { Request, all_foods, crates_in }
 
-// The foods that each of those rules out, when a kitchen excludes it.
+// The foods that each of `all_foods` rules out, when a kitchen excludes it.
 const ruled_out: List<List<Food>> = [
   ["rice"],
   ["meat", "meat/pork", "meat/beef"],
@@ -65,7 +63,7 @@ fn part_faults(bid: Bid, part: Part, load: Load, network: Network) -> List<Refus
   faults
 }
 
-fn request_faults(
+pub fn request_faults(
   request: Request,
   accepted: [Request],
   network: Network,
@@ -77,7 +75,7 @@ fn request_faults(
   faults
 }
 
-fn is_excluded(load: Load, kitchen: Kitchen) -> Bool {
+pub fn is_excluded(load: Load, kitchen: Kitchen) -> Bool {
   kitchen.excludes.any(excluded => {
     banned = ruled_out[all_foods.find(excluded) else panic("every food is listed")]
     load.contains.any(food => banned.has(food))
@@ -91,11 +89,11 @@ fn fits(own: [Pickup], room: Room, day: Day) -> Bool {
   )
 }
 
-fn kg_left(load: Name, wins: [Pickup], day: Day) -> Int {
+pub fn kg_left(load: Name, wins: [Pickup], day: Day) -> Int {
   day.loads[load].kg - wins.filter(win => win.load == load).sum(win => win.kg)
 }
 
-fn is_possible(wins: [Pickup], network: Network, day: Day) -> Bool {
+pub fn is_possible(wins: [Pickup], network: Network, day: Day) -> Bool {
   if wins.any(win => kg_left(win.load, wins, day) < 0) { return false }
 
   for name, kitchen in network.kitchens {
@@ -110,10 +108,10 @@ fn is_possible(wins: [Pickup], network: Network, day: Day) -> Bool {
 
 // A bid in an accepted request. `position` counts the bids that were submitted before it, and
 // `outcomes` has each list of pickups that it would accept, from the smallest up.
-data Entry { position: Int, request: Name, load: Name, rank: Int, outcomes: List<List<Pickup>> }
+pub data Entry { position: Int, request: Name, load: Name, rank: Int, outcomes: List<List<Pickup>> }
 
-data Winner { entry: Entry, pickups: List<Pickup> }
-data Loser { entry: Entry, obstacle: Obstacle }
+pub data Winner { entry: Entry, pickups: List<Pickup> }
+pub data Loser { entry: Entry, obstacle: Obstacle }
 
 fn rank_of(bid: Bid, load: Load) -> Int {
   part = bid.part else return bid.shares.sum(share => share.points)
@@ -161,7 +159,7 @@ fn entries_of(accepted: [Request], day: Day) -> List<Entry> {
 
 fn pickups_of(winners: [Winner]) -> List<Pickup> { winners.flat_map(winner => winner.pickups) }
 
-fn outranks(a: Entry, b: Entry) -> Bool {
+pub fn outranks(a: Entry, b: Entry) -> Bool {
   a.rank > b.rank or (a.rank == b.rank and a.position < b.position)
 }
 
@@ -218,7 +216,7 @@ fn model_losers(entries: [Entry], winners: [Winner], network: Network, day: Day)
   })
 }
 
-fn lost_bid_of(loser: Loser) -> LostBid {
+pub fn lost_bid_of(loser: Loser) -> LostBid {
   LostBid { request: loser.entry.request, load: loser.entry.load, obstacle: loser.obstacle }
 }
 
@@ -275,15 +273,15 @@ fn model_gifts(winners: [Winner], losers: [Loser], network: Network, day: Day) -
   gifts
 }
 
-fn handover_of(gift: Pickup) -> Handover {
+pub fn handover_of(gift: Pickup) -> Handover {
   Handover { load: gift.load, kitchen: gift.kitchen, kg: gift.kg, crates: gift.crates }
 }
 
-fn model_unclaimed(wins: [Pickup], day: Day) -> List<Name> {
+pub fn model_unclaimed(wins: [Pickup], day: Day) -> List<Name> {
   day.loads.keys().filter(load => wins.all(win => win.load != load))
 }
 
-fn model_leftovers(wins: [Pickup], day: Day) -> List<Leftover> {
+pub fn model_leftovers(wins: [Pickup], day: Day) -> List<Leftover> {
   day.loads.filter_map((name, load) => {
     kg = kg_left(name, wins, day)
     if kg == 0 or wins.all(win => win.load != name) { return none }
@@ -315,7 +313,7 @@ fn model_next(network: Network, day: Day, wins: [Pickup]) -> Network {
 
 // All that the model expects of a day. `wins` has the winners' pickups, and `gifts` the last
 // resort's. The winners and the losers are in the order of their turns.
-data Prediction {
+pub data Prediction {
   winners: List<Winner>,
   losers: List<Loser>,
   wins: List<Pickup>,
@@ -326,7 +324,7 @@ data Prediction {
   next: Network,
 }
 
-fn predict(accepted: [Request], network: Network, day: Day) -> Prediction {
+pub fn predict(accepted: [Request], network: Network, day: Day) -> Prediction {
   entries = entries_of(accepted, day)
   winners = model_winners(entries, network, day)
   losers = model_losers(entries, winners, network, day)
@@ -342,210 +340,4 @@ fn predict(accepted: [Request], network: Network, day: Day) -> Prediction {
     leftovers: model_leftovers(wins + gifts, day),
     next: model_next(network, day, wins),
   }
-}
-
-fn refusal_of(edit auction: Auction, request: Request) -> Refusal? {
-  auction.submit(request.name, request.choices) catch refusal { return refusal }
-  none
-}
-
-// Settles the same day again with no last resort. Only the food that nobody won may differ.
-fn expect_same_without_last_resort(
-  settled: Settlement,
-  accepted: [Request],
-  network: Network,
-  day: Day,
-) {
-  var auction = Auction.open(network, Day { ..day, last_resort: none })
-  for request in accepted { auction.submit(request.name, request.choices) }
-  plain = auction.settle()
-  expect plain == Settlement {
-    ..settled,
-    handovers: [],
-    unclaimed_loads: model_unclaimed(plain.pickups, day),
-    leftovers: model_leftovers(plain.pickups, day),
-  }
-}
-
-// One day of a run, on which the library agreed with the model.
-data ComparedDay {
-  network: Network,
-  day: Day,
-  refusals: List<Refusal>,
-  settled: Settlement,
-  predicted: Prediction,
-}
-
-fn compare_day(network: Network, day: Day, requests: [Request]) -> ComparedDay {
-  var auction = Auction.open(network, day), accepted = List<Request>(), refusals = List<Refusal>()
-  for request in requests {
-    faults = request_faults(request, accepted, network, day)
-    if refusal_of(edit auction, request) is some(refusal) {
-      expect faults.has(refusal)
-      refusals.push(refusal)
-    } else {
-      expect faults == []
-      accepted.push(request)
-    }
-  }
-
-  settled = auction.settle()
-  predicted = predict(accepted, network, day)
-  expect settled.pickups == predicted.wins
-  expect settled.handovers == predicted.gifts.map(handover_of)
-  expect settled.lost_bids == predicted.losers.map(lost_bid_of)
-  expect settled.cut_short == predicted.cut_short
-  expect settled.leftovers == predicted.leftovers
-  expect settled.next == predicted.next
-  expect settled.unclaimed_loads == predicted.unclaimed_loads
-  expect settled.lost_bids.size + Set.of(predicted.wins.map(win => win.request)).size
-    == accepted.sum(request => request.choices.size)
-  expect_same_without_last_resort(settled, accepted, network, day)
-
-  ComparedDay { network, day, refusals, settled, predicted }
-}
-
-// Each day starts from the network that the one before it left.
-fn compare_run(run: RunPlan) -> List<ComparedDay> {
-  var compared = List<ComparedDay>()
-  for at, plan in run.days {
-    network = compared.last()?.settled.next else network_of(run)
-    day = day_of(plan, if at < run.undated_days { none } else { Date.of(2027, 1, 11 + at) })
-    compared.push(compare_day(network, day, requests_of(plan, day)))
-  }
-
-  compared
-}
-
-test "a run of days agrees with the model" (run: RunPlan) { _ = compare_run(run) }
-
-// What happened in some runs, to show that they tried something.
-data Seen {
-  refusals: List<Refusal> = [],
-  obstacles: List<Obstacle> = [],
-  limits: List<Obstacle> = [],
-  leftovers: List<Leftover> = [],
-  wins: List<(Winner, Load, Network)> = [],
-  fates: List<Fate> = [],
-  rivals: List<Rival> = [],
-}
-
-// What became of some food that nobody won, on a day with a last resort.
-type Fate = all_taken | rest_taken | some_taken | excluded | no_room | withheld
-
-// A bid that lost because a higher or earlier bid won, for a load that the last resort won some of
-// and that had crates left after the bids.
-data Rival { is_later: Bool, has_last_resort: Bool }
-
-fn Seen.record(edit self, run: [ComparedDay]) {
-  for compared in run {
-    ComparedDay { network, day, refusals, settled, predicted } = compared
-    @refusals += refusals
-    @obstacles += settled.lost_bids.map(lost => lost.obstacle)
-    @limits += settled.cut_short.map(short => short.obstacle)
-    @leftovers += settled.leftovers
-    @wins += predicted.winners.map(winner => (winner, day.loads[winner.entry.load], network))
-    @fates += fates_in(predicted, network, day)
-    @rivals += rivals_in(predicted, day)
-  }
-}
-
-fn fates_in(predicted: Prediction, network: Network, day: Day) -> List<Fate> {
-  kitchen = day.last_resort else return []
-  Prediction { wins, gifts, .. } = predicted
-  day.loads.filter_map((name, load) => {
-    unwon = kg_left(name, wins, day)
-    if unwon == 0 { return none }
-    if is_excluded(load, network.kitchens[kitchen]) { return some(Fate.excluded) }
-
-    gift = gifts.first_where(gift => gift.load == name) else {
-      kg = load.crate_kg else load.kg
-      least = Pickup { request: "no bid", load: name, kitchen, kg, points: 0 }
-      has_room = is_possible(wins + gifts + [least], network, day)
-      return some(if has_room { Fate.withheld } else { Fate.no_room })
-    }
-
-    if gift.kg < unwon { return some(Fate.some_taken) }
-    some(if unwon < load.kg { Fate.rest_taken } else { Fate.all_taken })
-  })
-}
-
-fn rivals_in(predicted: Prediction, day: Day) -> List<Rival> {
-  kitchen = day.last_resort else return []
-  predicted.losers.filter_map(loser => {
-    Loser { entry, obstacle } = loser
-    if obstacle != :load_taken or kg_left(entry.load, predicted.wins, day) == 0 { return none }
-
-    own_win = try predicted.winners.first_where(winner => {
-      winner.pickups.any(win => win.load == entry.load and win.kitchen == kitchen)
-    })
-
-    some(Rival {
-      is_later: outranks(own_win.entry, entry),
-      has_last_resort: entry.outcomes[0].any(share => share.kitchen == kitchen),
-    })
-  })
-}
-
-test "busy days agree with the model, and reach every kind of refusal, loss and win" {
-  var rng = random.new(1), seen = Seen {}
-  for _ in 0..400 { seen.record(compare_run(busy_run(edit rng))) }
-
-  refusals: List<Refusal> = [
-    :repeated_request,
-    :no_bids,
-    :unknown_load("cake"),
-    :unknown_kitchen("cafe"),
-    :repeated_kitchen("k0"),
-    :not_small("k0"),
-    :not_whole_load("l0"),
-    :pays_and_asks("l0"),
-    :bonus_not_offered("l0"),
-    :broken_crate("l0"),
-    :part_with_shares,
-    :no_crates("l0"),
-    :crates_out_of_range("l0", 2),
-  ]
-
-  obstacles: List<Obstacle> = [
-    :other_choice_won,
-    :load_taken,
-    :excluded_food("k0"),
-    :short_of_room("k0"),
-    :short_of_points("k0"),
-    :bonus_unfunded,
-  ]
-
-  limits: List<Obstacle> = [
-    :load_taken,
-    :short_of_room("k0"),
-    :short_of_points("k0"),
-    :bonus_unfunded,
-  ]
-
-  expect refusals.filter(refusal => not seen.refusals.has(refusal)) == []
-  expect obstacles.filter(obstacle => not seen.obstacles.has(obstacle)) == []
-  expect limits.filter(limit => not seen.limits.has(limit)) == []
-  expect Fate.all.filter(fate => not seen.fates.has(fate)) == []
-  expect seen.leftovers.any(leftover => 1 < leftover.kg and leftover.crates < leftover.kg)
-  expect Storage.all.all(storage => seen.wins.any(((_, load, _)) => load.storage == storage))
-  expect seen.wins.any(
-    ((winner, load, _)) => winner.entry.rank < 0 and winner.entry.rank == -load.max_bonus
-  )
-  expect seen.wins.any(
-    ((winner, _, network)) => winner.pickups.size == 3 and network.small_kitchen_meals is not none
-  )
-
-  expect seen.wins.any(((winner, load, network)) => {
-    load.contains.size > 1 and network.kitchens[winner.pickups[0].kitchen].excludes.size > 1
-  })
-}
-
-test "days when the last resort bids against others agree with the model" {
-  var rng = random.new(2), seen = Seen {}
-  for _ in 0..200 { seen.record(compare_run(contested_run(edit rng))) }
-
-  // Bids lost both before and after its win, with it in them and without.
-  expect Set.of(seen.rivals).size == 4
-  expect seen.fates.count(fate => fate == :withheld) >= 20
 }
