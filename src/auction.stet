@@ -114,7 +114,7 @@ pub fn Auction.settle(take self) -> Settlement {
   claim result.next.total_points() == network.total_points()
   claim rules.nobody_overspends(result.pickups, network)
   claim rules.everything_can_be_stored(result.pickups, result.handovers, day)
-  claim every pickup in result.pickups { rules.is_welcome(pickup, network, day) }
+  claim every pickup in result.pickups { rules.accepts(pickup.kitchen, pickup.load, network, day) }
   claim rules.each_request_wins_one_load_at_most(result.pickups)
   claim rules.every_load_is_accounted_for(
     result.pickups, result.handovers, result.unclaimed_loads, result.leftovers, day,

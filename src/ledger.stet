@@ -4,7 +4,7 @@ part proofs/awards, proofs/fairness, proofs/withholding
 import ./bids { Lots, Pickup, SealedBid }
 import ./day { Capacity, Day, Load, Room }
 import ./network { Name, Network, Points }
-import ./rules { bonus_of, is_welcome, kg_collected, kg_stored_by, spent_by }
+import ./rules { accepts, bonus_of, kg_collected, kg_stored_by, spent_by }
 
 // Why a bid lost, or was cut short. Where one kitchen was the cause, it's named.
 pub type Obstacle =
@@ -76,7 +76,7 @@ pub type Ledger {
   claim every name, load in @day.loads {
     @kg_left.get(name) is some(kg) and kg == load.kg - kg_collected(name, @pickups)
   }
-  claim every pickup in @pickups { is_welcome(pickup, @network, @day) }
+  claim every pickup in @pickups { accepts(pickup.kitchen, pickup.load, @network, @day) }
   claim rules.no_crate_is_broken(@pickups, @day)
 
 // This holds between bids, but not while a joint bid's shares are being booked.
@@ -286,7 +286,7 @@ fn Ledger.kitchen_obstacle(self, pickup: Pickup, lots: Lots) -> Obstacle? {
 }
 
 spec fn Ledger.can_take(self, pickup: Pickup, lots: Int) -> Bool {
-  is_welcome(pickup, @network, @day)
+  accepts(pickup.kitchen, pickup.load, @network, @day)
     and @accounts.get(pickup.kitchen) is some(account)
     and @day.loads.get(pickup.load) is some(load)
     and pickup.kg * lots <= account.room_left.for_storage(load.storage)

@@ -160,10 +160,6 @@ pub spec fn accepts(kitchen_name: Name, load_name: Name, network: Network, day: 
     }
 }
 
-pub spec fn is_welcome(pickup: Pickup, network: Network, day: Day) -> Bool {
-  accepts(pickup.kitchen, pickup.load, network, day)
-}
-
 pub spec fn each_request_wins_one_load_at_most(pickups: [Pickup]) -> Bool {
   every a in pickups {
     every b in pickups { a.request != b.request or a.load == b.load }
@@ -461,7 +457,7 @@ pub spec fn can_also_take(
   network: Network,
   day: Day,
 ) -> Bool {
-  is_welcome(share, network, day)
+  accepts(share.kitchen, share.load, network, day)
     and can_also_store(share, lots, pickups, day)
     and can_also_pay(share, lots, pickups, network)
 }
@@ -536,7 +532,7 @@ pub spec fn stands_in_the_way(
     :other_choice_won => ahead.any(won => won.request == bid.request)
     :load_taken => not is_still_there(bid, lots, ahead, day)
     :excluded_food(name) => any share in bid.pickups {
-      share.kitchen == name and not is_welcome(share, network, day)
+      share.kitchen == name and not accepts(share.kitchen, share.load, network, day)
     }
     :short_of_room(name) => any share in bid.pickups {
       share.kitchen == name and not can_also_store(share, lots, ahead, day)
