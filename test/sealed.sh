@@ -4,9 +4,10 @@
 set -eu
 
 src="$(dirname "$0")/../src"
-mkdir proofs
+mkdir proofs rules
 cp "$src"/*.stet .
 cp "$src"/proofs/*.stet proofs
+cp "$src"/rules/*.stet rules
 
 check() {
   printf 'import ./auction { Auction }\n\npub fn run(take auction: Auction) -> Int { %s }\n' "$1" > caller.stet
