@@ -58,7 +58,7 @@ pub fn Auction.open(take network: Network, take day: Day) -> Auction fails Netwo
   spec has_known_foods = rules.lists_its_foods(old network)
     and rules.spells_each_food_one_way(old network)
     and rules.keeps_each_food_in_its_group(old network)
-    and rules.offers_listed_foods(old day, old network)
+    and rules.labels_loads_with_listed_foods(old day, old network)
   spec is_new = rules.is_new_day(old day, old network)
   claim never panics
   claim succeeds == (has_known_foods and is_new and (old day).is_valid_for(old network))
@@ -136,9 +136,10 @@ pub fn Auction.settle(take self) -> Settlement {
   claim rules.handovers_are_allowed(result.handovers, network, day)
   claim rules.spoiling_a_bid_gains_nothing(old @bids, result.pickups, result.handovers, day)
   claim {
-    offered = rules.offered_loads(ledger.in_turn(old @bids), result.pickups, result.lost_bids, day)
-    rules.each_load_is_offered_in_turn(offered, result.pickups, result.handovers, network, day)
-      and rules.nothing_usable_stays_behind(offered, result.pickups, result.handovers, network, day)
+    loads =
+      rules.loads_not_withheld(ledger.in_turn(old @bids), result.pickups, result.lost_bids, day)
+    rules.loads_are_handed_over_in_order(loads, result.pickups, result.handovers, network, day)
+      and rules.nothing_usable_stays_behind(loads, result.pickups, result.handovers, network, day)
   }
 
   claim rules.statements_add_up(result, network)

@@ -99,7 +99,7 @@ pub spec fn Day.is_valid_for(self, network: Network) -> Bool {
 // lose its share of the day's points, and nobody would be told.
 internal fn Day.validate(self, network: Network) {
   spec is_new_and_listed =
-    rules.is_new_day(self, network) and rules.offers_listed_foods(self, network)
+    rules.is_new_day(self, network) and rules.labels_loads_with_listed_foods(self, network)
   claim if succeeds and network.total_points() <= Int.max_value() { @is_valid_for(network) }
   claim if succeeds { is_new_and_listed }
   claim if @is_valid_for(network) and is_new_and_listed { succeeds }

@@ -38,24 +38,24 @@ pub fn hand_over(ledger: Ledger) -> Unwon {
   spec network = ledger.network
   spec day = ledger.day
   spec pickups = ledger.pickups
-  spec offered = ledger.offered_loads()
+  spec loads = ledger.loads_not_withheld()
 
   claim result.adds_up(ledger)
   claim rules.handovers_are_allowed(result.handovers, network, day)
   claim rules.everything_can_be_stored(pickups, result.handovers, day)
   claim every handover in result.handovers { not ledger.withheld.has(handover.load) }
-  claim rules.nothing_usable_stays_behind(offered, pickups, result.handovers, network, day)
-  claim rules.each_load_is_offered_in_turn(offered, pickups, result.handovers, network, day)
+  claim rules.nothing_usable_stays_behind(loads, pickups, result.handovers, network, day)
+  claim rules.loads_are_handed_over_in_order(loads, pickups, result.handovers, network, day)
 
   proof bids_leave_whole_crates(ledger)
   var unwon = Unwon { kg_left: ledger.kg_left }
   kitchen = ledger.day.last_resort else {
-    proof every_load_is_passed_over(offered, pickups, network, day)
+    proof every_load_is_passed_over(loads, pickups, network, day)
     return unwon
   }
 
   var room = copy ledger.accounts[kitchen].room_left
-  names = ledger.offered_loads()
+  names = ledger.loads_not_withheld()
   for at, name in names {
     invariant unwon.adds_up(ledger) and rules.handovers_are_allowed(unwon.handovers, network, day)
     invariant every handover in unwon.handovers { not ledger.withheld.has(handover.load) }
@@ -66,7 +66,7 @@ pub fn hand_over(ledger: Ledger) -> Unwon {
       not rules.could_hand_over_more(done, pickups, unwon.handovers, network, day)
     }
 
-    invariant rules.each_load_is_offered_in_turn(
+    invariant rules.loads_are_handed_over_in_order(
       names[..at],
       pickups,
       unwon.handovers,
@@ -102,7 +102,7 @@ fn kg_that_fits(load: Load, kg_left: Capacity, room: Capacity) -> Capacity {
 
 proof fn every_load_is_passed_over(loads: [Name], pickups: [Pickup], network: Network, day: Day) {
   require day.last_resort is none
-  claim rules.each_load_is_offered_in_turn(loads, pickups, [], network, day)
+  claim rules.loads_are_handed_over_in_order(loads, pickups, [], network, day)
 }
 
 proof fn bids_leave_whole_crates(ledger: Ledger) {

@@ -51,8 +51,8 @@ pub type Ledger {
   met_requests: Set<Name> = Set(),
   // The loads that the last resort's own bids have won some of.
   won_by_last_resort: Set<Name> = Set(),
-  // Those for which other kitchens' bid then found too little left. The last resort is handed none
-  // of these, or it could have a whole load for the price of a crate.
+  // Those for which a later bid, which it wasn't in, then lost as `:load_taken`. It's handed none
+  // of these, or it could have a whole load for the price of a crate. See rules/withholding.stet.
   pub readonly withheld: Set<Name> = Set(),
 }
   claim @day.is_valid_for(@network)
@@ -111,8 +111,8 @@ pub fn allocate(network: Network, day: Day, bids: [SealedBid]) -> Ledger {
     network,
     day,
   )
-  claim result.offered_loads()
-    == rules.offered_loads(in_turn(bids), result.pickups, result.lost_bids, day)
+  claim result.loads_not_withheld()
+    == rules.loads_not_withheld(in_turn(bids), result.pickups, result.lost_bids, day)
   claim result.withholds_spoiled(bids)
 
   ranked = in_turn(bids)
@@ -145,12 +145,12 @@ pub fn allocate(network: Network, day: Day, bids: [SealedBid]) -> Ledger {
     proof a_turn_withholds_what_it_spoils(ranked[..at], bid, before, ledger)
   }
 
-  proof the_rest_are_offered(ranked, ledger)
+  proof the_same_loads_are_withheld(ranked, ledger)
   ledger
 }
 
 // The loads whose remains the last resort may be handed, in the day's order.
-pub fn Ledger.offered_loads(self) -> List<Name> {
+pub fn Ledger.loads_not_withheld(self) -> List<Name> {
   @day.loads.keys().filter(name => not @withheld.has(name))
 }
 
@@ -184,11 +184,11 @@ fn Ledger.decide(edit self, bid: SealedBid) {
   claim identical(@network, old @network) and identical(@day, old @day) and @awards_each_once()
   claim is_turn(bid, old @pickups, @pickups, @network, @day)
   claim is_reported(bid, old self, self)
-  claim is_noted(bid, old self, self)
+  claim tracks_withholding(bid, old self, self)
 
   if @obstacle(bid, bid.min_lots) is some(obstacle) {
     @lost_bids.push(LostBid { request: bid.request, load: bid.load, obstacle })
-    if obstacle is :load_taken and @is_behind_last_resort(bid) { @withheld.add(bid.load) }
+    if obstacle is :load_taken and @comes_after_last_resorts_win(bid) { @withheld.add(bid.load) }
     return
   }
 
@@ -208,7 +208,7 @@ fn Ledger.decide(edit self, bid: SealedBid) {
 }
 
 // True if the last resort has already won some of this bid's load, and isn't in the bid.
-fn Ledger.is_behind_last_resort(self, bid: SealedBid) -> Bool {
+fn Ledger.comes_after_last_resorts_win(self, bid: SealedBid) -> Bool {
   @won_by_last_resort.has(bid.load) and not bid.has_last_resort(@day)
 }
 

@@ -41,7 +41,7 @@ pub data Settlement {
 pub fn close(ledger: Ledger) -> Settlement {
   proved require ledger.awards_each_once()
   spec network = ledger.network
-  spec offered = ledger.offered_loads()
+  spec loads = ledger.loads_not_withheld()
 
   claim result.pickups == ledger.pickups and result.lost_bids == ledger.lost_bids
   claim result.cut_short == ledger.cut_short
@@ -52,10 +52,10 @@ pub fn close(ledger: Ledger) -> Settlement {
   claim rules.handovers_are_allowed(result.handovers, network, ledger.day)
   claim every handover in result.handovers { not ledger.withheld.has(handover.load) }
   claim rules.nothing_usable_stays_behind(
-    offered, ledger.pickups, result.handovers, network, ledger.day,
+    loads, ledger.pickups, result.handovers, network, ledger.day,
   )
-  claim rules.each_load_is_offered_in_turn(
-    offered, ledger.pickups, result.handovers, network, ledger.day,
+  claim rules.loads_are_handed_over_in_order(
+    loads, ledger.pickups, result.handovers, network, ledger.day,
   )
   claim result.next.total_points() == network.total_points()
   claim rules.statements_add_up(result, network)

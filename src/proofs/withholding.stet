@@ -1,9 +1,10 @@
-// Lemmas about the loads that are withheld from the last resort.
+// Lemmas about the loads that are withheld from the last resort. The ledger adds to `withheld` at
+// each turn, and these show that it ends up with just the loads that rules/withholding.stet
+// defines, including that of every spoiled bid.
 part of ledger
 
-// True if a turn noted what it should have: a win by the last resort, or a bid that lost behind
-// one.
-spec fn is_noted(bid: SealedBid, before: Ledger, after: Ledger) -> Bool {
+// True if a turn kept `won_by_last_resort` and `withheld` up to date.
+spec fn tracks_withholding(bid: SealedBid, before: Ledger, after: Ledger) -> Bool {
   has_last_resort = rules.has_last_resort(bid.pickups, before.day)
   if after.pickups != before.pickups {
     return is_new_request(bid, before.pickups)
@@ -17,13 +18,14 @@ spec fn is_noted(bid: SealedBid, before: Ledger, after: Ledger) -> Bool {
   lost = after.lost_bids.last() else return false
   is_new = is_new_request(bid, before.pickups)
   is_gone = not rules.is_still_there(bid, bid.min_lots, before.pickups, before.day)
-  is_behind = before.won_by_last_resort.has(bid.load) and not has_last_resort
+  is_after_its_win = before.won_by_last_resort.has(bid.load) and not has_last_resort
   (lost.obstacle is :other_choice_won) == (not is_new)
     and (lost.obstacle is :load_taken) == (is_new and is_gone)
     and after.won_by_last_resort == before.won_by_last_resort
     and every load: Name {
       after.withheld.has(load)
-        == (before.withheld.has(load) or (load == bid.load and is_new and is_gone and is_behind))
+        == (before.withheld.has(load)
+          or (load == bid.load and is_new and is_gone and is_after_its_win))
     }
 }
 
@@ -51,7 +53,7 @@ proof fn a_turn_withholds_by_rule(
 ) {
   require identical(after.network, before.network), identical(after.day, before.day)
   require bid.is_well_formed(before.network, before.day)
-  require is_reported(bid, before, after), is_noted(bid, before, after)
+  require is_reported(bid, before, after), tracks_withholding(bid, before, after)
   require before.withholds_by_rule(earlier)
   claim after.withholds_by_rule(earlier + [bid])
 
@@ -78,7 +80,7 @@ proof fn a_turn_withholds_what_it_spoils(
   require identical(after.network, network), identical(after.day, day)
   require bid.is_well_formed(network, day)
   require every done in earlier { done.rank >= bid.rank }
-  require is_reported(bid, before, after), is_noted(bid, before, after)
+  require is_reported(bid, before, after), tracks_withholding(bid, before, after)
   require before.withholds_by_rule(earlier), before.withholds_spoiled(earlier)
 
   claim after.withholds_spoiled(earlier + [bid])
@@ -103,8 +105,8 @@ proof fn a_turn_withholds_what_it_spoils(
   }
 }
 
-proof fn the_rest_are_offered(turns: [SealedBid], ledger: Ledger) {
+proof fn the_same_loads_are_withheld(turns: [SealedBid], ledger: Ledger) {
   require ledger.withholds_by_rule(turns)
-  claim ledger.offered_loads()
-    == rules.offered_loads(turns, ledger.pickups, ledger.lost_bids, ledger.day)
+  claim ledger.loads_not_withheld()
+    == rules.loads_not_withheld(turns, ledger.pickups, ledger.lost_bids, ledger.day)
 }

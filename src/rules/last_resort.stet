@@ -28,7 +28,7 @@ pub spec fn nothing_usable_stays_behind(
 
 // Each load in its turn adds one handover or none, and leaves nothing that the last resort could
 // take at that point. The list holds nothing else.
-pub spec fn each_load_is_offered_in_turn(
+pub spec fn loads_are_handed_over_in_order(
   loads: [Name],
   pickups: [Pickup],
   handovers: [Handover],
@@ -39,14 +39,14 @@ pub spec fn each_load_is_offered_in_turn(
   earlier = loads[..loads.size - 1]
   is_taken = handovers.last() is some(handover)
     and handover.load == load
-    and each_load_is_offered_in_turn(
+    and loads_are_handed_over_in_order(
       earlier,
       pickups,
       handovers[..handovers.size - 1],
       network,
       day,
     )
-  is_passed_over = each_load_is_offered_in_turn(earlier, pickups, handovers, network, day)
+  is_passed_over = loads_are_handed_over_in_order(earlier, pickups, handovers, network, day)
   (is_taken or is_passed_over) and not could_hand_over_more(load, pickups, handovers, network, day)
 }
 

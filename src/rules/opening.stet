@@ -28,7 +28,7 @@ pub spec fn keeps_each_food_in_its_group(network: Network) -> Bool {
   }
 }
 
-pub spec fn offers_listed_foods(day: Day, network: Network) -> Bool {
+pub spec fn labels_loads_with_listed_foods(day: Day, network: Network) -> Bool {
   every _, load in day.loads {
     every food in load.contains { network.lists(food) }
   }

@@ -9,7 +9,8 @@ pub spec fn is_in_turn(turns: [SealedBid], bids: [SealedBid]) -> Bool {
 
 // Each bid in its turn adds either its award or one lost bid, and an award of fewer lots than it
 // asked for adds one bid that's cut short. Each reason is true of the pickups before it. The three
-// lists hold nothing else.
+// lists hold nothing else. Since a turn adds to their ends, this checks the last turn, takes off
+// what it added, and goes on to the one before.
 pub spec fn each_bid_wins_or_is_told_why(
   turns: [SealedBid],
   pickups: [Pickup],
