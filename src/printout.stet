@@ -80,20 +80,18 @@ fn crates_cell(crates: Int?) -> Text {
 fn unclaimed_row(load: Name) -> List<Text> { [load] }
 
 fn leftover_row(leftover: Leftover) -> List<Text> {
-  [leftover.load] + numbers([leftover.kg, leftover.crates])
+  [leftover.load, "{leftover.kg}", "{leftover.crates}"]
 }
 
 fn lost_row(lost: LostBid) -> List<Text> { [lost.request, lost.load, "{lost.obstacle}"] }
 
 fn short_row(short: ShortBid) -> List<Text> {
-  [short.request, short.load, "{short.obstacle}"] + numbers([short.asked, short.won])
+  [short.request, short.load, "{short.obstacle}", "{short.asked}", "{short.won}"]
 }
 
 fn refused_row(refused: RefusedRequest) -> List<Text> { [refused.request, refused.reason] }
 
 fn statement_row(statement: Statement) -> List<Text> {
   Statement { kitchen, opening, spent, bonus, returned, closing } = statement
-  [kitchen] + numbers([opening, spent, bonus, returned, closing])
+  [kitchen, "{opening}", "{spent}", "{bonus}", "{returned}", "{closing}"]
 }
-
-fn numbers(values: [Int]) -> List<Text> { values.map(value => "{value}") }
