@@ -27,60 +27,41 @@ None.
     which it isn't in, lost because "a higher or earlier bid won".
 
 ## Other rules
-- A bonus comes out of the day's spending and the network's fund. The fund counts toward the total,
-  and is refilled before any points are returned. Without one, no bonus can be paid on a day when
-  nobody spends.
-- The highest bid goes first, even if that leaves behind a load that another pairing of either-or
-  requests would have placed.
-- A joint bid ranks by its whole price. So a kitchen's 1-point share can take the room that its own
-  50-point bid needed.
-- If the network sets no `small_kitchen_meals`, any kitchen can join a joint bid. The limit is
-  compared with that day's report, so a big kitchen that was closed counts as small.
-- A request can name any kitchen. Whoever gathers the requests checks that the kitchens agreed to them.
-- An either-or request may hold bids from different kitchens.
-- A cell's width is in a terminal's columns, so 41 Chinese characters are over the 80 that can set a
-  column's width. A reason that names a kitchen is one cell, for its width and for its U+200E marks.
-- Of two equal bids, the one submitted first wins. In a file, that's the one written first.
-- An either-or request tries its highest bid first, whatever order they're listed in.
-- A kitchen may bid more in all than it can pay for or store. Its higher bids come first.
-- A lost bid is given one reason, as things stood at its turn. It's the first of these that applies:
-  another choice won, too little of the load was left, a kitchen couldn't take its share, or the
-  bonus wasn't covered. Kitchens are tried in the bid's order, each for exclusions, then room, then
-  points. A part bid that loses is given the first reason that stops its `min_crates`, and one that's
-  cut short, the first that stops one more crate.
-- A bonus or a return can't be spent until the next day.
-- A bonus that the day's spending and the fund can't cover isn't paid in part. A whole or joint bid
-  loses, and a part bid wins only the crates whose bonus is covered.
-- A part bid is refused if its bonus a crate, times all the load's crates, is over `max_bonus`,
-  however few crates it asks for.
-- A kitchen's separate requests may each win part of one load, each as its own pickup.
-- A part bid in a file is refused if it has `shares` at all, even an empty list, or if any of its
-  fields is null. A `crate_kg` of null is the same as none.
-- A joint bid's shares have to add up to the load's weight, a kitchen can have only one of them, and
-  one partner can't pay while another asks for a bonus. If the load has crates, each share has to be
-  whole crates.
-- If one bid in a request is malformed, the whole request is refused. An accepted request can't be
-  changed or withdrawn, and its name can't be used again that day.
-- A request that the command can't read, such as one with a share of 0 kg or a misspelled field, is
-  refused like any other. But the day's file has to be JSON in UTF-8 throughout, and under 1 GiB.
-- Excluding `meat/pork` also rules out a load that's labeled only `meat`, since it may be pork.
-- A food that isn't in the network's list, a load with no food named or a kitchen with no report
-  stops the whole day before any bid is decided. A closed kitchen reports 0 meals.
-- A Greek accent is any mark on the letter, including a diaeresis or a breathing, so `τσάι` is `ΤΣΑΪ`.
-  But an iota subscript counts as the iota that it becomes in capitals, so `ᾳ` is `ΑΙ` and not `α`.
-- A tab or a line break in a food's name counts as a space. A zero-width space counts as nothing.
-- A food with no group is compared with the last part of other foods under any spelling, even if it's
-  a group itself. So `Chicken` can't be listed beside `meat/chicken`, nor `meat` beside `soup/meat`.
-- Points left over from rounding go to the kitchens that rounding cost most, and in a tie to the one
-  that's listed first in the network.
+- Rank alone decides which bid goes next, whatever order an either-or request lists its bids in, and
+  even if another pairing would have placed more loads. A kitchen may bid more in all than it can pay
+  for or store. A joint bid ranks by its whole price, so a kitchen's 1-point share can take the room
+  that its own 50-point bid needed.
+- A bonus is paid only if the day's spending and the fund cover it, and never in part. If they don't,
+  a whole or joint bid loses, and a part bid wins only the crates whose bonus is covered.
+- A lost bid's reason is the first of these that applies at its turn: another choice won, too little
+  of the load was left, a kitchen couldn't take its share, or the bonus wasn't covered. Kitchens are
+  tried in the bid's order, each for exclusions, then room, then points. A part bid that loses is
+  given the first reason that stops its `min_crates`, and one that's cut short, the first that stops
+  one more crate.
+- An either-or request may hold bids from different kitchens. A kitchen's separate requests may each
+  win part of one load, each as its own pickup.
+- An accepted request can't be changed or withdrawn.
+- A kitchen is small by that day's report, so a big one that was closed and reports 0 meals counts as
+  small. With no `small_kitchen_meals`, every kitchen does.
 - If no meals were served at all, the spent points wait in the fund for a day when some are.
-- A last resort takes an earlier load first, even if later ones would have filled its room better.
-- A last resort may get a load that its own bid lost, even another choice of its either-or request, or
-  one that it asked a bonus for. The bid is still listed as lost. No `min_crates` applies.
+- A last resort may be handed a load that its own bid lost, even one that it asked a bonus for. The
+  bid is still listed as lost, and no `min_crates` applies.
 - Rule 14 goes by the reason that the lost bid is given. It applies even if that bid would have lost
   anyway, or if a later choice of its request won. A bid that's only cut short doesn't count.
 - Unclaimed loads and leftover crates aren't carried over. The network lists them again, perhaps with
   a bonus.
+- Excluding `meat/pork` also rules out a load that's labeled only `meat`, since it may be pork.
+- In comparing spellings, a Greek accent is any mark on the letter, including a diaeresis or a
+  breathing, so `τσάι` is `ΤΣΑΪ`. But an iota subscript counts as the iota that it becomes in
+  capitals, so `ᾳ` is `ΑΙ` and not `α`. A tab or a line break counts as a space, and a zero-width
+  space as nothing.
+- A food with no group is compared with the last part of other foods under any spelling, even if it's
+  a group itself. So `Chicken` can't be listed beside `meat/chicken`, nor `meat` beside `soup/meat`.
 - A date isn't compared with the clock. After a day that's dated too late by mistake, the days up to
   that date are refused until `last_settled` is corrected by hand.
-- A `date` of null is a mistake in the file. A `last_settled` of null is the same as none.
+- A `date` or a `fund_target` of null is a mistake in the file, but a `last_settled` or a `crate_kg` of
+  null is the same as none. A part bid is refused if any of its fields is null, or if it has `shares`
+  at all, even an empty list.
+- The day's file has to be in UTF-8 throughout, and under 1 GiB.
+- A cell's width is in a terminal's columns, so 41 Chinese characters are over the 80 that can set a
+  column's width. A reason that names a kitchen is one cell, for its width and for its U+200E marks.
